@@ -1,0 +1,40 @@
+# Notes
+
+## Open questions
+The brief leaves these open. Each says what the app does today.
+
+1. **May the team see one person's answers?** It may, since it can't help someone without knowing what stops them. The questions say so before anyone answers.
+2. **Who needs an extension?** Anyone who hasn't moved and has asked for more time, or has no method and no extension, or has 14 days or fewer left. So people who never answered are listed before the cutoff, and not after it has shut them out.
+3. **Is someone still moved if their method is withdrawn, or no longer suits them?** No, since they could be shut out unnoticed. Their report is kept, and counts again if the method suits them again.
+4. **Do people who have moved count as blocked?** Yes. A step that they can't do still blocks them, though they found a way around it.
+5. **Whose calendar is the cutoff in?** UTC's. The old method works through the whole of that day.
+
+## Rules that must always hold
+Participants
+- A suggested method never includes a step that the person can't do, or hasn't said that they can do.
+- Every method on offer whose steps they can all do is suggested.
+- Nobody is marked as moved until they report success themselves.
+- Only a participant can change their own answers, reports and request for more time.
+- Participants never see one another's answers, or anything else about one another.
+
+The team
+- Only the team sees the participants, the barriers and the draft methods.
+- Only the team changes the abilities, the steps, the methods and the cutoff, and grants extensions.
+- Each blocked person counts once per step, however many of its demands they can't meet, and however many methods have it.
+- Nobody who hasn't moved gets within 14 days of their last day without being listed as needing an extension.
+- An extension is never shortened or taken away.
+- An ability is never reworded, since that would change what people have answered.
+- A step that a method has can't be deleted, and nor can an ability that a step demands.
+
+## Other rules
+- A participant is anyone whose account is enabled and isn't the team's, even if they're only invited. Someone who joins the team leaves the counts, and comes back with their answers if they leave it.
+- An ability that was shown and left unticked is one that the person can't do. One that was added after they answered is unknown: it stops a suggestion, but doesn't count as blocking them.
+- Steps are shared between methods, so editing one changes every method that has it. A method has each step at most once.
+- A method is a draft until the team offers it. One that's on offer has at least one step, and can't be deleted.
+- A participant can only report on a method that's suggested to them, as they last saw it.
+- A step that someone got stuck on is one that they can't do, in every method, until they choose to try it again.
+- Barriers are the steps of the methods on offer. Steps that block equally many people share a rank.
+- Someone's last day is the cutoff or the end of their extension, whichever is later.
+- A request for more time is open until the person's last day moves later, or they withdraw it or move.
+- The cutoff can't be set to a day that has passed. An extension ends after the cutoff, not in the past, and within a year of the cutoff or of today, whichever is later.
+- A participant can delete all that they've told the team. Their extension stays.
