@@ -29,3 +29,10 @@ fieldset[name=code] { display: contents }
 .steps { display: grid; gap: 0.75rem; margin: 0; padding: 0; list-style: none; counter-reset: step }
 .steps > li { display: flex; gap: 0.75rem; align-items: baseline; margin: 0; counter-increment: step }
 .steps > li::before { content: counter(step); flex: none; width: 1.75rem; border-radius: 50%; background: color-mix(in srgb, var(--primary) 14%, transparent); color: var(--primary-text); font-size: 0.875rem; font-weight: 700; line-height: 1.75rem; text-align: center }
+
+/* What a step demands */
+.demands { display: flex; flex-wrap: wrap; gap: 0.375rem; margin: 0.375rem 0 0; padding: 0; list-style: none }
+.demands > li { margin: 0; white-space: normal }
+dialog.roomy { width: 44rem }
+.demand-choices { columns: 17rem; gap: 1.5rem }
+.demand-choices > fieldset { margin-bottom: 1rem; break-inside: avoid }

@@ -24,4 +24,10 @@ export mutation add(
   id
 }
 
-export mutation delete(_: Staff, edit db: State, id: Text) { db.abilities.remove(id) }
+export mutation delete(_: Staff, edit db: State, id: Text) {
+  if db.steps_demanding(id).first() is some(step) {
+    fail calls.invalid("The step “{step.text}” demands that. Change the step first.")
+  }
+
+  db.abilities.remove(id)
+}

@@ -28,9 +28,15 @@ pub data Ability { key id: Text, topic: Topic, wording: Title, hint: Note }
 
 pub Ability is Json  // Everyone may see all of it.
 
+// One thing that a person has to do while signing in. `demands` has the ids of abilities.
+pub data Step { key id: Text, text: Title, demands: List<Text> }
+
+pub Step is Json  // Whoever is shown a step may see all of it.
+
 pub type State {
   pub names: store.Table<Text, UserName> = store.Table(),     // by account id
   pub abilities: store.Table<Text, Ability> = store.Table(),  // by id
+  pub steps: store.Table<Text, Step> = store.Table(),         // by id
 }
 
 pub State is store.Tables
@@ -56,13 +62,14 @@ pub State is saved_state.Stored {
   // This runs after every change, and nothing is saved if a rule is broken. Each `proved require`
   // has `stet prove` show that no mutation can break that rule.
   fn rules(before: State, after: State, edit tx: saved_state.Tx) {
-    State { names, abilities } = after
+    State { names, abilities, steps } = after
     is_team = tx.role >= Role.staff.rank()
 
     only_own_name = names.all_changes(before.names, (member_id, _, _) => member_id == tx.user_id)
     tx.guard_rule("only staff can set someone else's name", only_own_name or is_team)
 
     is_catalog_unchanged = abilities.all_changes(before.abilities, (_, _, _) => false)
+      and steps.all_changes(before.steps, (_, _, _) => false)
     kept_catalog =
       tx.keeps_rule("only the team changes the catalog", is_team or is_catalog_unchanged)
     proved require kept_catalog
@@ -74,4 +81,24 @@ pub State is saved_state.Stored {
     kept_wording = tx.keeps_rule("an ability is never reworded", not_reworded)
     proved require kept_wording
   }
+
+  // These are checked after every change too, and on all the rows when a new release starts.
+  fn invariants(before: State, after: State, edit checks: saved_state.Checks) {
+    State { abilities, steps, .. } = after
+
+    demands_exist = steps.all_new_values(
+      before.steps,
+      step => copy step.demands,
+      ids => ids.all(id => abilities.has(id)),
+    )
+      and abilities.all_changes(before.abilities, (id, _, _) => {
+        abilities.has(id) or after.steps_demanding(id).is_empty()
+      })
+
+    checks.guard_rule("every ability that a step demands exists", demands_exist)
+  }
+}
+
+pub fn State.steps_demanding(self, ability_id: Str) -> List<Step> {
+  @steps.all().values().filter(step => step.demands.has(ability_id))
 }

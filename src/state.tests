@@ -6,9 +6,12 @@ const team = Role.staff.rank()
 
 fn ability(id: Str, wording: Title) -> Ability { Ability { id, topic: :seeing, wording, hint: "" } }
 
+fn step(id: Str, demand: Str) -> Step { Step { id, text: "Do it", demands: [demand] } }
+
 fn sample_state() -> State {
   var sample = State {}
   sample.abilities.insert("see", ability("see", "See"))
+  sample.steps.insert("look", step("look", "see"))
   sample
 }
 
@@ -27,12 +30,18 @@ test "only staff can set someone else's name" {
   expect is_allowed("bo", team, db => db.names.put("ann", "Ann"))
 }
 
-test "only the team changes the abilities" {
+test "only the team changes the catalog" {
   role = each(member, team)
   expect is_allowed("bo", role, db => db.abilities.put("hear", ability("hear", "Hear")))
     == (role == team)
+  expect is_allowed("bo", role, db => db.steps.put("peer", step("peer", "see"))) == (role == team)
 }
 
 test "an ability is never reworded" {
   expect not is_allowed("bo", team, db => db.abilities.put("see", ability("see", "Hear")))
+}
+
+test "every ability that a step demands exists" {
+  expect not is_allowed("bo", team, db => db.abilities.remove("see"))
+  expect not is_allowed("bo", team, db => db.steps.put("look", step("look", "fly")))
 }

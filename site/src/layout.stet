@@ -43,6 +43,7 @@ pub view Shell(children: view()) in Layout {
       <Brand/>
       <nav aria-label="Main">
         if @is_team {
+          <NavLink section="steps"><Icon name={icons.footprints}/>"Steps"</NavLink>
           <NavLink section="abilities"><Icon name={icons.hand}/>"Abilities"</NavLink>
           <NavLink section="people"><Icon name={icons.key_round}/>"Accounts"</NavLink>
         }

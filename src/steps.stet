@@ -1,0 +1,55 @@
+// The steps that methods are made of. Methods share them, so that a picture puzzle that's in three
+// methods is one barrier, and is mended once.
+import calls { Edit, Seen }
+import unicode
+import server/backend { Staff, Tx }
+import ./state { State, Step, Title }
+
+pub data StepDetails { text: Title, demands: List<Text> }
+
+pub data ListedStep { step: Step }
+
+export query list(_: Staff, db: State) -> List<ListedStep> {
+  db.steps.all().values().map(step => ListedStep { step })
+}
+
+export mutation add(_: Staff, edit db: State, edit tx: Tx, details: StepDetails) -> Text {
+  id = tx.new_id()
+  db.steps.insert(id, checked_step(db, id, details))
+  id
+}
+
+export mutation update(
+  _: Staff,
+  edit db: State,
+  id: Text,
+  change: Edit<StepDetails>,
+) -> StepDetails {
+  saved = db.steps.get(id) else fail calls.not_found("That step has been deleted.")
+  details = change.over(details_of(saved))
+  db.steps.put(id, checked_step(db, id, details))
+  details
+}
+
+export mutation delete(_: Staff, edit db: State, id: Text, seen: Seen<StepDetails>) {
+  saved = db.steps.get(id) else return
+  seen.check_unchanged(details_of(saved))
+  db.steps.remove(id)
+}
+
+fn details_of(step: Step) -> StepDetails { StepDetails { text: step.text, demands: step.demands } }
+
+fn checked_step(db: State, id: Str, details: StepDetails) -> Step {
+  StepDetails { text, demands } = details
+  key = unicode.name_key(text)
+  if db.steps.all().values().any(other => other.id != id and unicode.name_key(other.text) == key) {
+    fail calls.invalid("There's already a step that says that.")
+  }
+
+  if not demands.all(ability_id => db.abilities.has(ability_id)) {
+    fail calls.invalid("One of those abilities has been deleted. Check what the step demands.")
+  }
+
+  if Set.of(demands).size < demands.size { fail calls.invalid("List each ability only once.") }
+  Step { id, text, demands }
+}

@@ -1,0 +1,62 @@
+import test_tabs { css }
+import server/scenarios
+import ./abilities
+import ./account { signed_in }
+import ./main { play }
+
+with scenarios
+
+test "the team writes a step, changes what it demands, and deletes it" with test_tabs {
+  play(() => {
+    team = signed_in("admin")
+    for wording in ["Hear", "Speak", "See"] {
+      _ = team.send(Server.abilities.add(:hearing, wording, ""))
+    }
+
+    tab = team.open_tab("/steps")
+    tab.click("Add a step")
+    tab.type("What the person has to do", "Answer a call")
+    tab.click("Hear")
+    tab.click("Speak")
+    tab.click("Add")
+    expect tab.texts(css(".demands li")) == ["Hear", "Speak"]
+
+    tab.click("Edit Answer a call")
+    tab.click("Speak")
+    tab.click("Save step")
+    expect tab.texts(css(".demands li")) == ["Hear"]
+
+    tab.click("Delete Answer a call")
+    tab.click("Delete")
+    expect tab.is_visible("No steps yet")
+  })
+}
+
+test "a step can't demand what isn't asked, and what it demands can't be deleted" {
+  play(() => {
+    team = signed_in("admin")
+    hear = team.send(Server.abilities.add(:hearing, "Hear", ""))
+    expect team.send(Server.steps.add(StepDetails { text: "Fly", demands: ["wings"] })) fails e
+      and e.message.contains("has been deleted")
+    _ = team.send(Server.steps.add(StepDetails { text: "Answer a call", demands: [hear] }))
+    expect team.send(Server.abilities.delete(hear)) fails e
+      and e.message == "The step “Answer a call” demands that. Change the step first."
+  })
+}
+
+test "a step isn't added twice, or edited or deleted from a screen that's out of date" {
+  play(() => {
+    team = signed_in("admin")
+    (first, second) =
+      (StepDetails { text: "Wait", demands: [] }, StepDetails { text: "Pause", demands: [] })
+    id = team.send(Server.steps.add(first))
+    expect team.send(Server.steps.add(StepDetails { text: "WAIT ", demands: [] })) fails e
+      and e.message == "There's already a step that says that."
+
+    _ = team.send(Server.steps.update(id, Edit.of(first, second)))
+    late = Edit.of(first, StepDetails { text: "Rest", demands: [] })
+    expect team.send(Server.steps.update(id, late)) fails e and e.code == "changed_elsewhere"
+    expect team.send(Server.steps.delete(id, Seen.of(first))) fails e
+      and e.code == "changed_elsewhere"
+  })
+}
