@@ -36,3 +36,12 @@ fieldset[name=code] { display: contents }
 dialog.roomy { width: 44rem }
 .demand-choices { columns: 17rem; gap: 1.5rem }
 .demand-choices > fieldset { margin-bottom: 1rem; break-inside: avoid }
+
+/* Methods */
+.method { --gap: 1rem }
+.method > header { display: flex; flex-wrap: wrap; gap: 0.5rem 1rem; align-items: center; justify-content: space-between }
+.method-grid { display: grid; grid-template-columns: repeat(auto-fill, minmax(min(26rem, 100%), 1fr)); gap: 1.25rem }
+.method-grid .method > footer { margin-top: auto }
+.method-form { max-width: 48rem }
+.chosen-step { display: flex; flex: 1; gap: 0.5rem; align-items: center; justify-content: space-between }
+.step-picker > :first-child { flex: 1 1 16rem; width: auto }

@@ -4,6 +4,7 @@ import server/http
 import ./abilities
 import ./account
 import ./account_mail
+import ./methods
 import ./people
 import ./reset
 import ./state { database }
@@ -20,6 +21,7 @@ pub fn config() -> http.Config {
 pub fn add(edit router: backend.Router) {
   abilities.add_routes(edit router)
   account.add_routes(edit router)
+  methods.add_routes(edit router)
   people.add_routes(edit router)
   reset.add_routes(edit router)
   steps.add_routes(edit router)

@@ -33,10 +33,15 @@ pub data Step { key id: Text, text: Title, demands: List<Text> }
 
 pub Step is Json  // Whoever is shown a step may see all of it.
 
+// A replacement for the old sign-in. Participants only see one that's on offer.
+pub data SavedMethod { name: Title, summary: Note, step_ids: List<Text>, is_offered: Bool = false }
+  where not is_offered or not step_ids.is_empty()
+
 pub type State {
-  pub names: store.Table<Text, UserName> = store.Table(),     // by account id
-  pub abilities: store.Table<Text, Ability> = store.Table(),  // by id
-  pub steps: store.Table<Text, Step> = store.Table(),         // by id
+  pub names: store.Table<Text, UserName> = store.Table(),       // by account id
+  pub abilities: store.Table<Text, Ability> = store.Table(),    // by id
+  pub steps: store.Table<Text, Step> = store.Table(),           // by id
+  pub methods: store.Table<Text, SavedMethod> = store.Table(),  // by id
 }
 
 pub State is store.Tables
@@ -62,7 +67,7 @@ pub State is saved_state.Stored {
   // This runs after every change, and nothing is saved if a rule is broken. Each `proved require`
   // has `stet prove` show that no mutation can break that rule.
   fn rules(before: State, after: State, edit tx: saved_state.Tx) {
-    State { names, abilities, steps } = after
+    State { names, abilities, steps, methods } = after
     is_team = tx.role >= Role.staff.rank()
 
     only_own_name = names.all_changes(before.names, (member_id, _, _) => member_id == tx.user_id)
@@ -70,6 +75,7 @@ pub State is saved_state.Stored {
 
     is_catalog_unchanged = abilities.all_changes(before.abilities, (_, _, _) => false)
       and steps.all_changes(before.steps, (_, _, _) => false)
+      and methods.all_changes(before.methods, (_, _, _) => false)
     kept_catalog =
       tx.keeps_rule("only the team changes the catalog", is_team or is_catalog_unchanged)
     proved require kept_catalog
@@ -80,11 +86,18 @@ pub State is saved_state.Stored {
 
     kept_wording = tx.keeps_rule("an ability is never reworded", not_reworded)
     proved require kept_wording
+
+    offered_stay = methods.all_changes(before.methods, (_, old_method, new_method) => {
+      new_method is not none or old_method?.is_offered != true
+    })
+
+    kept_offered = tx.keeps_rule("a method that's on offer isn't deleted", offered_stay)
+    proved require kept_offered
   }
 
   // These are checked after every change too, and on all the rows when a new release starts.
   fn invariants(before: State, after: State, edit checks: saved_state.Checks) {
-    State { abilities, steps, .. } = after
+    State { abilities, steps, methods, .. } = after
 
     demands_exist = steps.all_new_values(
       before.steps,
@@ -96,9 +109,24 @@ pub State is saved_state.Stored {
       })
 
     checks.guard_rule("every ability that a step demands exists", demands_exist)
+
+    steps_exist = methods.all_new_values(
+      before.methods,
+      method => copy method.step_ids,
+      ids => ids.all(id => steps.has(id)),
+    )
+      and steps.all_changes(before.steps, (id, _, _) => {
+        steps.has(id) or after.methods_with(id).is_empty()
+      })
+
+    checks.guard_rule("every step of a method exists", steps_exist)
   }
 }
 
 pub fn State.steps_demanding(self, ability_id: Str) -> List<Step> {
   @steps.all().values().filter(step => step.demands.has(ability_id))
+}
+
+pub fn State.methods_with(self, step_id: Str) -> List<SavedMethod> {
+  @methods.all().values().filter(method => method.step_ids.has(step_id))
 }

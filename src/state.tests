@@ -8,10 +8,15 @@ fn ability(id: Str, wording: Title) -> Ability { Ability { id, topic: :seeing, w
 
 fn step(id: Str, demand: Str) -> Step { Step { id, text: "Do it", demands: [demand] } }
 
+fn method(step_id: Str) -> SavedMethod {
+  SavedMethod { name: "Puzzle", summary: "", step_ids: [step_id], is_offered: true }
+}
+
 fn sample_state() -> State {
   var sample = State {}
   sample.abilities.insert("see", ability("see", "See"))
   sample.steps.insert("look", step("look", "see"))
+  sample.methods.insert("puzzle", method("look"))
   sample
 }
 
@@ -35,6 +40,7 @@ test "only the team changes the catalog" {
   expect is_allowed("bo", role, db => db.abilities.put("hear", ability("hear", "Hear")))
     == (role == team)
   expect is_allowed("bo", role, db => db.steps.put("peer", step("peer", "see"))) == (role == team)
+  expect is_allowed("bo", role, db => db.methods.put("other", method("look"))) == (role == team)
 }
 
 test "an ability is never reworded" {
@@ -44,4 +50,13 @@ test "an ability is never reworded" {
 test "every ability that a step demands exists" {
   expect not is_allowed("bo", team, db => db.abilities.remove("see"))
   expect not is_allowed("bo", team, db => db.steps.put("look", step("look", "fly")))
+}
+
+test "every step of a method exists" {
+  expect not is_allowed("bo", team, db => db.steps.remove("look"))
+  expect not is_allowed("bo", team, db => db.methods.put("puzzle", method("fly")))
+}
+
+test "a method that's on offer isn't deleted" {
+  expect not is_allowed("bo", team, db => db.methods.remove("puzzle"))
 }

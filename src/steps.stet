@@ -7,10 +7,13 @@ import ./state { State, Step, Title }
 
 pub data StepDetails { text: Title, demands: List<Text> }
 
-pub data ListedStep { step: Step }
+pub data ListedStep { step: Step, method_names: List<Text> }
 
 export query list(_: Staff, db: State) -> List<ListedStep> {
-  db.steps.all().values().map(step => ListedStep { step })
+  db.steps.all().values().map(step => ListedStep {
+    step,
+    method_names: db.methods_with(step.id).map(method => Text(method.name)),
+  })
 }
 
 export mutation add(_: Staff, edit db: State, edit tx: Tx, details: StepDetails) -> Text {
@@ -34,6 +37,10 @@ export mutation update(
 export mutation delete(_: Staff, edit db: State, id: Text, seen: Seen<StepDetails>) {
   saved = db.steps.get(id) else return
   seen.check_unchanged(details_of(saved))
+  if db.methods_with(id).first() is some(method) {
+    fail calls.invalid("“{method.name}” has that step. Take it out of the method first.")
+  }
+
   db.steps.remove(id)
 }
 

@@ -3,7 +3,7 @@ import icons { Icon }
 import widgets/dialog
 import ../../src/abilities
 import ../../src/state { Ability, Topic }
-import ./layout { DialogButtons, Empty, Field, Shell, TextField }
+import ./layout { FormButtons, Empty, Field, Shell, TextField }
 
 view AbilitiesScreen() at "/abilities" in Shell {
   live all = await Server.abilities.list()
@@ -75,7 +75,7 @@ view NewAbilityDialog(on.close) {
       <p class="muted">
         "It can't be reworded later, since that would change what people have answered."
       </p>
-      <DialogButtons accept="Add" on.cancel={on.close()}/>
+      <FormButtons accept="Add" on.cancel={on.close()}/>
     </form>
   </dialog.Dialog>
 }

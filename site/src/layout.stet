@@ -43,6 +43,7 @@ pub view Shell(children: view()) in Layout {
       <Brand/>
       <nav aria-label="Main">
         if @is_team {
+          <NavLink section="methods"><Icon name={icons.route}/>"Methods"</NavLink>
           <NavLink section="steps"><Icon name={icons.footprints}/>"Steps"</NavLink>
           <NavLink section="abilities"><Icon name={icons.hand}/>"Abilities"</NavLink>
           <NavLink section="people"><Icon name={icons.key_round}/>"Accounts"</NavLink>
@@ -82,8 +83,7 @@ pub view Empty(title: Str, children: view()) {
   <div class="empty"><strong>{title}</strong> <p>children()</p></div>
 }
 
-// A form's buttons, in a dialog.
-pub view DialogButtons(accept: Str, on.cancel) {
+pub view FormButtons(accept: Str, on.cancel) {
   <footer>
     <button class="primary">{accept}</button>
     <button type="button" on.click={on.cancel()}>"Cancel"</button>

@@ -3,7 +3,7 @@ import editing { Draft }
 import widgets/dialog
 import ../../src/state { Ability, Step, Topic }
 import ../../src/steps { StepDetails }
-import ./layout { DialogButtons, Field }
+import ./layout { FormButtons, Field }
 
 pub view Demands(step: Step, known: List<Ability>) {
   <ul class="demands" aria-label="Demands">
@@ -30,7 +30,7 @@ pub view NewStepDialog(known: List<Ability>, on.add: Text, on.close) {
     >
       <h2>"Add a step"</h2>
       <StepFields draft={edit @draft} known={known}/>
-      <DialogButtons accept="Add" on.cancel={on.close()}/>
+      <FormButtons accept="Add" on.cancel={on.close()}/>
     </form>
   </dialog.Dialog>
 }
@@ -50,7 +50,7 @@ pub view EditStepDialog(step: Step, known: List<Ability>, on.close) {
       <h2>"Edit a step"</h2>
       <StepFields draft={edit @draft} known={known}/>
       <p class="muted">"This changes every method that has the step, and who each one suits."</p>
-      <DialogButtons accept="Save step" on.cancel={on.close()}/>
+      <FormButtons accept="Save step" on.cancel={on.close()}/>
     </form>
   </dialog.Dialog>
 }

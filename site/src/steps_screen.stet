@@ -43,6 +43,13 @@ view StepRow(listed: ListedStep, known: List<Ability>) {
   <li>
     <div>
       <strong>{@step.text}</strong>
+      <small>
+        if listed.method_names.is_empty() {
+          "In no method"
+        } else {
+          "In {listed.method_names.join(", ")}"
+        }
+      </small>
       <Demands step={@step} known={known}/>
     </div>
     <button class="ghost small" aria-label="Edit {@step.text}" on.click={@is_editing = true}>

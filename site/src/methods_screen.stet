@@ -1,0 +1,92 @@
+// The team's methods, to offer or withdraw.
+import calls
+import icons { Icon }
+import widgets/dialog
+import ../../src/abilities
+import ../../src/methods { ListedMethod }
+import ../../src/state { Ability }
+import ./layout { Empty, Shell }
+import ./step_views { Demands }
+
+view MethodsScreen() at "/methods" in Shell {
+  live all = await Server.methods.list()
+  live known = await Server.abilities.list()
+
+  <title>"Methods"</title>
+  <header>
+    <hgroup>
+      <h1>"Methods"</h1>
+      <p>"The replacements for the old sign-in. Participants only see those on offer."</p>
+    </hgroup>
+    <a class="button primary" href="/methods/new"><Icon name={icons.plus}/>"Add a method"</a>
+  </header>
+  if @all.is_empty() {
+    <Empty title="No methods yet">"Describe a replacement as a list of steps."</Empty>
+  }
+  <div class="method-grid">
+    for listed in @all key listed.method.id { <MethodCard listed={listed} known={@known}/> }
+  </div>
+}
+
+view MethodCard(listed: ListedMethod, known: List<Ability>) {
+  live method = listed.method
+
+  <article class="card stack method" aria-label={@method.name}>
+    <header>
+      <h2>{@method.name}</h2>
+      if listed.is_offered {
+        <span class="badge success">"On offer"</span>
+      } else {
+        <span class="badge">"Draft"</span>
+      }
+    </header>
+    if not @method.summary.is_blank() { <p class="muted">{@method.summary}</p> }
+    <ol class="steps">
+      for step in @method.steps {
+        <li><div>{step.text} <Demands step={step} known={known}/></div></li>
+      }
+    </ol>
+    <MethodButtons listed={listed}/>
+  </article>
+}
+
+view MethodButtons(listed: ListedMethod) {
+  live id = listed.method.id
+  live name = listed.method.name
+  live decision = calls.deciding_on(listed.method)
+
+  fn withdraw() {
+    detail = "It will no longer be suggested, and anyone who moved to it will need another way in."
+    if await dialog.confirm(
+      "Withdraw “{@name}”?",
+      detail: detail,
+      accept: "Withdraw",
+      is_destructive: true,
+    ) {
+      await Server.methods.set_offered(@id, @decision.seen, false)
+    }
+  }
+
+  fn delete() {
+    if await dialog.confirm("Delete “{@name}”?", accept: "Delete", is_destructive: true) {
+      await Server.methods.delete(@id, @decision.seen)
+    }
+  }
+
+  <footer class="row">
+    <a class="button" href="/methods/{@id}/edit" aria-label="Edit {@name}">"Edit"</a>
+    if listed.is_offered {
+      <button class="ghost" aria-label="Withdraw {@name}" on.click={await withdraw()}>
+        "Withdraw"
+      </button>
+    } else {
+      <button
+        aria-label="Offer {@name}"
+        on.click={await Server.methods.set_offered(@id, @decision.seen, true)}
+      >
+        "Offer"
+      </button>
+      <button class="ghost" aria-label="Delete {@name}" on.click={await delete()}>"Delete"</button>
+    }
+  </footer>
+}

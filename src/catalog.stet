@@ -1,0 +1,13 @@
+// Reads the saved methods, with their steps filled in.
+import ./state { Note, SavedMethod, State, Step, Title }
+
+pub data Method { key id: Text, name: Title, summary: Note, steps: List<Step> }
+
+pub fn method(db: State, id: Str, saved: SavedMethod) -> Method {
+  // No step is lost on the way, so a method is never judged by only some of its steps.
+  claim result.steps.size == saved.step_ids.size
+  claim every i, step in result.steps { db.steps.row(saved.step_ids[i]) == step }
+
+  steps = saved.step_ids.map(step_id => db.steps.get(step_id) else panic("a method's steps exist"))
+  Method { id, name: saved.name, summary: saved.summary, steps }
+}
