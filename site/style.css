@@ -45,3 +45,13 @@ dialog.roomy { width: 44rem }
 .method-form { max-width: 48rem }
 .chosen-step { display: flex; flex: 1; gap: 0.5rem; align-items: center; justify-content: space-between }
 .step-picker > :first-child { flex: 1 1 16rem; width: auto }
+
+/* A box to tick, whose whole row can be pressed */
+.choices { display: grid; gap: 0.5rem }
+.choices > legend { margin-bottom: 0.5rem; font-size: 1.125rem; font-weight: 600 }
+.choice { display: flex; gap: 0.875rem; align-items: center; padding: 0.75rem 1rem; border: 1px solid var(--input); border-radius: var(--radius); cursor: pointer }
+.choice:has(:checked) { border-color: var(--primary); background: var(--selected) }
+.choice > input { flex: none; width: 1.5rem; height: 1.5rem; margin: 0 }
+.choice small { display: block; font-weight: 400 }
+.choice .badge { margin-inline-start: auto }
+.privacy { display: flex; gap: 0.5rem; align-items: center; font-weight: 500 }

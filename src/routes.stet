@@ -4,6 +4,7 @@ import server/http
 import ./abilities
 import ./account
 import ./account_mail
+import ./answers
 import ./methods
 import ./people
 import ./reset
@@ -21,6 +22,7 @@ pub fn config() -> http.Config {
 pub fn add(edit router: backend.Router) {
   abilities.add_routes(edit router)
   account.add_routes(edit router)
+  answers.add_routes(edit router)
   methods.add_routes(edit router)
   people.add_routes(edit router)
   reset.add_routes(edit router)

@@ -2,6 +2,7 @@
 // synced to a log on disk before the reply is sent.
 import json { Json }
 import server/members
+import server/private_rows { Private }
 import server/saved_state
 import server/store
 import ./roles { Role }
@@ -37,11 +38,16 @@ pub Step is Json  // Whoever is shown a step may see all of it.
 pub data SavedMethod { name: Title, summary: Note, step_ids: List<Text>, is_offered: Bool = false }
   where not is_offered or not step_ids.is_empty()
 
+// All that one participant has told the team. `answers` says whether they have each ability that
+// they've been asked about, by its id.
+pub data Profile { answers: Map<Text, Bool> = Map() }
+
 pub type State {
-  pub names: store.Table<Text, UserName> = store.Table(),       // by account id
-  pub abilities: store.Table<Text, Ability> = store.Table(),    // by id
-  pub steps: store.Table<Text, Step> = store.Table(),           // by id
-  pub methods: store.Table<Text, SavedMethod> = store.Table(),  // by id
+  pub names: store.Table<Text, UserName> = store.Table(),             // by account id
+  pub abilities: store.Table<Text, Ability> = store.Table(),          // by id
+  pub steps: store.Table<Text, Step> = store.Table(),                 // by id
+  pub methods: store.Table<Text, SavedMethod> = store.Table(),        // by id
+  pub profiles: store.Table<Text, Private<Profile>> = store.Table(),  // by account id
 }
 
 pub State is store.Tables
@@ -67,11 +73,19 @@ pub State is saved_state.Stored {
   // This runs after every change, and nothing is saved if a rule is broken. Each `proved require`
   // has `stet prove` show that no mutation can break that rule.
   fn rules(before: State, after: State, edit tx: saved_state.Tx) {
-    State { names, abilities, steps, methods } = after
+    State { names, abilities, steps, methods, profiles } = after
     is_team = tx.role >= Role.staff.rank()
 
     only_own_name = names.all_changes(before.names, (member_id, _, _) => member_id == tx.user_id)
     tx.guard_rule("only staff can set someone else's name", only_own_name or is_team)
+
+    // Not even the team can answer or report for someone.
+    only_own_profile = profiles.all_changes(before.profiles, (id, _, profile) => {
+      id == tx.user_id and (profile?.owner else id) == id
+    })
+
+    kept_profiles = tx.keeps_rule("only a participant changes their own profile", only_own_profile)
+    proved require kept_profiles
 
     is_catalog_unchanged = abilities.all_changes(before.abilities, (_, _, _) => false)
       and steps.all_changes(before.steps, (_, _, _) => false)

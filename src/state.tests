@@ -17,6 +17,7 @@ fn sample_state() -> State {
   sample.abilities.insert("see", ability("see", "See"))
   sample.steps.insert("look", step("look", "see"))
   sample.methods.insert("puzzle", method("look"))
+  sample.profiles.insert("ann", Private("ann", Profile {}))
   sample
 }
 
@@ -59,4 +60,16 @@ test "every step of a method exists" {
 
 test "a method that's on offer isn't deleted" {
   expect not is_allowed("bo", team, db => db.methods.remove("puzzle"))
+}
+
+test "only a participant changes their own profile" {
+  var changed = Profile {}
+  changed.answers["see"] = true
+  expect is_allowed("ann", member, db => db.profiles.put("ann", Private("ann", changed)))
+  expect not is_allowed("ann", member, db => db.profiles.put("ann", Private("bo", changed)))
+
+  role = each(member, team)
+  expect not is_allowed("bo", role, db => db.profiles.put("ann", Private("ann", changed)))
+  expect not is_allowed("bo", role, db => db.profiles.put("cy", Private("cy", changed)))
+  expect not is_allowed("bo", role, db => db.profiles.remove("ann"))
 }

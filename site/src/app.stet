@@ -4,6 +4,7 @@ import site
 import ./layout { Layout, PlainPage }
 import ./abilities_screen
 import ./account_screen
+import ./answers_screen
 import ./home_screen
 import ./method_editor
 import ./methods_screen

@@ -47,6 +47,9 @@ pub view Shell(children: view()) in Layout {
           <NavLink section="steps"><Icon name={icons.footprints}/>"Steps"</NavLink>
           <NavLink section="abilities"><Icon name={icons.hand}/>"Abilities"</NavLink>
           <NavLink section="people"><Icon name={icons.key_round}/>"Accounts"</NavLink>
+        } else {
+          <NavLink section=""><Icon name={icons.route}/>"My plan"</NavLink>
+          <NavLink section="answers"><Icon name={icons.list_checks}/>"My answers"</NavLink>
         }
       </nav>
       <div class="row">

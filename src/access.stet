@@ -1,0 +1,29 @@
+// Who may see a participant's profile. The other exports that are for the team take a `Staff`,
+// which the server only supplies to them.
+import calls
+import server/backend { User }
+import server/private_rows { Private }
+import ./roles { Role }
+import ./state { Profile, State }
+
+pub fn is_participant(rank: Int) -> Bool { rank < Role.staff.rank() }
+
+// The team's own answers would only distort its counts.
+pub fn check_participant(user: User) {
+  if not is_participant(user.role) {
+    fail calls.forbidden("That's for participants, and your account is one of the team's.")
+  }
+}
+
+// Someone who hasn't said anything yet has an empty profile.
+pub fn own_profile(db: State, user: User) -> Profile {
+  claim before private_rows.read_as(owner) { owner == user.id }
+
+  check_participant(user)
+  stored = db.profiles.get(user.id) else return Profile {}
+  stored.read(private_rows.read_as(user.id)) else panic("a profile is saved under its owner")
+}
+
+pub fn save_own_profile(edit db: State, user: User, take profile: Profile) {
+  db.profiles.put(user.id, Private(user.id, profile))
+}

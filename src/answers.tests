@@ -1,0 +1,69 @@
+import test_tabs { css }
+import server/scenarios { anonymous }
+import ./account { joined }
+import ./main { play }
+import ./portal { answer, joined_who_can, open_portal }
+import ./abilities
+
+with scenarios
+
+test "a participant ticks what they can do, changes it, and deletes it" with test_tabs {
+  play(() => {
+    (portal, ann) = (open_portal(), joined("ann"))
+    tab = ann.open_tab("/answers")
+    tab.click("Tick everything")
+    tab.click("Hear")
+    tab.click("Save and see my methods")
+    expect ann.send(Server.answers.questions()).ticked == [copy portal.see, copy portal.speak]
+
+    tab.click("My answers")
+    expect tab.is_checked("See") and not tab.is_checked("Hear")
+    tab.click("See")
+    tab.click("Save and see my methods")
+    expect ann.send(Server.answers.questions()).ticked == [copy portal.speak]
+
+    tab.click("My answers")
+    tab.click("Delete my answers")
+    tab.click("Delete")
+    expect ann.send(Server.answers.questions()).unasked.size == 3
+  })
+}
+
+test "ticking nothing is an answer too" with test_tabs {
+  play(() => {
+    (_, ann) = (open_portal(), joined("ann"))
+    ann.open_tab("/answers").click("Save and see my methods")
+    asked = ann.send(Server.answers.questions())
+    expect asked.ticked.is_empty() and asked.unasked.is_empty()
+  })
+}
+
+test "an ability that the form didn't show stays unanswered, and is marked as new" with test_tabs {
+  play(() => {
+    (portal, ann) = (open_portal(), joined("ann"))
+    shown = ann.send(Server.answers.questions()).unasked
+    remember = portal.team.send(Server.abilities.add(:thinking, "Remember", ""))
+    _ = ann.send(Server.answers.save(shown, Edit.of(List<Text>(), [copy portal.see])))
+    expect ann.send(Server.answers.questions()).unasked == [remember]
+    expect ann.open_tab("/answers").texts(css(".choice"))
+      == ["See", "Hear", "Speak", "Remember New"]
+  })
+}
+
+test "a form that's out of date doesn't put back a tick that was taken off elsewhere" {
+  play(() => {
+    portal = open_portal()
+    ann = joined_who_can("ann", ["See"])
+    answer(ann, [])
+    both: List<Text> = [portal.see, portal.hear]
+    late = Server.answers.save(both, Edit.of(both[..1].map(id => id), both))
+    expect ann.send(late) fails e and e.code == "changed_elsewhere"
+  })
+}
+
+test "the team and visitors have no answers" {
+  play(() => {
+    expect answer(open_portal().team, ["See"]) fails e and e.kind is :forbidden
+    expect answer(anonymous(), ["See"]) fails e and e.kind is :signed_out
+  })
+}
