@@ -55,3 +55,8 @@ dialog.roomy { width: 44rem }
 .choice small { display: block; font-weight: 400 }
 .choice .badge { margin-inline-start: auto }
 .privacy { display: flex; gap: 0.5rem; align-items: center; font-weight: 500 }
+
+/* A participant's plan */
+.headline h1 { font-size: clamp(1.625rem, 4vw, 2.125rem); line-height: 1.2 }
+.headline p { margin-top: 0.5rem; font-size: 1.125rem }
+.ruled-out p { margin: 0.25rem 0 0 }

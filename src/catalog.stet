@@ -11,3 +11,10 @@ pub fn method(db: State, id: Str, saved: SavedMethod) -> Method {
   steps = saved.step_ids.map(step_id => db.steps.get(step_id) else panic("a method's steps exist"))
   Method { id, name: saved.name, summary: saved.summary, steps }
 }
+
+pub fn offered(db: State) -> List<Method> {
+  db.methods.all()
+    .to_list()
+    .filter(((_, saved)) => saved.is_offered)
+    .map(((id, saved)) => method(db, id, saved))
+}

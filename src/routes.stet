@@ -7,6 +7,7 @@ import ./account_mail
 import ./answers
 import ./methods
 import ./people
+import ./plan
 import ./reset
 import ./state { database }
 import ./steps
@@ -25,6 +26,7 @@ pub fn add(edit router: backend.Router) {
   answers.add_routes(edit router)
   methods.add_routes(edit router)
   people.add_routes(edit router)
+  plan.add_routes(edit router)
   reset.add_routes(edit router)
   steps.add_routes(edit router)
   backend.add_sign_out(edit router, database)

@@ -5,10 +5,10 @@ import ./layout { Layout, PlainPage }
 import ./abilities_screen
 import ./account_screen
 import ./answers_screen
-import ./home_screen
 import ./method_editor
 import ./methods_screen
 import ./people_screen
+import ./plan_screen
 import ./reset_screens
 import ./steps_screen
 import ./welcome { Welcome }

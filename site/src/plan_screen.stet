@@ -1,0 +1,75 @@
+// A participant's first screen, with the methods that suit them.
+import router
+import ../../src/assessment { Assessment }
+import ../../src/catalog { Method }
+import ../../src/plan { Plan }
+import ./layout { Shell }
+import ./ruled_out { RuledOutList }
+
+view PlanScreen() at "/" in Shell {
+  live mine = await Server.plan.mine()
+
+  task send_team_on {
+    run while @mine is none
+
+    router.replace("/methods")
+  }
+
+  if @mine is some(mine) { <MyPlan mine={mine}/> }
+}
+
+view MyPlan(mine: Plan) {
+  live found = mine.assessment
+
+  <title>"My plan"</title>
+  <Headline found={@found}/>
+  for method in @found.suggested { <Suggestion method={method}/> }
+  if @found.answered_count > 0 and not @found.ruled_out.is_empty() {
+    <section>
+      <h2>"Methods that we haven't suggested"</h2>
+      <RuledOutList methods={@found.ruled_out}/>
+    </section>
+  }
+}
+
+view Headline(found: Assessment) {
+  live count = found.suggested.size
+  live is_new = found.answered_count == 0 and found.unasked_count > 0
+
+  <hgroup class="headline" aria-live="polite">
+    if found.standing is :ready {
+      <h1>"{@count.with_noun("method suits", "methods suit")} you"</h1>
+      <p>"You've told us that you can do every step. Try one, and then tell us how it went."</p>
+    } else if @is_new {
+      <h1>"Let's find a way to sign in that works for you"</h1>
+      <p>"Tick what you can do, and we'll show you only the methods that you can use."</p>
+    } else if found.standing is :unanswered {
+      <h1>"We need to ask you a little more"</h1>
+      <p>"A method may suit you, but it has a step that we haven't asked you about."</p>
+    } else {
+      <h1>"No method suits you yet"</h1>
+      <p>
+        "That's ours to fix. The team can see this, and a new method will appear here if it suits you."
+      </p>
+    }
+  </hgroup>
+  if @is_new {
+    <div><a class="button primary" href="/answers">"Tick what you can do"</a></div>
+  } else if found.unasked_count > 0 {
+    <p class="alert">
+      <a href="/answers">
+        "Answer {found.unasked_count.with_noun("new question", "new questions")}"
+      </a>
+    </p>
+  }
+}
+
+view Suggestion(method: Method) {
+  <article class="card stack method" aria-label={method.name}>
+    <h2>{method.name}</h2>
+    if not method.summary.is_blank() { <p class="muted">{method.summary}</p> }
+    <ol class="steps">
+      for step in method.steps { <li>{step.text}</li> }
+    </ol>
+  </article>
+}
