@@ -60,3 +60,4 @@ dialog.roomy { width: 44rem }
 .headline h1 { font-size: clamp(1.625rem, 4vw, 2.125rem); line-height: 1.2 }
 .headline p { margin-top: 0.5rem; font-size: 1.125rem }
 .ruled-out p { margin: 0.25rem 0 0 }
+.method.chosen { border-color: var(--success-mark); box-shadow: 0 0 0 1px var(--success-mark) }

@@ -1,17 +1,26 @@
 // Which methods suit one person, and what rules out the rest.
+import time
 import ./catalog { Method }
 import ./matching { Standing, can_do }
-import ./state { Ability, Profile, Step }
+import ./state { Ability, Profile, Setback, Step }
 
 // A step that rules a method out. `lacking` and `unasked` have the wordings of its demands.
-pub data Obstacle { step_text: Text, lacking: List<Text>, unasked: List<Text> }
+pub data Obstacle { step_text: Text, lacking: List<Text>, unasked: List<Text>, got_stuck: Bool }
 
 pub data RuledOut { key id: Text, name: Text, obstacles: List<Obstacle> }
 
+pub data Move { method_id: Text, method_name: Text, day: time.Date }
+
+pub data StuckStep { key id: Text, text: Text, note: Text, has_changed: Bool }
+
+// `has_lost_method` says that they reported success with a method that's no longer a way in.
 pub data Assessment {
   standing: Standing,
+  move: Move?,
+  has_lost_method: Bool,
   suggested: List<Method>,
   ruled_out: List<RuledOut>,
+  stuck_steps: List<StuckStep>,
   answered_count: Int,
   unasked_count: Int,
 }
@@ -27,13 +36,29 @@ pub fn assess(profile: Profile, offered: [Method], abilities: [Ability]) -> Asse
 
   unsuitable = offered.filter(method => not matching.suits(profile, method))
   answered_count = abilities.count(ability => profile.answers.has(ability.id))
+  move = move_of(profile, offered)
   Assessment {
     standing: matching.standing(profile, offered),
+    move,
+    has_lost_method: move is none and profile.success is not none,
     suggested: matching.suggestions(profile, offered),
     ruled_out: unsuitable.map(method => rule_out(profile, method, abilities)),
+    stuck_steps: profile.setbacks.filter_map(setback => stuck_step(setback, offered)),
     answered_count,
     unasked_count: abilities.size - answered_count,
   }
+}
+
+fn move_of(profile: Profile, offered: [Method]) -> Move? {
+  method = try matching.moved_to(profile, offered)
+  Move { method_id: method.id, method_name: method.name, day: (try profile.success).day }
+}
+
+// This is none once no method on offer has the step.
+fn stuck_step(setback: Setback, offered: [Method]) -> StuckStep? {
+  steps = offered.flat_map(method => method.steps)
+  step = try steps.first_where(it => it.id == setback.step.id)
+  StuckStep { id: step.id, text: step.text, note: setback.note, has_changed: step != setback.step }
 }
 
 fn rule_out(profile: Profile, method: Method, abilities: [Ability]) -> RuledOut {
@@ -46,6 +71,7 @@ fn obstacle(profile: Profile, step: Step, abilities: [Ability]) -> Obstacle {
   demanded = abilities.filter(ability => step.demands.has(ability.id))
   Obstacle {
     step_text: step.text,
+    got_stuck: matching.got_stuck_on(profile, step),
     lacking: demanded.filter(it => profile.answers.get(it.id) == false).map(it => Text(it.wording)),
     unasked: demanded.filter(it => not profile.answers.has(it.id)).map(it => Text(it.wording)),
   }

@@ -5,23 +5,29 @@ import ./state { Profile, Step }
 // The claims use these two definitions, and the code doesn't, so one slip can't change both.
 // Neither is true of a step if the person hasn't been asked about what it demands.
 pub spec fn can_do(profile: Profile, step: Step) -> Bool {
-  every id in step.demands { profile.answers.get(id) == true }
+  (every id in step.demands { profile.answers.get(id) == true })
+    and (every setback in profile.setbacks { setback.step.id != step.id })
 }
 
 pub spec fn cannot_do(profile: Profile, step: Step) -> Bool {
-  any id in step.demands { profile.answers.get(id) == false }
+  (any id in step.demands { profile.answers.get(id) == false })
+    or (any setback in profile.setbacks { setback.step.id == step.id })
+}
+
+pub fn got_stuck_on(profile: Profile, step: Step) -> Bool {
+  profile.setbacks.any(setback => setback.step.id == step.id)
 }
 
 pub fn is_able(profile: Profile, step: Step) -> Bool {
   claim result == can_do(profile, step)
 
-  step.demands.all(id => profile.answers.get(id) else false)
+  step.demands.all(id => profile.answers.get(id) else false) and not got_stuck_on(profile, step)
 }
 
 pub fn is_blocked(profile: Profile, step: Step) -> Bool {
   claim result == cannot_do(profile, step)
 
-  step.demands.any(id => not (profile.answers.get(id) else true))
+  step.demands.any(id => not (profile.answers.get(id) else true)) or got_stuck_on(profile, step)
 }
 
 pub fn suits(profile: Profile, method: Method) -> Bool {
@@ -46,18 +52,41 @@ pub fn suggestions(profile: Profile, methods: [Method]) -> List<Method> {
   methods.filter(method => suits(profile, method))
 }
 
+// Returns the method that they've reported success with, as long as it's still a way in for them.
+pub fn moved_to(profile: Profile, offered: [Method]) -> Method? {
+  claim if result is some(method) {
+    profile.success?.method_id == method.id
+      and offered.has(method)
+      and (every step in method.steps { can_do(profile, step) })
+  }
+
+  claim if result is none {
+    every method in offered {
+      profile.success?.method_id != method.id or not suits(profile, method)
+    }
+  }
+
+  success = try profile.success
+  offered.first_where(method => method.id == success.method_id and suits(profile, method))
+}
+
 // `unanswered` is for someone whose missing answers might yet open a method.
 pub table Standing | label: Str {
+  moved            | "Moved"
   ready            | "Has a method"
   unanswered       | "Yet to answer"
   stuck            | "No method"
 }
 
 pub fn standing(profile: Profile, offered: [Method]) -> Standing {
+  // Nobody is marked as moved until they report success.
+  claim if result == :moved { profile.success is not none }
+  claim (result == :moved) == (moved_to(profile, offered) is not none)
   claim (result == :stuck) == (every method in offered {
     any step in method.steps { cannot_do(profile, step) }
   })
 
+  if moved_to(profile, offered) is not none { return :moved }
   if offered.any(method => suits(profile, method)) { return :ready }
   is_stuck = offered.all(method => method.steps.any(step => is_blocked(profile, step)))
   if is_stuck { :stuck } else { :unanswered }

@@ -8,6 +8,7 @@ import ./answers
 import ./methods
 import ./people
 import ./plan
+import ./reports
 import ./reset
 import ./state { database }
 import ./steps
@@ -27,6 +28,7 @@ pub fn add(edit router: backend.Router) {
   methods.add_routes(edit router)
   people.add_routes(edit router)
   plan.add_routes(edit router)
+  reports.add_routes(edit router)
   reset.add_routes(edit router)
   steps.add_routes(edit router)
   backend.add_sign_out(edit router, database)

@@ -1,6 +1,7 @@
 // What the server saves, and the rules that it follows. Rows are held in memory, and each change is
 // synced to a log on disk before the reply is sent.
 import json { Json }
+import time
 import server/members
 import server/private_rows { Private }
 import server/saved_state
@@ -38,9 +39,20 @@ pub Step is Json  // Whoever is shown a step may see all of it.
 pub data SavedMethod { name: Title, summary: Note, step_ids: List<Text>, is_offered: Bool = false }
   where not is_offered or not step_ids.is_empty()
 
+// A participant's report that a method worked.
+pub data Success { method_id: Text, day: time.Date }
+
+// A participant's report that they got stuck. It keeps the step as it was then, so that they can be
+// told when it has changed.
+pub data Setback { step: Step, note: Note }
+
 // All that one participant has told the team. `answers` says whether they have each ability that
 // they've been asked about, by its id.
-pub data Profile { answers: Map<Text, Bool> = Map() }
+pub data Profile {
+  answers: Map<Text, Bool> = Map(),
+  setbacks: List<Setback> = [],
+  success: Success? = none,
+}
 
 pub type State {
   pub names: store.Table<Text, UserName> = store.Table(),             // by account id

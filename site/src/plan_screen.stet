@@ -1,9 +1,10 @@
 // A participant's first screen, with the methods that suit them.
+import locale
 import router
 import ../../src/assessment { Assessment }
-import ../../src/catalog { Method }
 import ../../src/plan { Plan }
 import ./layout { Shell }
+import ./reporting { MovedTo, StuckSteps, Suggestion }
 import ./ruled_out { RuledOutList }
 
 view PlanScreen() at "/" in Shell {
@@ -23,8 +24,20 @@ view MyPlan(mine: Plan) {
 
   <title>"My plan"</title>
   <Headline found={@found}/>
-  for method in @found.suggested { <Suggestion method={method}/> }
-  if @found.answered_count > 0 and not @found.ruled_out.is_empty() {
+  if @found.has_lost_method {
+    <p class="alert warning">
+      "The method that worked for you has been withdrawn, or may no longer suit you, so we don't count you as moved."
+    </p>
+  }
+  for method in @found.suggested {
+    if @found.move is none {
+      <Suggestion method={method}/>
+    } else if @found.move?.method_id == method.id {
+      <MovedTo method={method}/>
+    }
+  }
+  if not @found.stuck_steps.is_empty() { <StuckSteps steps={@found.stuck_steps}/> }
+  if @found.move is none and @found.answered_count > 0 and not @found.ruled_out.is_empty() {
     <section>
       <h2>"Methods that we haven't suggested"</h2>
       <RuledOutList methods={@found.ruled_out}/>
@@ -37,7 +50,12 @@ view Headline(found: Assessment) {
   live is_new = found.answered_count == 0 and found.unasked_count > 0
 
   <hgroup class="headline" aria-live="polite">
-    if found.standing is :ready {
+    if found.move is some(move) {
+      <h1>"You've moved to “{move.method_name}”"</h1>
+      <p>
+        "You told us on {locale.date(move.day, :long)} that it works. There's nothing more to do."
+      </p>
+    } else if found.standing is :ready {
       <h1>"{@count.with_noun("method suits", "methods suit")} you"</h1>
       <p>"You've told us that you can do every step. Try one, and then tell us how it went."</p>
     } else if @is_new {
@@ -62,14 +80,4 @@ view Headline(found: Assessment) {
       </a>
     </p>
   }
-}
-
-view Suggestion(method: Method) {
-  <article class="card stack method" aria-label={method.name}>
-    <h2>{method.name}</h2>
-    if not method.summary.is_blank() { <p class="muted">{method.summary}</p> }
-    <ol class="steps">
-      for step in method.steps { <li>{step.text}</li> }
-    </ol>
-  </article>
 }

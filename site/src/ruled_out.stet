@@ -17,6 +17,7 @@ pub view RuledOutList(methods: List<RuledOut>) {
 }
 
 fn reason(obstacle: Obstacle) -> Text {
+  if obstacle.got_stuck { return "Tried, and got stuck here." }
   if obstacle.lacking.is_empty() { return "Not answered yet: {obstacle.unasked.join("; ")}." }
   "Not ticked: {obstacle.lacking.join("; ")}."
 }

@@ -1,0 +1,67 @@
+// What a participant reports after trying a method. No export here names a person, so each can only
+// report for themselves.
+import calls { Seen }
+import time
+import server/backend { Now, User }
+import ./access
+import ./catalog { Method }
+import ./matching
+import ./state { Note, Profile, Setback, State, Success }
+
+// allow(mass-assignment): what was seen is only compared.
+export mutation worked(user: User, now: Now, edit db: State, seen: Seen<Method>) {
+  var profile = access.own_profile(db, user)
+  method = tried_method(db, profile, seen)
+  profile.success = Success { method_id: method.id, day: time.date(now) }
+  access.save_own_profile(edit db, user, profile)
+}
+
+export mutation stopped_working(user: User, edit db: State) {
+  profile = access.own_profile(db, user)
+  access.save_own_profile(edit db, user, Profile { ..profile, success: none })
+}
+
+// allow(mass-assignment): what was seen is only compared.
+export mutation got_stuck(
+  user: User,
+  edit db: State,
+  seen: Seen<Method>,
+  step_id: Text,
+  note: Note,
+) {
+  var profile = access.own_profile(db, user)
+  step = tried_method(db, profile, seen).steps.first_where(it => it.id == step_id)
+    else fail calls.invalid("Choose one of this method's steps.", field: "step_id")
+
+  // Otherwise, choosing to try the step again would mark them as moved before they had.
+  if profile.success is some(success) and has_step(db, success.method_id, step_id) {
+    profile.success = none
+  }
+
+  profile.setbacks.push(Setback { step, note })
+  access.save_own_profile(edit db, user, profile)
+}
+
+export mutation try_again(user: User, edit db: State, step_id: Text) {
+  var profile = access.own_profile(db, user)
+  profile.setbacks.retain(setback => setback.step.id != step_id)
+  access.save_own_profile(edit db, user, profile)
+}
+
+// A report is about the steps that the person followed, so it's refused if those have changed.
+fn tried_method(db: State, profile: Profile, seen: Seen<Method>) -> Method {
+  method = catalog.offered(db).first_where(it => it.id == seen.value.id)
+    else fail calls.not_found("That method is no longer on offer.")
+  seen.check_unchanged(method)
+  if not matching.suits(profile, method) {
+    fail calls.invalid(
+      "That method isn't suggested for you. If you can use it, change your answers."
+    )
+  }
+
+  method
+}
+
+fn has_step(db: State, method_id: Str, step_id: Str) -> Bool {
+  db.methods.get(method_id) is some(method) and method.step_ids.has(step_id)
+}

@@ -1,0 +1,130 @@
+import calls { Edit }
+import test_tabs { css }
+import server/scenarios { TestClient, becomes_true, kill, start, wait }
+import ./main { play }
+import ./matching { Standing }
+import ./methods { add_method, seen_method, set_on_offer }
+import ./plan { headline, suggested }
+import ./portal { Portal, answer, joined_who_can, open_portal }
+import ./steps { StepDetails }
+
+with scenarios
+
+pub fn standing_of(person: TestClient) -> Standing {
+  (person.send(Server.plan.mine()) else panic("they aren't a participant")).assessment.standing
+}
+
+pub fn report_success(portal: Portal, person: TestClient, method_id: Str) {
+  person.send(Server.reports.worked(seen_method(portal.team, method_id)))
+}
+
+pub fn report_setback(portal: Portal, person: TestClient, method_id: Str, step_id: Str) {
+  person.send(Server.reports.got_stuck(seen_method(portal.team, method_id), step_id, "It froze"))
+}
+
+fn reword_code_step(portal: Portal) {
+  was = StepDetails { text: "Type the code", demands: [] }
+  now = StepDetails { ..was, text: "Paste the code" }
+  _ = portal.team.send(Server.steps.update(portal.code_step, Edit.of(was, now)))
+}
+
+test "a participant moves by saying that a method worked, and can take that back" with test_tabs {
+  play(() => {
+    _ = open_portal()
+    ann = joined_who_can("ann", ["See"])
+    tab = ann.open_tab("/")
+    tab.click("It worked: Email link")
+    tab.click("Not yet")
+    expect standing_of(ann) == :ready
+
+    tab.click("It worked: Email link")
+    tab.click("Yes, I got in")
+    expect headline(tab) == "You've moved to “Email link”" and suggested(tab) == ["Email link"]
+    expect tab.screen().contains("You told us on March 1, 2027")
+    kill()
+    start([])
+    expect standing_of(ann) == :moved
+
+    tab.click("It no longer works for me")
+    expect becomes_true(30s, () => headline(tab) == "2 methods suit you")
+  })
+}
+
+test "a step that someone got stuck on rules out every method that has it" with test_tabs {
+  play(() => {
+    portal = open_portal()
+    tab = joined_who_can("ann", ["See", "Hear", "Speak"]).open_tab("/")
+    tab.click("I got stuck: Phone call")
+    tab.click(css(".choice", text: "Type the code"))
+    tab.type("What happened? (optional)", "Too long")
+    tab.click("Tell the team")
+    expect suggested(tab) == ["Email link"]
+    expect tab.texts(css(".ruled-out strong")) == ["Phone call", "Text message"]
+    expect tab.texts(css(".stuck-steps li")) == ["Type the code Too long Try again"]
+
+    reword_code_step(portal)
+    expect becomes_true(5s, () => tab.is_visible("Changed since you tried it"))
+    wait(1s)
+    tab.click("Try again: Paste the code")
+    expect headline(tab) == "3 methods suit you"
+  })
+}
+
+test "nobody reports on a draft, or a method that isn't theirs or has changed" {
+  play(() => {
+    portal = open_portal()
+    ann = joined_who_can("ann", ["See"])
+    draft = add_method(portal.team, "Letter", [portal.code_step])
+    expect report_success(portal, ann, draft) fails e and e.kind is :not_found
+    expect report_success(portal, ann, portal.phone_call) fails e
+      and e.message.contains("isn't suggested for you")
+    expect report_setback(portal, ann, portal.email_link, portal.code_step) fails e
+      and e.message == "Choose one of this method's steps."
+    expect report_success(portal, portal.team, portal.email_link) fails e and e.kind is :forbidden
+
+    seen = seen_method(portal.team, portal.text_message)
+    reword_code_step(portal)
+    expect ann.send(Server.reports.worked(seen)) fails e and e.code == "changed_elsewhere"
+    expect standing_of(ann) == :ready
+  })
+}
+
+test "someone isn't counted as moved while their method is no way in for them" with test_tabs {
+  play(() => {
+    portal = open_portal()
+    ann = joined_who_can("ann", ["See"])
+    report_success(portal, ann, portal.email_link)
+    set_on_offer(portal.team, portal.email_link, false)
+    expect standing_of(ann) == :ready
+    expect ann.open_tab("/").screen().contains("so we don't count you as moved")
+    set_on_offer(portal.team, portal.email_link, true)
+    expect standing_of(ann) == :moved
+    answer(ann, [])
+    expect standing_of(ann) == :stuck
+  })
+}
+
+test "trying a step again doesn't bring back a success that it undid" {
+  play(() => {
+    portal = open_portal()
+    ann = joined_who_can("ann", ["See"])
+    report_success(portal, ann, portal.email_link)
+    report_setback(portal, ann, portal.text_message, portal.puzzle_step)
+    expect standing_of(ann) == :stuck
+    ann.send(Server.reports.try_again(portal.puzzle_step))
+    expect standing_of(ann) == :ready
+  })
+}
+
+test "a setback is saved once, whatever the network does" with test_tabs {
+  play(() => {
+    _ = open_portal()
+    tab = joined_who_can("ann", ["See"]).open_tab("/")
+    tab.click("I got stuck: Email link")
+    tab.click(css(".choice", text: "Solve the puzzle"))
+    tab.set_network(each(:lost_request(1), :lost_reply(1), :repeat(5s)))
+    tab.click("Tell the team")
+    wait(45s)
+    expect tab.count(css(".stuck-steps li")) == 1 and not tab.is_visible("Tell the team")
+  })
+}
