@@ -61,3 +61,24 @@ dialog.roomy { width: 44rem }
 .headline p { margin-top: 0.5rem; font-size: 1.125rem }
 .ruled-out p { margin: 0.25rem 0 0 }
 .method.chosen { border-color: var(--success-mark); box-shadow: 0 0 0 1px var(--success-mark) }
+
+/* Bars, and the keys to their colors. Each figure is also given in words. */
+.bar { display: flex; height: 0.75rem; overflow: hidden; border-radius: 0.375rem; background: var(--secondary) }
+.bar > span { background: var(--tone); forced-color-adjust: none; print-color-adjust: exact }
+.key { display: flex; flex-wrap: wrap; gap: 0.25rem 1rem; color: var(--muted-foreground) }
+.key > *::before { content: ""; display: inline-block; width: 0.625rem; height: 0.625rem; margin-inline-end: 0.375rem; border-radius: 2px; background: var(--tone); forced-color-adjust: none }
+.stuck { --tone: var(--destructive) }
+.blocked { --tone: var(--warning-mark) }
+
+/* Barriers */
+.barriers { display: grid; gap: 1.25rem; margin: 0; padding: 0; list-style: none }
+.barriers > li { margin: 0 }
+.barrier { display: grid; grid-template-columns: 2rem 1fr auto; gap: 0.375rem 0.75rem; align-items: baseline }
+.barrier > .rank { color: var(--muted-foreground); font-size: 1.375rem; font-weight: 700; line-height: 1 }
+.barrier > .count { white-space: nowrap }
+.barrier > :is(.bar, .key) { grid-column: 2 / -1 }
+.barriers :is(.facts, footer) { margin-inline-start: 2.75rem }
+.facts { display: grid; grid-template-columns: max-content 1fr; gap: 0.25rem 1rem; margin: 0 }
+.facts > dt { grid-column: 1; color: var(--muted-foreground); font-weight: 400 }
+.facts > dd { grid-column: 2; margin: 0 }
+.payoff { color: var(--success); font-weight: 600 }

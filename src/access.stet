@@ -1,7 +1,7 @@
 // Who may see a participant's profile. The other exports that are for the team take a `Staff`,
 // which the server only supplies to them.
 import calls
-import server/backend { User }
+import server/backend { Staff, User }
 import server/private_rows { Private }
 import ./roles { Role }
 import ./state { Profile, State }
@@ -22,6 +22,12 @@ pub fn own_profile(db: State, user: User) -> Profile {
   check_participant(user)
   stored = db.profiles.get(user.id) else return Profile {}
   stored.read(private_rows.read_as(user.id)) else panic("a profile is saved under its owner")
+}
+
+// Taking a `Staff` means that only one of the team's exports can call this.
+pub fn profile_for_team(db: State, _: Staff, person_id: Str) -> Profile {
+  stored = db.profiles.get(person_id) else return Profile {}
+  stored.read(private_rows.read_as(person_id)) else panic("a profile is saved under its owner")
 }
 
 pub fn save_own_profile(edit db: State, user: User, take profile: Profile) {

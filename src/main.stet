@@ -18,7 +18,7 @@ import ./routes
 import ./state { database }
 
 // Nothing else can look inside what a participant has told the team.
-claim never uses private_rows.read_as except [access.own_profile]
+claim never uses private_rows.read_as except [access.own_profile, access.profile_for_team]
 
 fn main() {
   system.private_file_modes()  // so that this machine's other users can't read what it saves

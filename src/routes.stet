@@ -5,6 +5,7 @@ import ./abilities
 import ./account
 import ./account_mail
 import ./answers
+import ./barriers
 import ./methods
 import ./people
 import ./plan
@@ -25,6 +26,7 @@ pub fn add(edit router: backend.Router) {
   abilities.add_routes(edit router)
   account.add_routes(edit router)
   answers.add_routes(edit router)
+  barriers.add_routes(edit router)
   methods.add_routes(edit router)
   people.add_routes(edit router)
   plan.add_routes(edit router)

@@ -5,6 +5,7 @@ import ./layout { Layout, PlainPage }
 import ./abilities_screen
 import ./account_screen
 import ./answers_screen
+import ./barriers_screen
 import ./method_editor
 import ./methods_screen
 import ./people_screen

@@ -1,0 +1,102 @@
+// The steps that block the most people.
+import ../../src/abilities
+import ../../src/barriers { Barrier }
+import ../../src/state { Ability }
+import ./layout { Empty, Shell }
+import ./step_views { EditStepDialog }
+
+view BarriersScreen() at "/barriers" in Shell {
+  live found = await Server.barriers.list()
+  live known = await Server.abilities.list()
+
+  <title>"Barriers"</title>
+  <hgroup>
+    <h1>"Barriers"</h1>
+    <p>
+      "The steps of the methods on offer, by how many people they block. Each person counts once per step."
+    </p>
+  </hgroup>
+  if @found.ranked.is_empty() { <NoBarriers/> }
+  <ol class="barriers">
+    for barrier in @found.ranked key barrier.tally.step.id {
+      <li class="card stack">
+        <BarrierBar barrier={barrier} total={@found.participant_count}/>
+        <BarrierDetails barrier={barrier} known={@known}/>
+      </li>
+    }
+  </ol>
+  if not @found.clear_steps.is_empty() {
+    <section>
+      <h2>"Steps that block nobody so far"</h2>
+      <ul class="demands clear-steps">
+        for text in @found.clear_steps { <li class="badge success">{text}</li> }
+      </ul>
+    </section>
+  }
+}
+
+pub view NoBarriers() {
+  <Empty title="No barriers found">
+    "They appear here as participants answer and try the methods."
+  </Empty>
+}
+
+// The whole bar is all the participants.
+pub view BarrierBar(barrier: Barrier, total: Int) {
+  live tally = barrier.tally
+
+  <div class="barrier">
+    <span class="rank"><span class="sr-only">"Rank "</span>"{barrier.rank}"</span>
+    <strong>{@tally.step.text}</strong>
+    <span class="count">"Blocks " <b>"{@tally.blocked}"</b> " of {total}"</span>
+    <div class="bar" aria-hidden="true">
+      <span class="stuck" style.width="{percent(@tally.stuck, total)}%"></span>
+      <span class="blocked" style.width="{percent(@tally.blocked - @tally.stuck, total)}%"></span>
+    </div>
+    <small class="key">
+      <span class="stuck">"{@tally.stuck} with no method"</span>
+      <span class="blocked">"{(@tally.blocked - @tally.stuck).with_noun("other", "others")}"</span>
+    </small>
+  </div>
+}
+
+pub fn percent(part: Int, whole: Int) -> F64 {
+  if whole == 0 { 0.0 } else { 100.0 * F64(part) / F64(whole) }
+}
+
+view BarrierDetails(barrier: Barrier, known: List<Ability>) {
+  live step = barrier.tally.step
+  live freed = barrier.tally.would_free
+  var is_editing = false
+
+  <dl class="facts">
+    <dt>"Used in"</dt>
+    <dd>{barrier.method_names.join(", ")}</dd>
+    if not barrier.causes.is_empty() {
+      <dt>"People can't"</dt>
+      <dd>{barrier.causes.map(cause => "{cause.wording} ({cause.count})").join(", ")}</dd>
+    }
+    if not barrier.stories.is_empty() {
+      <dt>"Got stuck"</dt>
+      for story in barrier.stories {
+        <dd>
+          {story.name}
+          if not story.note.is_blank() { ": “{story.note}”" }
+        </dd>
+      }
+    }
+  </dl>
+  <footer class="row">
+    if @freed > 0 {
+      <p class="payoff">
+        "Mending just this gives {@freed.with_noun("more person", "more people")} a way in."
+      </p>
+    }
+    <button class="small end" aria-label="Edit {@step.text}" on.click={@is_editing = true}>
+      "Edit step"
+    </button>
+  </footer>
+  if @is_editing {
+    <EditStepDialog step={@step} known={known} on.close={@is_editing = false}/>
+  }
+}

@@ -1,0 +1,87 @@
+import test_tabs { css }
+import server/scenarios { becomes_true }
+import ./account { joined }
+import ./main { play }
+import ./methods { add_method, add_step, set_on_offer }
+import ./people { invited }
+import ./portal { answer, joined_who_can, open_portal }
+import ./reports { report_setback }
+
+with scenarios
+
+test "each blocked person counts once per step, whatever their reasons" with test_tabs {
+  play(() => {
+    portal = open_portal()
+    _ = joined_who_can("ann", [])  // She lacks both of the call's demands.
+    _ = joined_who_can("bo", ["See", "Hear"])
+    _ = joined("cy")  // She hasn't answered, so nothing is known to block her.
+
+    // Di gets stuck on the puzzle, which two methods have, and then unticks its demand as well.
+    di = joined_who_can("di", ["See", "Hear"])
+    report_setback(portal, di, portal.email_link, portal.puzzle_step)
+    answer(di, ["Hear"])
+
+    tab = portal.team.open_tab("/barriers")
+    expect tab.texts(css(".barrier strong")) == ["Answer a call", "Solve the puzzle"]
+    expect tab.texts(css(".barrier .count")) == ["Blocks 3 of 4", "Blocks 2 of 4"]
+    expect tab.texts(css(".key span"))
+      == ["2 with no method", "1 other", "2 with no method", "0 others"]
+    expect tab.attribute(css("li:first-child .bar .stuck"), "style") == "width: 50%;"
+    expect tab.attribute(css("li:first-child .bar .blocked"), "style") == "width: 25%;"
+    expect tab.texts(css(".facts dd")) == [
+      "Phone call",
+      "Speak (3), Hear (1)",
+      "Text message, Email link",
+      "See (2)",
+      "di: “It froze”",
+    ]
+    expect tab.texts(css(".clear-steps li")) == ["Type the code"]
+  })
+}
+
+test "ties share a rank, and the step that would free more people comes first" with test_tabs {
+  play(() => {
+    portal = open_portal()
+    set_on_offer(portal.team, portal.email_link, false)
+    ann = joined_who_can("ann", ["Hear", "Speak"])
+    report_setback(portal, ann, portal.phone_call, portal.code_step)
+    _ = joined_who_can("bo", ["See"])
+
+    // Ann is blocked by the puzzle too, but mending only that wouldn't get her in.
+    tab = portal.team.open_tab("/barriers")
+    expect tab.texts(css(".barrier strong"))
+      == ["Type the code", "Solve the puzzle", "Answer a call"]
+    expect tab.texts(css(".rank")) == ["Rank 1", "Rank 1", "Rank 1"]
+    expect tab.texts(css(".payoff")) == ["Mending just this gives 1 more person a way in."]
+
+    _ = joined_who_can("cy", [])
+    expect becomes_true(5s, () => tab.texts(css(".rank")) == ["Rank 1", "Rank 1", "Rank 3"])
+  })
+}
+
+test "a step that's mended stops being a barrier" with test_tabs {
+  play(() => {
+    portal = open_portal()
+    _ = joined_who_can("ann", ["Hear", "Speak"])
+    tab = portal.team.open_tab("/barriers")
+    tab.click("Edit Solve the puzzle")
+    tab.click("See")
+    tab.click("Save step")
+    expect tab.is_visible("No barriers found") and tab.count(css(".clear-steps li")) == 3
+  })
+}
+
+test "drafts, and people who have left or joined the team, aren't counted" {
+  play(() => {
+    portal = open_portal()
+    _ = add_method(portal.team, "Letter", [add_step(portal.team, "Read a letter", [portal.see])])
+    ((ann, ann_id), (bo, bo_id), (cy, _)) = (invited("ann"), invited("bo"), invited("cy"))
+    for person in [ann, bo, cy] { answer(person, ["Hear", "Speak"]) }
+    portal.team.send(Server.people.set_disabled(ann_id, true))
+    portal.team.send(Server.people.set_role(bo_id, :staff))
+
+    found = portal.team.send(Server.barriers.list())
+    expect found.participant_count == 1
+    expect found.ranked.map(it => it.tally.blocked) == [1]
+  })
+}
