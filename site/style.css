@@ -82,3 +82,10 @@ dialog.roomy { width: 44rem }
 .facts > dt { grid-column: 1; color: var(--muted-foreground); font-weight: 400 }
 .facts > dd { grid-column: 2; margin: 0 }
 .payoff { color: var(--success); font-weight: 600 }
+
+/* How long a participant has */
+.deadline { display: flex; flex-wrap: wrap; gap: 0.75rem 1rem; align-items: center; padding: 1rem 1.25rem; border-radius: var(--radius); background: var(--selected) }
+.deadline.passed { background: var(--warning-soft) }
+.deadline > svg { width: 1.75rem; height: 1.75rem }
+.deadline > div { flex: 1 1 14rem }
+.deadline p { margin: 0 }

@@ -11,6 +11,7 @@ import ./people
 import ./plan
 import ./reports
 import ./reset
+import ./retirement
 import ./state { database }
 import ./steps
 
@@ -32,6 +33,7 @@ pub fn add(edit router: backend.Router) {
   plan.add_routes(edit router)
   reports.add_routes(edit router)
   reset.add_routes(edit router)
+  retirement.add_routes(edit router)
   steps.add_routes(edit router)
   backend.add_sign_out(edit router, database)
   router.background(() => account_mail.send_codes(database))

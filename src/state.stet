@@ -54,12 +54,17 @@ pub data Profile {
   success: Success? = none,
 }
 
+// The old method works through the whole of the cutoff day.
+pub data Retirement { old_method: Title, cutoff: time.Date }
+
 pub type State {
+  pub retirement: Retirement? = none,
   pub names: store.Table<Text, UserName> = store.Table(),             // by account id
   pub abilities: store.Table<Text, Ability> = store.Table(),          // by id
   pub steps: store.Table<Text, Step> = store.Table(),                 // by id
   pub methods: store.Table<Text, SavedMethod> = store.Table(),        // by id
   pub profiles: store.Table<Text, Private<Profile>> = store.Table(),  // by account id
+  pub extensions: store.Table<Text, time.Date> = store.Table(),       // last days, by account id
 }
 
 pub State is store.Tables
@@ -85,7 +90,7 @@ pub State is saved_state.Stored {
   // This runs after every change, and nothing is saved if a rule is broken. Each `proved require`
   // has `stet prove` show that no mutation can break that rule.
   fn rules(before: State, after: State, edit tx: saved_state.Tx) {
-    State { names, abilities, steps, methods, profiles } = after
+    State { retirement, names, abilities, steps, methods, profiles, extensions } = after
     is_team = tx.role >= Role.staff.rank()
 
     only_own_name = names.all_changes(before.names, (member_id, _, _) => member_id == tx.user_id)
@@ -119,6 +124,19 @@ pub State is saved_state.Stored {
 
     kept_offered = tx.keeps_rule("a method that's on offer isn't deleted", offered_stay)
     proved require kept_offered
+
+    are_dates_unchanged = retirement == before.retirement
+      and extensions.all_changes(before.extensions, (_, _, _) => false)
+    kept_dates = tx.keeps_rule("only the team sets the dates", is_team or are_dates_unchanged)
+    proved require kept_dates
+
+    never_shortened = extensions.all_changes(before.extensions, (_, old_end, new_end) => {
+      promised = old_end else return true
+      new_end is some(end) and end >= promised
+    })
+
+    kept_extensions = tx.keeps_rule("an extension is never shortened", never_shortened)
+    proved require kept_extensions
   }
 
   // These are checked after every change too, and on all the rows when a new release starts.

@@ -12,12 +12,15 @@ fn method(step_id: Str) -> SavedMethod {
   SavedMethod { name: "Puzzle", summary: "", step_ids: [step_id], is_offered: true }
 }
 
+fn june(day: Int) -> time.Date { time.Date.of(2027, 6, day) else panic("June has that day") }
+
 fn sample_state() -> State {
   var sample = State {}
   sample.abilities.insert("see", ability("see", "See"))
   sample.steps.insert("look", step("look", "see"))
   sample.methods.insert("puzzle", method("look"))
   sample.profiles.insert("ann", Private("ann", Profile {}))
+  sample.extensions.insert("ann", june(15))
   sample
 }
 
@@ -72,4 +75,16 @@ test "only a participant changes their own profile" {
   expect not is_allowed("bo", role, db => db.profiles.put("ann", Private("ann", changed)))
   expect not is_allowed("bo", role, db => db.profiles.put("cy", Private("cy", changed)))
   expect not is_allowed("bo", role, db => db.profiles.remove("ann"))
+}
+
+test "only the team sets the dates" {
+  role = each(member, team)
+  retirement = Retirement { old_method: "Grid card", cutoff: june(1) }
+  expect is_allowed("ann", role, db => { db.retirement = retirement }) == (role == team)
+  expect is_allowed("ann", role, db => db.extensions.put("ann", june(16))) == (role == team)
+}
+
+test "an extension is never shortened" {
+  expect not is_allowed("bo", team, db => db.extensions.put("ann", june(14)))
+  expect not is_allowed("bo", team, db => db.extensions.remove("ann"))
 }

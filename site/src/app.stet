@@ -8,6 +8,7 @@ import ./answers_screen
 import ./barriers_screen
 import ./method_editor
 import ./methods_screen
+import ./overview_screen
 import ./people_screen
 import ./plan_screen
 import ./reset_screens

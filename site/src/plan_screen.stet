@@ -3,6 +3,7 @@ import locale
 import router
 import ../../src/assessment { Assessment }
 import ../../src/plan { Plan }
+import ./deadline_views { MyDeadline }
 import ./layout { Shell }
 import ./reporting { MovedTo, StuckSteps, Suggestion }
 import ./ruled_out { RuledOutList }
@@ -13,7 +14,7 @@ view PlanScreen() at "/" in Shell {
   task send_team_on {
     run while @mine is none
 
-    router.replace("/methods")
+    router.replace("/overview")
   }
 
   if @mine is some(mine) { <MyPlan mine={mine}/> }
@@ -29,6 +30,7 @@ view MyPlan(mine: Plan) {
       "The method that worked for you has been withdrawn, or may no longer suit you, so we don't count you as moved."
     </p>
   }
+  if @found.move is none and mine.timing is some(timing) { <MyDeadline timing={timing}/> }
   for method in @found.suggested {
     if @found.move is none {
       <Suggestion method={method}/>
