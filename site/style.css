@@ -89,3 +89,6 @@ dialog.roomy { width: 44rem }
 .deadline > svg { width: 1.75rem; height: 1.75rem }
 .deadline > div { flex: 1 1 14rem }
 .deadline p { margin: 0 }
+
+/* Tables of participants */
+.email { display: block; color: var(--muted-foreground) }

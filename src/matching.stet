@@ -71,12 +71,7 @@ pub fn moved_to(profile: Profile, offered: [Method]) -> Method? {
 }
 
 // `unanswered` is for someone whose missing answers might yet open a method.
-pub table Standing | label: Str {
-  moved            | "Moved"
-  ready            | "Has a method"
-  unanswered       | "Yet to answer"
-  stuck            | "No method"
-}
+pub type Standing = moved | ready | unanswered | stuck
 
 pub fn standing(profile: Profile, offered: [Method]) -> Standing {
   // Nobody is marked as moved until they report success.

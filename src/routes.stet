@@ -7,6 +7,7 @@ import ./account_mail
 import ./answers
 import ./barriers
 import ./methods
+import ./participants
 import ./people
 import ./plan
 import ./reports
@@ -29,6 +30,7 @@ pub fn add(edit router: backend.Router) {
   answers.add_routes(edit router)
   barriers.add_routes(edit router)
   methods.add_routes(edit router)
+  participants.add_routes(edit router)
   people.add_routes(edit router)
   plan.add_routes(edit router)
   reports.add_routes(edit router)

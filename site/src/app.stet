@@ -9,6 +9,8 @@ import ./barriers_screen
 import ./method_editor
 import ./methods_screen
 import ./overview_screen
+import ./participant_screen
+import ./participants_screen
 import ./people_screen
 import ./plan_screen
 import ./reset_screens

@@ -80,7 +80,7 @@ view BarrierDetails(barrier: Barrier, known: List<Ability>) {
       <dt>"Got stuck"</dt>
       for story in barrier.stories {
         <dd>
-          {story.name}
+          <a href="/participants/{story.person_id}">{story.name}</a>
           if not story.note.is_blank() { ": “{story.note}”" }
         </dd>
       }

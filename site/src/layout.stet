@@ -44,6 +44,7 @@ pub view Shell(children: view()) in Layout {
       <nav aria-label="Main">
         if @is_team {
           <NavLink section="overview"><Icon name={icons.gauge}/>"Overview"</NavLink>
+          <NavLink section="participants"><Icon name={icons.users}/>"Participants"</NavLink>
           <NavLink section="barriers"><Icon name={icons.construction}/>"Barriers"</NavLink>
           <NavLink section="methods"><Icon name={icons.route}/>"Methods"</NavLink>
           <NavLink section="steps"><Icon name={icons.footprints}/>"Steps"</NavLink>

@@ -1,0 +1,40 @@
+// How a participant is shown to the team.
+import locale
+import ../../src/matching { Standing }
+import ../../src/participants { Case }
+
+pub table standing_label(standing: Standing) -> Str {
+  :moved      => "Moved"
+  :ready      => "Has a method"
+  :unanswered => "Yet to answer"
+  :stuck      => "No method"
+}
+
+table standing_tone(standing: Standing) -> Literal {
+  :moved      => "success"
+  :ready      => "primary"
+  :unanswered => ""
+  :stuck      => "danger"
+}
+
+pub view StandingBadge(standing: Standing) {
+  <span class="badge {standing_tone(standing)}">{standing_label(standing)}</span>
+}
+
+// Draws one cell of any table of participants.
+pub view CaseCell(row: Case, field: Text) {
+  match field {
+    "name" => {
+      <a href="/participants/{row.id}">{row.name}</a>
+      <small class="email">{row.email}</small>
+    }
+    "standing" => <StandingBadge standing={row.standing}/>
+    "method" => "{row.method}"
+    else => <LastDay row={row}/>
+  }
+}
+
+pub view LastDay(row: Case) {
+  if row.last_day is some(day) { {locale.date(day)} }
+  if row.is_extended { " " <span class="badge">"Extended"</span> }
+}

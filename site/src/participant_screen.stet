@@ -1,0 +1,63 @@
+// What the team sees of one participant.
+import locale
+import ../../src/assessment { Assessment }
+import ../../src/participants
+import ./case_views { LastDay, StandingBadge }
+import ./layout { Shell }
+import ./ruled_out { RuledOutList }
+
+view ParticipantScreen(id: Text) at "/participants/{id}" in Shell {
+  live person = await Server.participants.one(id)
+  live row = @person.row
+  live found = @person.assessment
+
+  <title>{@row.name}</title>
+  <header>
+    <hgroup><h1>{@row.name}</h1><p>{@row.email}</p></hgroup>
+  </header>
+  <dl class="facts card">
+    <dt>"Progress"</dt>
+    <dd><StandingBadge standing={@row.standing}/></dd>
+    if @found.move is some(move) {
+      <dt>"Reported"</dt>
+      <dd>"“{move.method_name}” worked, on {locale.date(move.day)}"</dd>
+    } else if @found.has_lost_method {
+      <dt>"Reported"</dt>
+      <dd>"A method worked, but it has been withdrawn or may no longer suit them"</dd>
+    }
+    <dt>"Answered"</dt>
+    <dd>"{@found.answered_count} of {@found.answered_count + @found.unasked_count} questions"</dd>
+    if @row.last_day is not none {
+      <dt>"Last day"</dt>
+      <dd><LastDay row={@row}/></dd>
+    }
+  </dl>
+  <TheirMethods found={@found}/>
+}
+
+view TheirMethods(found: Assessment) {
+  if not found.suggested.is_empty() {
+    <section>
+      <h2>"Methods that suit them"</h2>
+      <ul class="list suited">
+        for method in found.suggested { <li><strong>{method.name}</strong></li> }
+      </ul>
+    </section>
+  }
+  if found.answered_count > 0 and not found.ruled_out.is_empty() {
+    <section>
+      <h2>"What rules out the others"</h2>
+      <RuledOutList methods={found.ruled_out}/>
+    </section>
+  }
+  if not found.stuck_steps.is_empty() {
+    <section>
+      <h2>"Where they got stuck"</h2>
+      <ul class="list stuck-steps">
+        for step in found.stuck_steps {
+          <li><div>{step.text} <small>{step.note}</small></div></li>
+        }
+      </ul>
+    </section>
+  }
+}

@@ -1,0 +1,68 @@
+import test_tabs { BrowserTab, css }
+import server/scenarios { TestClient }
+import ./account { joined }
+import ./main { play }
+import ./people
+import ./portal { Portal, joined_who_can, open_portal }
+import ./reports { report_setback, report_success }
+import ./retirement { set_cutoff }
+
+with scenarios
+
+// Ann has moved, Bo has a method, Cy has none, Di hasn't answered, and Ed is only invited.
+pub fn add_five_people(portal: Portal) {
+  _ = joined_who_can("cy", ["Hear"])
+  report_success(portal, joined_who_can("ann", ["See"]), portal.email_link)
+  bo = joined_who_can("bo", ["See", "Hear", "Speak"])
+  report_setback(portal, bo, portal.email_link, portal.puzzle_step)
+  _ = joined("di")
+  portal.team.send(Server.people.invite("ed", "ed@example.com", :member))
+}
+
+pub fn case_named(team: TestClient, name: Str) -> Case {
+  team.send(Server.participants.list()).first_where(it => it.name == name) else panic("not listed")
+}
+
+pub fn listed_names(tab: BrowserTab) -> List<Text> { tab.texts(css("tbody a")) }
+
+test "the team sees where everyone stands, even those who have never signed in" with test_tabs {
+  play(() => {
+    portal = open_portal()
+    add_five_people(portal)
+    set_cutoff(portal.team, "2027-06-30")
+    tab = portal.team.open_tab("/participants")
+    expect tab.texts(css("tbody tr")) == [
+      "ann ann@example.com Moved Email link Jun 30, 2027",
+      "bo bo@example.com Has a method Jun 30, 2027",
+      "cy cy@example.com No method Jun 30, 2027",
+      "di di@example.com Yet to answer Jun 30, 2027",
+      "ed ed@example.com Yet to answer Jun 30, 2027",
+    ]
+
+    tab.visit("/participants?filter=standing:unanswered")
+    expect listed_names(tab) == ["di", "ed"]
+  })
+}
+
+test "the team sees what suits one person, and what stops them" with test_tabs {
+  play(() => {
+    portal = open_portal()
+    add_five_people(portal)
+    tab = portal.team.open_tab("/participants")
+    tab.click("bo")
+    expect tab.texts(css(".facts dd")) == ["Has a method", "3 of 3 questions"]
+    expect tab.texts(css(".suited li")) == ["Phone call"]
+    expect tab.texts(css(".ruled-out strong")) == ["Text message", "Email link"]
+    expect tab.texts(css(".stuck-steps li")) == ["Solve the puzzle It froze"]
+  })
+}
+
+test "a participant who opens another's page is refused, and shown nothing of it" with test_tabs {
+  play(() => {
+    portal = open_portal()
+    _ = joined_who_can("annabel", ["See"])
+    (id, bo) = (case_named(portal.team, "annabel").id, joined("bo"))
+    expect bo.send(Server.participants.one(id)) fails e and e.kind is :forbidden
+    expect not bo.open_tab("/participants/{id}").screen().contains("annabel")
+  })
+}
