@@ -1,6 +1,10 @@
 // How long someone has, and whether they need longer.
 import time { Date }
+import ./matching { Standing }
 import ./state { State }
+
+// How long before their last day someone who hasn't moved is listed as needing an extension.
+const warning_days = 14
 
 pub data Deadline { cutoff: Date, extension: Date? }
 
@@ -23,6 +27,34 @@ pub fn Deadline.is_extended(self) -> Bool { @last_day() > @cutoff }
 
 // This is 0 on the last day itself, and negative after it.
 pub fn Deadline.days_left(self, today: Date) -> Int { time.days_between(today, @last_day()) }
+
+// Why someone needs an extension, with the most urgent first.
+pub type Need = overdue | no_method | running_out
+
+// `deadline` is none until the team has set a cutoff.
+pub fn need(standing: Standing, deadline: Deadline?, today: Date) -> Need? {
+  // Nobody who hasn't moved comes within two weeks of being shut out without being listed.
+  claim if standing != :moved and deadline is some(due) {
+    if due.last_day().day_number() - today.day_number() <= 14 { result is not none }
+  }
+
+  // Someone with no method is listed until they've been given time past the cutoff.
+  claim if standing == :stuck and result is none {
+    deadline is some(due) and due.extension is some(until) and until > due.cutoff
+  }
+
+  // The list isn't padded with people who have moved, or who have a method and plenty of time.
+  claim if standing == :moved { result is none }
+  claim if standing == :ready and deadline is some(due) {
+    if due.last_day().day_number() - today.day_number() > 14 { result is none }
+  }
+
+  if standing == :moved { return none }
+  due = deadline else return if standing == :stuck { :no_method } else { none }
+  if due.days_left(today) < 0 { return :overdue }
+  if standing == :stuck and not due.is_extended() { return :no_method }
+  if due.days_left(today) <= warning_days { :running_out } else { none }
+}
 
 // A deadline as the page shows it.
 pub data Timing { old_method: Text, cutoff: Date, last_day: Date, days_left: Int }

@@ -21,7 +21,9 @@ pub fn read<T: Copy + Owned>(
   database.read(request, db => work(db, accounts.map(member => participant(db, staff, member))))
 }
 
-fn takes_part(member: Member) -> Bool { access.is_participant(member.role) and not member.disabled }
+pub fn takes_part(member: Member) -> Bool {
+  access.is_participant(member.role) and not member.disabled
+}
 
 fn participant(db: State, staff: Staff, member: Member) -> Participant {
   Participant {

@@ -6,6 +6,7 @@ import ./account
 import ./account_mail
 import ./answers
 import ./barriers
+import ./extensions
 import ./methods
 import ./participants
 import ./people
@@ -29,6 +30,7 @@ pub fn add(edit router: backend.Router) {
   account.add_routes(edit router)
   answers.add_routes(edit router)
   barriers.add_routes(edit router)
+  extensions.add_routes(edit router)
   methods.add_routes(edit router)
   participants.add_routes(edit router)
   people.add_routes(edit router)

@@ -6,6 +6,7 @@ import ./abilities_screen
 import ./account_screen
 import ./answers_screen
 import ./barriers_screen
+import ./extensions_screen
 import ./method_editor
 import ./methods_screen
 import ./overview_screen

@@ -1,5 +1,6 @@
 // How a participant is shown to the team.
 import locale
+import ../../src/deadlines { Need }
 import ../../src/matching { Standing }
 import ../../src/participants { Case }
 
@@ -8,6 +9,12 @@ pub table standing_label(standing: Standing) -> Str {
   :ready      => "Has a method"
   :unanswered => "Yet to answer"
   :stuck      => "No method"
+}
+
+pub table need_label(need: Need) -> Str {
+  :overdue     => "Past their last day"
+  :no_method   => "No method suits them"
+  :running_out => "Time is nearly up"
 }
 
 table standing_tone(standing: Standing) -> Literal {
@@ -30,6 +37,7 @@ pub view CaseCell(row: Case, field: Text) {
     }
     "standing" => <StandingBadge standing={row.standing}/>
     "method" => "{row.method}"
+    "need" => <NeedText need={row.need}/>
     else => <LastDay row={row}/>
   }
 }
@@ -37,4 +45,12 @@ pub view CaseCell(row: Case, field: Text) {
 pub view LastDay(row: Case) {
   if row.last_day is some(day) { {locale.date(day)} }
   if row.is_extended { " " <span class="badge">"Extended"</span> }
+}
+
+pub view NeedText(need: Need?) {
+  if need is some(reason) {
+    <span class="status" class.danger={reason is :overdue} class.warning={reason is not :overdue}>
+      {need_label(reason)}
+    </span>
+  }
 }

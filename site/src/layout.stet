@@ -45,6 +45,7 @@ pub view Shell(children: view()) in Layout {
         if @is_team {
           <NavLink section="overview"><Icon name={icons.gauge}/>"Overview"</NavLink>
           <NavLink section="participants"><Icon name={icons.users}/>"Participants"</NavLink>
+          <NavLink section="extensions"><Icon name={icons.calendar_plus}/>"Extensions"</NavLink>
           <NavLink section="barriers"><Icon name={icons.construction}/>"Barriers"</NavLink>
           <NavLink section="methods"><Icon name={icons.route}/>"Methods"</NavLink>
           <NavLink section="steps"><Icon name={icons.footprints}/>"Steps"</NavLink>

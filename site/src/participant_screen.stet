@@ -2,7 +2,8 @@
 import locale
 import ../../src/assessment { Assessment }
 import ../../src/participants
-import ./case_views { LastDay, StandingBadge }
+import ./case_views { LastDay, NeedText, StandingBadge }
+import ./extensions_screen { GrantDialog }
 import ./layout { Shell }
 import ./ruled_out { RuledOutList }
 
@@ -10,10 +11,14 @@ view ParticipantScreen(id: Text) at "/participants/{id}" in Shell {
   live person = await Server.participants.one(id)
   live row = @person.row
   live found = @person.assessment
+  var is_granting = false
 
   <title>{@row.name}</title>
   <header>
     <hgroup><h1>{@row.name}</h1><p>{@row.email}</p></hgroup>
+    if @row.last_day is not none {
+      <button class="primary" on.click={@is_granting = true}>"Grant an extension"</button>
+    }
   </header>
   <dl class="facts card">
     <dt>"Progress"</dt>
@@ -31,7 +36,14 @@ view ParticipantScreen(id: Text) at "/participants/{id}" in Shell {
       <dt>"Last day"</dt>
       <dd><LastDay row={@row}/></dd>
     }
+    if @row.need is not none {
+      <dt>"Needs an extension"</dt>
+      <dd><NeedText need={@row.need}/></dd>
+    }
   </dl>
+  if @is_granting {
+    <GrantDialog people={[@row]} on.close={@is_granting = false}/>
+  }
   <TheirMethods found={@found}/>
 }
 

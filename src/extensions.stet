@@ -1,0 +1,52 @@
+// Giving people time past the cutoff.
+import calls
+import time { Date }
+import server/backend { Staff, Tx }
+import ./roster
+import ./state { State }
+
+// Returns how many of these people now have longer. Anyone who already had longer keeps that, so
+// two grants have the same outcome in either order, and a screen that's out of date does no harm.
+export mutation grant(
+  _: Staff,
+  edit db: State,
+  edit tx: Tx,
+  person_ids: List<Text>,
+  until: Date,
+) -> Int {
+  check_end(db, until, time.date(tx.now))
+  var extended = 0
+  for id in person_ids {
+    if not (tx.members.get(id) is some(member) and roster.takes_part(member)) {
+      fail calls.invalid("Someone you chose is no longer a participant. Check the list.")
+    }
+
+    if db.extensions.get(id) is some(end) and end >= until { continue }
+    db.extensions.put(id, until)
+    extended += 1
+  }
+
+  if extended == 0 {
+    fail calls.invalid(
+      "They already have at least that long. An extension is never shortened.",
+      field: "until",
+    )
+  }
+
+  extended
+}
+
+fn check_end(db: State, until: Date, today: Date) {
+  cutoff = db.retirement?.cutoff else fail calls.invalid("Set the cutoff first.")
+  if until <= cutoff {
+    fail calls.invalid("Choose a day after the cutoff.", field: "until")
+  }
+
+  if until < today { fail calls.invalid("That day has passed.", field: "until") }
+
+  // A slip in the year couldn't be undone.
+  start = if today > cutoff { today } else { cutoff }
+  if start.plus_months(12) is some(latest) and until > latest {
+    fail calls.invalid("Grant at most a year at a time.", field: "until")
+  }
+}

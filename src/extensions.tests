@@ -1,0 +1,120 @@
+import tasks
+import test_tabs { css }
+import server/scenarios { TestClient, wait }
+import ./account { joined }
+import ./main { play }
+import ./participants { add_five_people, case_named }
+import ./people { invited }
+import ./portal { joined_who_can, open_portal }
+import ./retirement { day, set_cutoff }
+
+with scenarios
+
+pub fn extend(team: TestClient, name: Str, until: Str) {
+  _ = team.send(Server.extensions.grant([case_named(team, name).id], day(until)))
+}
+
+test "someone with no method is listed until the team extends them, which they see" with test_tabs {
+  play(() => {
+    portal = open_portal()
+    (cy, _) = (joined_who_can("cy", []), joined_who_can("bo", ["See"]))
+    set_cutoff(portal.team, "2027-06-30")
+    tab = portal.team.open_tab("/extensions")
+    expect tab.texts(css("#needing tbody tr"))
+      == ["cy cy@example.com No method suits them No method Jun 30, 2027"]
+
+    tab.click("cy")
+    tab.click("Grant an extension")
+    tab.type("Their new last day", "2027-09-30")
+    tab.click("Grant")
+    tab.click("Extensions")
+    expect tab.texts(css("h2")) == ["Need an extension (0)", "Granted (1)"]
+    expect tab.texts(css("#granted tbody tr"))
+      == ["cy cy@example.com No method Sep 30, 2027 Extended"]
+    expect cy.open_tab("/", browser: "cy").texts(css(".deadline p")) == [
+      "You can use “Grid card” until September 30, 2027.",
+      "213 days left. That includes your extension.",
+    ]
+  })
+}
+
+test "near the cutoff everyone who hasn't moved is listed, and several are extended at once"
+    with test_tabs {
+  play(() => {
+    portal = open_portal()
+    add_five_people(portal)
+    set_cutoff(portal.team, "2027-03-15")
+    tab = portal.team.open_tab("/extensions")
+    expect tab.texts(css("#needing tbody a")) == ["cy", "bo", "di", "ed"]
+    tab.click("Select cy")
+    tab.click("Select di")
+    tab.click("Extend those ticked")
+    tab.type("Their new last day", "2027-05-01")
+    tab.click("Grant")
+    expect tab.is_visible("2 people have more time.")
+    expect tab.texts(css("#needing tbody a")) == ["bo", "ed"]
+    expect tab.texts(css("#granted tbody a")) == ["cy", "di"]
+  })
+}
+
+test "someone is listed from 14 days before their last day, and is overdue the day after it" {
+  play(() => {
+    (team, _) = (open_portal().team, joined("ann"))
+    set_cutoff(team, "2027-03-16")
+    expect case_named(team, "ann").need is none
+    wait(24h)
+    expect case_named(team, "ann").need == :running_out
+
+    set_cutoff(team, "2027-03-02")
+    extend(team, "ann", "2027-03-03")
+    wait(24h)
+    expect case_named(team, "ann").need == :running_out
+    wait(24h)
+    expect case_named(team, "ann").need == :overdue
+  })
+}
+
+test "an extension that the cutoff overtakes no longer covers someone with no method" {
+  play(() => {
+    team = open_portal().team
+    _ = joined_who_can("cy", [])
+    set_cutoff(team, "2027-04-01")
+    extend(team, "cy", "2027-05-01")
+    set_cutoff(team, "2027-06-01")
+    row = case_named(team, "cy")
+    expect row.need == :no_method and row.last_day == day("2027-06-01") and not row.is_extended
+  })
+}
+
+test "an extension that makes no sense is refused, with the reason" {
+  play(() => {
+    (team, _) = (open_portal().team, joined("ann"))
+    expect extend(team, "ann", "2027-05-01") fails e and e.message == "Set the cutoff first."
+    set_cutoff(team, "2027-03-01")
+    expect extend(team, "ann", "2027-03-01") fails e and e.message.contains("after the cutoff")
+    wait(48h)
+    expect extend(team, "ann", "2027-03-02") fails e and e.message == "That day has passed."
+    expect extend(team, "ann", "2028-03-04") fails e and e.message.contains("at most a year")
+    extend(team, "ann", "2028-03-03")
+    expect extend(team, "ann", "2027-05-01") fails e and e.message.contains("never shortened")
+    expect team.send(Server.extensions.grant(["nobody"], day("2027-05-01"))) fails e
+      and e.message.contains("no longer a participant")
+  })
+}
+
+test "when colleagues extend someone at the same time, the longest extension stands" {
+  play(() => {
+    (team, (_, id)) = (open_portal().team, invited("ann"))
+    set_cutoff(team, "2027-04-01")
+    colleagues = ["bo", "cy", "di"].map(name => invited(name, :staff).0)
+    ends = ["2027-05-01", "2027-07-01", "2027-06-01"].map(text => day(text))
+    simulate(only: [], () => {
+      _ = tasks.map_index(
+        3,
+        i => colleagues[i].post_call(Server.extensions.grant([copy id], ends[i])),
+      )
+    })
+
+    expect case_named(team, "ann").last_day == day("2027-07-01")
+  })
+}
