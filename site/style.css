@@ -91,4 +91,4 @@ dialog.roomy { width: 44rem }
 .deadline p { margin: 0 }
 
 /* Tables of participants */
-.email { display: block; color: var(--muted-foreground) }
+.email, .request { display: block; color: var(--muted-foreground) }

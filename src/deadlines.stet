@@ -1,7 +1,7 @@
 // How long someone has, and whether they need longer.
 import time { Date }
 import ./matching { Standing }
-import ./state { State }
+import ./state { State, TimeRequest }
 
 // How long before their last day someone who hasn't moved is listed as needing an extension.
 const warning_days = 14
@@ -28,11 +28,16 @@ pub fn Deadline.is_extended(self) -> Bool { @last_day() > @cutoff }
 // This is 0 on the last day itself, and negative after it.
 pub fn Deadline.days_left(self, today: Date) -> Int { time.days_between(today, @last_day()) }
 
+// A request is answered by anything that gives the person longer than they had when they asked.
+pub fn open_request(request: TimeRequest?, deadline: Deadline?) -> TimeRequest? {
+  if (try deadline).last_day() <= (try request).past { request } else { none }
+}
+
 // Why someone needs an extension, with the most urgent first.
-pub type Need = overdue | no_method | running_out
+pub type Need = overdue | asked | no_method | running_out
 
 // `deadline` is none until the team has set a cutoff.
-pub fn need(standing: Standing, deadline: Deadline?, today: Date) -> Need? {
+pub fn need(standing: Standing, request: TimeRequest?, deadline: Deadline?, today: Date) -> Need? {
   // Nobody who hasn't moved comes within two weeks of being shut out without being listed.
   claim if standing != :moved and deadline is some(due) {
     if due.last_day().day_number() - today.day_number() <= 14 { result is not none }
@@ -43,15 +48,21 @@ pub fn need(standing: Standing, deadline: Deadline?, today: Date) -> Need? {
     deadline is some(due) and due.extension is some(until) and until > due.cutoff
   }
 
+  // So is someone who has asked, until they have longer than they had.
+  claim if standing != :moved and request is some(asked) and deadline is some(due) {
+    if due.last_day() <= asked.past { result is not none }
+  }
+
   // The list isn't padded with people who have moved, or who have a method and plenty of time.
   claim if standing == :moved { result is none }
-  claim if standing == :ready and deadline is some(due) {
+  claim if standing == :ready and request is none and deadline is some(due) {
     if due.last_day().day_number() - today.day_number() > 14 { result is none }
   }
 
   if standing == :moved { return none }
   due = deadline else return if standing == :stuck { :no_method } else { none }
   if due.days_left(today) < 0 { return :overdue }
+  if open_request(request, deadline) is not none { return :asked }
   if standing == :stuck and not due.is_extended() { return :no_method }
   if due.days_left(today) <= warning_days { :running_out } else { none }
 }

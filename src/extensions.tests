@@ -6,6 +6,8 @@ import ./main { play }
 import ./participants { add_five_people, case_named }
 import ./people { invited }
 import ./portal { joined_who_can, open_portal }
+import ./plan
+import ./reports { report_success }
 import ./retirement { day, set_cutoff }
 
 with scenarios
@@ -116,5 +118,45 @@ test "when colleagues extend someone at the same time, the longest extension sta
     })
 
     expect case_named(team, "ann").last_day == day("2027-07-01")
+  })
+}
+
+test "a request for more time is listed with its reason, until the person has longer"
+    with test_tabs {
+  play(() => {
+    (team, ann) = (open_portal().team, joined_who_can("ann", ["See"]))
+    set_cutoff(team, "2027-06-30")
+    tab = ann.open_tab("/", browser: "ann")
+    tab.click("Ask for more time")
+    tab.type("Anything that the team should know (optional)", "I'm in hospital")
+    tab.click("Ask the team")
+    expect team.open_tab("/extensions").texts(css("#needing tbody tr"))
+      == ["ann ann@example.com Asked for more time “I'm in hospital” Has a method Jun 30, 2027"]
+
+    tab.click("Withdraw my request")
+    expect case_named(team, "ann").need is none
+
+    // Each extension answers the request before it, and she can then ask again.
+    for until in ["2027-07-31", "2027-08-31"] {
+      ann.send(Server.plan.ask_for_time(""))
+      expect case_named(team, "ann").need == :asked
+      extend(team, "ann", until)
+      expect case_named(team, "ann").need is none
+      expect ann.send(Server.plan.mine())?.has_asked == false
+    }
+  })
+}
+
+test "nobody asks for time before there's a cutoff, or once they've moved" {
+  play(() => {
+    portal = open_portal()
+    ann = joined_who_can("ann", ["See"])
+    expect ann.send(Server.plan.ask_for_time("")) fails e and e.message.contains("no cutoff yet")
+    set_cutoff(portal.team, "2027-03-01")
+    ann.send(Server.plan.ask_for_time(""))
+    report_success(portal, ann, portal.email_link)
+    row = case_named(portal.team, "ann")
+    expect row.need is none and row.request is none
+    expect ann.send(Server.plan.ask_for_time("")) fails e and e.message.contains("you've moved")
   })
 }

@@ -11,7 +11,8 @@ import ./matching { Standing }
 import ./roster { Participant }
 import ./state { State }
 
-// One participant's row. `method` is the one that they've moved to.
+// One participant's row. `method` is the one that they've moved to, and `request` is the
+// reason that they gave for an open request.
 pub data Case {
   key id: Text,
   name: Text,
@@ -21,6 +22,7 @@ pub data Case {
   last_day: Date?,
   is_extended: Bool,
   need: Need?,
+  request: Text?,
 }
 
 pub Case is fields.Fields
@@ -49,6 +51,7 @@ pub fn cases(db: State, people: [Participant], today: Date) -> List<Case> {
 fn case_of(db: State, person: Participant, offered: [Method], today: Date) -> Case {
   standing = matching.standing(person.profile, offered)
   deadline = deadlines.deadline_for(db, person.id)
+  request = deadlines.open_request(person.profile.request, deadline)
   Case {
     id: person.id,
     name: person.name,
@@ -57,7 +60,8 @@ fn case_of(db: State, person: Participant, offered: [Method], today: Date) -> Ca
     method: matching.moved_to(person.profile, offered)?.name else "",
     last_day: deadline?.last_day(),
     is_extended: deadline?.is_extended() else false,
-    need: deadlines.need(standing, deadline, today),
+    need: deadlines.need(standing, person.profile.request, deadline, today),
+    request: if standing == :moved { none } else { request?.reason },
   }
 }
 

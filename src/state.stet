@@ -46,12 +46,16 @@ pub data Success { method_id: Text, day: time.Date }
 // told when it has changed.
 pub data Setback { step: Step, note: Note }
 
+// A participant's request to use the old method after `past`, which was their last day.
+pub data TimeRequest { past: time.Date, reason: Note }
+
 // All that one participant has told the team. `answers` says whether they have each ability that
 // they've been asked about, by its id.
 pub data Profile {
   answers: Map<Text, Bool> = Map(),
   setbacks: List<Setback> = [],
   success: Success? = none,
+  request: TimeRequest? = none,
 }
 
 // The old method works through the whole of the cutoff day.

@@ -13,6 +13,7 @@ pub table standing_label(standing: Standing) -> Str {
 
 pub table need_label(need: Need) -> Str {
   :overdue     => "Past their last day"
+  :asked       => "Asked for more time"
   :no_method   => "No method suits them"
   :running_out => "Time is nearly up"
 }
@@ -37,7 +38,7 @@ pub view CaseCell(row: Case, field: Text) {
     }
     "standing" => <StandingBadge standing={row.standing}/>
     "method" => "{row.method}"
-    "need" => <NeedText need={row.need}/>
+    "need" => <NeedText row={row}/>
     else => <LastDay row={row}/>
   }
 }
@@ -47,10 +48,13 @@ pub view LastDay(row: Case) {
   if row.is_extended { " " <span class="badge">"Extended"</span> }
 }
 
-pub view NeedText(need: Need?) {
-  if need is some(reason) {
+pub view NeedText(row: Case) {
+  if row.need is some(reason) {
     <span class="status" class.danger={reason is :overdue} class.warning={reason is not :overdue}>
       {need_label(reason)}
     </span>
+  }
+  if row.request is some(reason) and not reason.is_blank() {
+    <small class="request">"“{reason}”"</small>
   }
 }

@@ -31,7 +31,7 @@ view Needing(rows: List<Case>, may_grant: Bool) {
   live reasons = Need.all.map(it => FilterOption { value: it.name, label: need_label(it) })
   live columns = [
     data_table.column("name", "Name", also_shows: ["email"]),
-    data_table.column("need", "Why", options: @reasons),
+    data_table.column("need", "Why", options: @reasons, cell_class: "wrap"),
     data_table.column("standing", "Progress"),
     data_table.column("last_day", "Last day"),
   ]

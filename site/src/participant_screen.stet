@@ -38,7 +38,7 @@ view ParticipantScreen(id: Text) at "/participants/{id}" in Shell {
     }
     if @row.need is not none {
       <dt>"Needs an extension"</dt>
-      <dd><NeedText need={@row.need}/></dd>
+      <dd><NeedText row={@row}/></dd>
     }
   </dl>
   if @is_granting {

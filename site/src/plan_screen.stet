@@ -30,7 +30,9 @@ view MyPlan(mine: Plan) {
       "The method that worked for you has been withdrawn, or may no longer suit you, so we don't count you as moved."
     </p>
   }
-  if @found.move is none and mine.timing is some(timing) { <MyDeadline timing={timing}/> }
+  if @found.move is none and mine.timing is some(timing) {
+    <MyDeadline timing={timing} has_asked={mine.has_asked}/>
+  }
   for method in @found.suggested {
     if @found.move is none {
       <Suggestion method={method}/>
