@@ -69,6 +69,10 @@ dialog.roomy { width: 44rem }
 .key > *::before { content: ""; display: inline-block; width: 0.625rem; height: 0.625rem; margin-inline-end: 0.375rem; border-radius: 2px; background: var(--tone); forced-color-adjust: none }
 .stuck { --tone: var(--destructive) }
 .blocked { --tone: var(--warning-mark) }
+.moved { --tone: var(--success-mark) }
+.ready { --tone: var(--chart-1) }
+.unanswered { --tone: var(--input) }
+.progress > .bar { height: 1.5rem }
 
 /* Barriers */
 .barriers { display: grid; gap: 1.25rem; margin: 0; padding: 0; list-style: none }

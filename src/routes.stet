@@ -8,6 +8,7 @@ import ./answers
 import ./barriers
 import ./extensions
 import ./methods
+import ./overview
 import ./participants
 import ./people
 import ./plan
@@ -32,6 +33,7 @@ pub fn add(edit router: backend.Router) {
   barriers.add_routes(edit router)
   extensions.add_routes(edit router)
   methods.add_routes(edit router)
+  overview.add_routes(edit router)
   participants.add_routes(edit router)
   people.add_routes(edit router)
   plan.add_routes(edit router)

@@ -1,0 +1,48 @@
+// How the whole retirement is going.
+import time { Date }
+import server/backend { Now, Staff }
+import server/http { Request }
+import ./barriers { Barrier }
+import ./matching { Standing }
+import ./participants { Case }
+import ./roster { Participant }
+import ./state { State }
+
+const preview_size = 5
+
+pub data Share { key standing: Standing, count: Int }
+
+// `days_left` counts to the cutoff.
+pub data Overview {
+  days_left: Int?,
+  offered_count: Int,
+  participant_count: Int,
+  shares: List<Share>,
+  needing_count: Int,
+  most_urgent: List<Case>,
+  top_barriers: List<Barrier>,
+}
+
+export query summary(staff: Staff, now: Now, request: Request) -> Overview {
+  roster.read(staff, request, (db, people) => summarize(db, people, time.date(now)))
+}
+
+fn summarize(db: State, people: [Participant], today: Date) -> Overview {
+  cases = participants.cases(db, people, today)
+  needing =
+    cases.filter(row => row.need is not none).sorted_by(row => row.need.map(it => Int(it)) else 0)
+  Overview {
+    days_left: db.retirement.map(it => time.days_between(today, it.cutoff)),
+    offered_count: db.methods.all().values().count(method => method.is_offered),
+    participant_count: cases.size,
+    shares: Standing.all.map(standing => Share {
+      standing,
+      count: cases.count(row => row.standing == standing),
+    }),
+    needing_count: needing.size,
+    most_urgent: first_few(needing),
+    top_barriers: first_few(barriers.find(db, people).ranked),
+  }
+}
+
+fn first_few<T: Copy + Owned>(items: [T]) -> List<T> { items[..min(preview_size, items.size)] }
