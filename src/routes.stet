@@ -6,6 +6,7 @@ import ./account
 import ./account_mail
 import ./answers
 import ./barriers
+import ./common_methods
 import ./extensions
 import ./methods
 import ./overview
@@ -31,6 +32,7 @@ pub fn add(edit router: backend.Router) {
   account.add_routes(edit router)
   answers.add_routes(edit router)
   barriers.add_routes(edit router)
+  common_methods.add_routes(edit router)
   extensions.add_routes(edit router)
   methods.add_routes(edit router)
   overview.add_routes(edit router)

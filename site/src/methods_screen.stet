@@ -3,6 +3,7 @@ import calls
 import icons { Icon }
 import widgets/dialog
 import ../../src/abilities
+import ../../src/common_methods
 import ../../src/methods { ListedMethod }
 import ../../src/state { Ability }
 import ./layout { Empty, Shell }
@@ -20,7 +21,11 @@ view MethodsScreen() at "/methods" in Shell {
     </hgroup>
     <a class="button primary" href="/methods/new"><Icon name={icons.plus}/>"Add a method"</a>
   </header>
-  if @all.is_empty() {
+  if @all.is_empty() and @known.is_empty() {
+    <Empty title="No methods yet">
+      <button on.click={await Server.common_methods.add()}>"Start from five common methods"</button>
+    </Empty>
+  } else if @all.is_empty() {
     <Empty title="No methods yet">"Describe a replacement as a list of steps."</Empty>
   }
   <div class="method-grid">
