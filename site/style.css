@@ -42,6 +42,9 @@ dialog.roomy { width: 44rem }
 .method > header { display: flex; flex-wrap: wrap; gap: 0.5rem 1rem; align-items: center; justify-content: space-between }
 .method-grid { display: grid; grid-template-columns: repeat(auto-fill, minmax(min(26rem, 100%), 1fr)); gap: 1.25rem }
 .method-grid .method > footer { margin-top: auto }
+.reach { display: grid; gap: 0.25rem; padding-bottom: 1rem; border-bottom: 1px solid var(--border) }
+.reach > .bar { margin-bottom: 0.25rem }
+.reach > p { margin: 0 }
 .method-form { max-width: 48rem }
 .chosen-step { display: flex; flex: 1; gap: 0.5rem; align-items: center; justify-content: space-between }
 .step-picker > :first-child { flex: 1 1 16rem; width: auto }

@@ -13,6 +13,7 @@ import ./overview
 import ./participants
 import ./people
 import ./plan
+import ./reach
 import ./reports
 import ./reset
 import ./retirement
@@ -39,6 +40,7 @@ pub fn add(edit router: backend.Router) {
   participants.add_routes(edit router)
   people.add_routes(edit router)
   plan.add_routes(edit router)
+  reach.add_routes(edit router)
   reports.add_routes(edit router)
   reset.add_routes(edit router)
   retirement.add_routes(edit router)

@@ -2,6 +2,7 @@
 import ../../src/abilities
 import ../../src/barriers { Barrier }
 import ../../src/state { Ability }
+import ./bars { Bar, Segment }
 import ./layout { Empty, Shell }
 import ./step_views { EditStepDialog }
 
@@ -49,19 +50,15 @@ pub view BarrierBar(barrier: Barrier, total: Int) {
     <span class="rank"><span class="sr-only">"Rank "</span>"{barrier.rank}"</span>
     <strong>{@tally.step.text}</strong>
     <span class="count">"Blocks " <b>"{@tally.blocked}"</b> " of {total}"</span>
-    <div class="bar" aria-hidden="true">
-      <span class="stuck" style.width="{percent(@tally.stuck, total)}%"></span>
-      <span class="blocked" style.width="{percent(@tally.blocked - @tally.stuck, total)}%"></span>
-    </div>
+    <Bar>
+      <Segment class="stuck" count={@tally.stuck} total={total}/>
+      <Segment class="blocked" count={@tally.blocked - @tally.stuck} total={total}/>
+    </Bar>
     <small class="key">
       <span class="stuck">"{@tally.stuck} with no method"</span>
       <span class="blocked">"{(@tally.blocked - @tally.stuck).with_noun("other", "others")}"</span>
     </small>
   </div>
-}
-
-pub fn percent(part: Int, whole: Int) -> F64 {
-  if whole == 0 { 0.0 } else { 100.0 * F64(part) / F64(whole) }
 }
 
 view BarrierDetails(barrier: Barrier, known: List<Ability>) {

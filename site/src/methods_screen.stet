@@ -5,13 +5,16 @@ import widgets/dialog
 import ../../src/abilities
 import ../../src/common_methods
 import ../../src/methods { ListedMethod }
+import ../../src/reach { Reach }
 import ../../src/state { Ability }
+import ./bars { Bar, Segment }
 import ./layout { Empty, Shell }
 import ./step_views { Demands }
 
 view MethodsScreen() at "/methods" in Shell {
   live all = await Server.methods.list()
   live known = await Server.abilities.list()
+  live reaches = await Server.reach.of_methods()
 
   <title>"Methods"</title>
   <header>
@@ -29,11 +32,14 @@ view MethodsScreen() at "/methods" in Shell {
     <Empty title="No methods yet">"Describe a replacement as a list of steps."</Empty>
   }
   <div class="method-grid">
-    for listed in @all key listed.method.id { <MethodCard listed={listed} known={@known}/> }
+    for listed in @all key listed.method.id {
+      served = @reaches.first_where(it => it.method_id == listed.method.id)
+      <MethodCard listed={listed} served={served} known={@known}/>
+    }
   </div>
 }
 
-view MethodCard(listed: ListedMethod, known: List<Ability>) {
+view MethodCard(listed: ListedMethod, served: Reach?, known: List<Ability>) {
   live method = listed.method
 
   <article class="card stack method" aria-label={@method.name}>
@@ -46,6 +52,9 @@ view MethodCard(listed: ListedMethod, known: List<Ability>) {
       }
     </header>
     if not @method.summary.is_blank() { <p class="muted">{@method.summary}</p> }
+    if served is some(found) and found.total > 0 and not @method.steps.is_empty() {
+      <ReachSummary served={found} is_offered={listed.is_offered}/>
+    }
     <ol class="steps">
       for step in @method.steps {
         <li><div>{step.text} <Demands step={step} known={known}/></div></li>
@@ -53,6 +62,30 @@ view MethodCard(listed: ListedMethod, known: List<Ability>) {
     </ol>
     <MethodButtons listed={listed}/>
   </article>
+}
+
+view ReachSummary(served: Reach, is_offered: Bool) {
+  live count = served.depend_on_it
+
+  <div class="reach">
+    <Bar>
+      <Segment class="moved" count={served.moved} total={served.total}/>
+      <Segment class="ready" count={served.suits - served.moved} total={served.total}/>
+    </Bar>
+    if is_offered {
+      <p>"Suits {served.suits} of {served.total}, and {served.moved} moved to it."</p>
+      if @count > 0 {
+        <p>"It's the only way in for {@count.with_noun("person", "people")}."</p>
+      }
+    } else {
+      <p>"Would suit {served.suits} of {served.total}."</p>
+      if @count > 0 {
+        <p class="payoff">
+          "Offering it gives {@count.with_noun("more person", "more people")} a way in."
+        </p>
+      }
+    }
+  </div>
 }
 
 view MethodButtons(listed: ListedMethod) {

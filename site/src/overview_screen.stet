@@ -3,7 +3,8 @@ import icons { Icon }
 import locale
 import ../../src/overview { Overview }
 import ../../src/retirement
-import ./barriers_screen { BarrierBar, NoBarriers, percent }
+import ./barriers_screen { BarrierBar, NoBarriers }
+import ./bars { Bar, Segment }
 import ./case_views { NeedText, standing_label }
 import ./cutoff_dialog { CutoffDialog }
 import ./deadline_views { countdown }
@@ -81,11 +82,11 @@ view Progress(summary: Overview) {
 
   <div class="card stack progress">
     <h2>"{@moved} of {@total.with_noun("participant", "participants")} {@verb} moved"</h2>
-    <div class="bar" aria-hidden="true">
+    <Bar>
       for share in summary.shares {
-        <span class={share.standing.name} style.width="{percent(share.count, @total)}%"></span>
+        <Segment class={share.standing.name} count={share.count} total={@total}/>
       }
-    </div>
+    </Bar>
     <dl class="stats">
       for share in summary.shares {
         <div>
