@@ -48,8 +48,8 @@ fn set_up_users(name: Str) -> Customer {
     people: [user],
     staff: [copy admin, copy clerk],  // They may see every user's data.
     staff_only: [
-      "/_calls/people/*", "/_calls/abilities/*", "/_calls/steps/*", "/_calls/reach/*",
-      "/_calls/common_methods/*", "/_calls/overview/*", "/_calls/extensions/*",
+      "/_calls/people/*", "/_calls/abilities/*", "/_calls/steps/*", "/extensions.csv",
+      "/_calls/reach/*", "/_calls/common_methods/*", "/_calls/overview/*", "/_calls/extensions/*",
       "/_calls/participants/*", "/_calls/retirement/*", "/_calls/barriers/*", "/_calls/methods/*",
     ],
     refused: [(signed_out, "/_calls/account/my_name"), (clerk, only_for_admins)],

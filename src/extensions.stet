@@ -1,7 +1,12 @@
 // Giving people time past the cutoff.
 import calls
+import csv
 import time { Date }
 import server/backend { Staff, Tx }
+import server/http { Request }
+import server/sheets
+import server/verbs { Verbs }
+import ./participants
 import ./roster
 import ./state { State }
 
@@ -49,4 +54,22 @@ fn check_end(db: State, until: Date, today: Date) {
   if start.plus_months(12) is some(latest) and until > latest {
     fail calls.invalid("Grant at most a year at a time.", field: "until")
   }
+}
+
+// The planner doesn't control the portal, so whoever runs that needs to be told whom to let in. The
+// sheet doesn't say why anyone has an extension, since it leaves the team.
+pub fn add_download(edit router: backend.Router) {
+  router.read("GET /extensions.csv", (staff: Staff, request: Request) => {
+    today = time.date(Clock.now())
+    cases = roster.read(staff, request, (db, people) => participants.cases(db, people, today))
+    var sheet = csv.Writer.for_people(',', [:words, :words, :general])
+    sheet.write_row(["Name", "Email", "Last day"])
+    for row in cases {
+      if row.is_extended and row.last_day is some(day) {
+        sheet.write_row([row.name, row.email, "{day}"])
+      }
+    }
+
+    sheets.download("extensions.csv", sheet)
+  })
 }

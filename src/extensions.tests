@@ -160,3 +160,14 @@ test "nobody asks for time before there's a cutoff, or once they've moved" {
     expect ann.send(Server.plan.ask_for_time("")) fails e and e.message.contains("you've moved")
   })
 }
+
+test "the team, and nobody else, can download who has an extension" {
+  play(() => {
+    (team, ann, _) = (open_portal().team, joined("ann"), joined("bo"))
+    set_cutoff(team, "2027-04-01")
+    extend(team, "ann", "2027-05-01")
+    expect team.get("/extensions.csv").body
+      == "\u{feff}Name,Email,Last day\r\n\"ann\",\"ann@example.com\",\"2027-05-01\"\r\n"
+    expect ann.get("/extensions.csv").status() == 403
+  })
+}

@@ -35,6 +35,7 @@ pub fn add(edit router: backend.Router) {
   barriers.add_routes(edit router)
   common_methods.add_routes(edit router)
   extensions.add_routes(edit router)
+  extensions.add_download(edit router)
   methods.add_routes(edit router)
   overview.add_routes(edit router)
   participants.add_routes(edit router)

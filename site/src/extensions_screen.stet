@@ -79,7 +79,12 @@ view Granted(rows: List<Case>) {
   live table = data_table.table(rows, row => row.id, @columns, default_sort: "last_day,name")
 
   <section id="granted">
-    <h2>"Granted ({rows.size})"</h2>
+    <header>
+      <h2>"Granted ({rows.size})"</h2>
+      if not rows.is_empty() {
+        <a class="button" href="/extensions.csv" download="">"Download for the portal"</a>
+      }
+    </header>
     <data_table.Table
       table={@table}
       label="People who have an extension"
