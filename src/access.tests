@@ -1,58 +1,119 @@
+import calls { Edit, Seen }
 import server/access_test { Customer }
-import server/scenarios { anonymous }
+import server/scenarios { TestClient, anonymous }
 import server/two_worlds
 import ./account { joined, signed_in }
 import ./main { play }
+import ./methods { seen_method }
 import ./people { invited }
+import ./portal { answer, open_portal }
+import ./retirement { day, set_cutoff }
+import ./steps { StepDetails }
+import ./plan
+import ./reports
+import ./extensions
+import ./common_methods
 
-// This fails if a user can see or change what's another's, or use what's only for staff. It finds
-// each export by itself.
+// This fails if a participant can see or change what's another's, or use what's only for the team.
+// It finds each export by itself.
 test "each route keeps users apart" with scenarios {
   set_time_limit(5m)
-  access_test.run(play, set_up_users, [
+  access_test.run(play_with_portal, set_up_users, [
     :shared("/_calls/account/join"),
     :shared("/_calls/reset/*"),
   ])
 }
 
-// The test above lets a `:shared` route send anything. This one plays a scene twice, changing only
-// a secret, and fails if any route then sends an outsider something different. Copy it for each
-// thing that your app hides, such as a private title or a bid.
-test "only staff can tell what a member's email address is" with scenarios {
+// Each of the next tests plays a scene twice, changing only a secret, and fails if any route then
+// sends an outsider something different.
+test "a participant can't tell what another has answered, reported or asked" with scenarios {
   set_time_limit(5m)
   two_worlds.run(play, worlds => {
-    (admin, (bo, _)) = (signed_in("admin"), invited("bo"))
+    portal = open_portal()
+    set_cutoff(portal.team, "2027-06-30")
+    (ann, (bo, _)) = (joined("ann"), invited("bo"))
+    answer(bo, ["See", "Hear", "Speak"])
+    email_link = seen_method(portal.team, portal.email_link)
+    phone_call = seen_method(portal.team, portal.phone_call)
+    _ = worlds.secretly(owner: ann, outsiders: [bo, anonymous()], () => {
+      answer(ann, ["See", "Hear", "Speak"])
+      ann.send(Server.plan.ask_for_time("I'm away"))
+      ann.send(Server.reports.got_stuck(phone_call, portal.call_step, "Too quiet"))
+      ann.post_call(Server.reports.worked(email_link))
+    })
+
+    for outsider in [bo, anonymous()] {
+      _ = outsider.post_call(Server.reports.got_stuck(phone_call, portal.call_step, ""))
+      _ = outsider.post_call(Server.reports.worked(email_link))
+    }
+  })
+}
+
+test "only staff can tell what a member's email address is" with scenarios {
+  set_time_limit(5m)
+  two_worlds.run(play_with_portal, worlds => {
+    (admin, (bo, bo_id)) = (signed_in("admin"), invited("bo"))
+    step = admin.send(Server.steps.list())[0].step
+    method = Seen.of(admin.send(Server.methods.list())[0].method)
+    details = StepDetails { text: step.text, demands: step.demands }
     _ = worlds.secretly_either(
       owner: admin,
       outsiders: [bo, anonymous()],
       () => admin.post_call(Server.people.invite("Ann", "ann@example.com", :member)),
       () => admin.post_call(Server.people.invite("Ann", "amy@example.com", :member)),
     )
+
+    // The test can't find arguments for these by itself.
+    for outsider in [bo, anonymous()] {
+      _ = outsider.post_call(Server.steps.update(step.id, Edit.of(details, details)))
+      _ = outsider.post_call(Server.extensions.grant([copy bo_id], day("2027-07-31")))
+      _ = outsider.post_call(Server.reports.worked(method))
+      _ = outsider.post_call(Server.reports.got_stuck(method, step.id, ""))
+      _ = outsider.post_call(Server.common_methods.add())
+    }
   })
 }
 
-// List what a lower role may use after `except`, so that a route that's added later is refused too.
+const only_for_the_team = """
+  /extensions.csv /_calls/abilities/* /_calls/barriers/* /_calls/common_methods/*
+  /_calls/extensions/* /_calls/methods/* /_calls/overview/* /_calls/participants/*
+  /_calls/people/* /_calls/reach/* /_calls/retirement/* /_calls/steps/*
+  """
+
+// This lists what staff may use after `except`, so that a route that's added later is refused too.
 const only_for_admins = """
   /_calls/people/* except /_calls/people/list /_calls/people/invite /_calls/people/withdraw
   /_calls/people/set_disabled
   """
 
-// This is called for each of two users, on one server. If the test can't make an export work, it
-// prints a line to add here, and a release waits for that.
+fn play_with_portal(scene: fn()) {
+  play(() => {
+    set_cutoff(open_portal().team, "2027-06-30")
+    scene()
+  })
+}
+
+// This is called for each of two participants, on one server.
 fn set_up_users(name: Str) -> Customer {
   (user, signed_out, admin) = (joined(name), joined("old-{name}"), signed_in("admin"))
   expect signed_out.post("/_calls/sign_out", "").status() == 204
   ((clerk, _), (leaver, leaver_id)) =
     (invited("clerk-{name}", :staff), invited("left-{name}", :staff))
+  take_part(admin, user, name)
   Customer {
     people: [user],
-    staff: [copy admin, copy clerk],  // They may see every user's data.
-    staff_only: [
-      "/_calls/people/*", "/_calls/abilities/*", "/_calls/steps/*", "/extensions.csv",
-      "/_calls/reach/*", "/_calls/common_methods/*", "/_calls/overview/*", "/_calls/extensions/*",
-      "/_calls/participants/*", "/_calls/retirement/*", "/_calls/barriers/*", "/_calls/methods/*",
-    ],
+    staff: [copy admin, copy clerk],  // They may see every participant's data.
+    staff_only: [only_for_the_team],
     refused: [(signed_out, "/_calls/account/my_name"), (clerk, only_for_admins)],
     leavers: [(leaver, admin.new_call(Server.people.set_disabled(leaver_id, true)))],
   }
+}
+
+// Has a participant do each thing that they can, with their name in what they write.
+fn take_part(team: TestClient, person: TestClient, name: Str) {
+  methods = team.send(Server.methods.list()).map(listed => listed.method)
+  answer(person, ["See", "Hear", "Speak"])
+  person.send(Server.plan.ask_for_time("{name} is away"))
+  person.send(Server.reports.got_stuck(Seen.of(methods[0]), methods[0].steps[0].id, "{name} tried"))
+  person.send(Server.reports.worked(Seen.of(methods[2])))
 }

@@ -5,7 +5,7 @@ pub data Method { key id: Text, name: Title, summary: Note, steps: List<Step> }
 
 pub fn method(db: State, id: Str, saved: SavedMethod) -> Method {
   // No step is lost on the way, so a method is never judged by only some of its steps.
-  claim result.steps.size == saved.step_ids.size
+  claim result.id == id and result.steps.size == saved.step_ids.size
   claim every i, step in result.steps { db.steps.row(saved.step_ids[i]) == step }
 
   steps = saved.step_ids.map(step_id => db.steps.get(step_id) else panic("a method's steps exist"))
@@ -13,6 +13,20 @@ pub fn method(db: State, id: Str, saved: SavedMethod) -> Method {
 }
 
 pub fn offered(db: State) -> List<Method> {
+  // No draft is among them, each has all its steps, and no method on offer is left out.
+  claim every it in result {
+    db.methods.row(it.id) is some(saved)
+      and saved.is_offered
+      and it.steps.size == saved.step_ids.size
+      and (every i, step in it.steps { db.steps.row(saved.step_ids[i]) == step })
+  }
+
+  claim every id: Text {
+    if db.methods.row(id)?.is_offered == true {
+      any it in result { it.id == id }
+    }
+  }
+
   db.methods.all()
     .to_list()
     .filter(((_, saved)) => saved.is_offered)
