@@ -9,10 +9,25 @@
 .skip-link { position: absolute; z-index: 100; inset: -10rem auto auto 1rem; padding: 0.75rem 1rem; background: var(--card) }
 .skip-link:focus { top: 0.5rem }
 #content { outline: none; overflow-wrap: anywhere }
-#content.reading { max-width: 52rem }
+
+/* A participant's screens are larger again, and have buttons that are easy to see and to hit. */
+.participant > main { max-width: 54rem; font-size: 1.125rem }
+.participant > main :is(button, .button) { min-height: 2.75rem; padding-inline: 1.125rem; font-size: inherit }
+.participant > main button:not(.primary) { border: 1px solid var(--input); background: var(--card) }
+.participant > main h2 { font-size: 1.375rem }
+.participant > main small, .participant > header > nav > a { font-size: 1rem }
+.participant > main form { max-width: none }
+
+/* Someone who magnifies the screen may never see what's at its far edge. */
+.participant > main footer { justify-content: flex-start }
+
+.catalog-links { display: flex; gap: 1.5rem; border-bottom: 1px solid var(--border) }
+.catalog-links > a { padding-block: 0.5rem; color: var(--muted-foreground); text-decoration: none }
+.catalog-links > a[aria-current] { border-bottom: 3px solid var(--primary-text); color: var(--foreground); font-weight: 600 }
 .short-form { max-width: 30rem }
 
 /* Signing in */
+body:has(.welcome) { background: var(--selected) }
 .welcome { display: grid; grid-template-columns: repeat(auto-fit, minmax(min(20rem, 100%), 1fr)); gap: 3rem; align-content: center; align-items: center; max-width: 64rem; min-height: 100dvh; margin-inline: auto; padding: 1.5rem }
 .welcome > .stack { --gap: 1.5rem }
 .welcome h1 { font-size: clamp(1.75rem, 4vw, 2.5rem); line-height: 1.15 }
@@ -35,18 +50,22 @@ fieldset[name=code] { display: contents }
 .demands > li { margin: 0; white-space: normal }
 dialog.roomy { width: 44rem }
 .demand-choices { columns: 17rem; gap: 1.5rem }
+.demand-choices legend { font-weight: 600 }
 .demand-choices > fieldset { margin-bottom: 1rem; break-inside: avoid }
 
 /* Methods */
-.method { --gap: 1rem }
+.method { display: flex; flex-direction: column; gap: 1rem }
+.method > * { margin: 0 }
+.method > footer { padding-top: 0.5rem }
+.method > .muted { margin-top: -0.625rem; white-space: pre-line }
 .method > header { display: flex; flex-wrap: wrap; gap: 0.5rem 1rem; align-items: center; justify-content: space-between }
 .method-grid { display: grid; grid-template-columns: repeat(auto-fill, minmax(min(26rem, 100%), 1fr)); gap: 1.25rem }
-.method-grid .method > footer { margin-top: auto }
+.method-grid .method > footer { justify-content: flex-start; margin-top: auto }
 .reach { display: grid; gap: 0.25rem; padding-bottom: 1rem; border-bottom: 1px solid var(--border) }
 .reach > .bar { margin-bottom: 0.25rem }
 .reach > p { margin: 0 }
 .method-form { max-width: 48rem }
-.chosen-step { display: flex; flex: 1; gap: 0.5rem; align-items: center; justify-content: space-between }
+.chosen-step { display: flex; flex: 1; gap: 0.5rem; align-items: center; justify-content: space-between; padding-block: 0.375rem }
 .step-picker > :first-child { flex: 1 1 16rem; width: auto }
 
 /* A box to tick, whose whole row can be pressed */
@@ -66,7 +85,7 @@ dialog.roomy { width: 44rem }
 .method.chosen { border-color: var(--success-mark); box-shadow: 0 0 0 1px var(--success-mark) }
 
 /* Bars, and the keys to their colors. Each figure is also given in words. */
-.bar { display: flex; height: 0.75rem; overflow: hidden; border-radius: 0.375rem; background: var(--secondary) }
+.bar { display: flex; gap: 2px; height: 0.75rem; overflow: hidden; border-radius: 0.375rem; background: var(--secondary) }
 .bar > span { background: var(--tone); forced-color-adjust: none; print-color-adjust: exact }
 .key { display: flex; flex-wrap: wrap; gap: 0.25rem 1rem; color: var(--muted-foreground) }
 .key > *::before { content: ""; display: inline-block; width: 0.625rem; height: 0.625rem; margin-inline-end: 0.375rem; border-radius: 2px; background: var(--tone); forced-color-adjust: none }
@@ -75,6 +94,7 @@ dialog.roomy { width: 44rem }
 .moved { --tone: var(--success-mark) }
 .ready { --tone: var(--chart-1) }
 .unanswered { --tone: var(--input) }
+.highlights { --column-width: 22rem }
 .progress > .bar { height: 1.5rem }
 
 /* Barriers */
@@ -84,8 +104,11 @@ dialog.roomy { width: 44rem }
 .barrier > .rank { color: var(--muted-foreground); font-size: 1.375rem; font-weight: 700; line-height: 1 }
 .barrier > .count { white-space: nowrap }
 .barrier > :is(.bar, .key) { grid-column: 2 / -1 }
-.barriers :is(.facts, footer) { margin-inline-start: 2.75rem }
-.facts { display: grid; grid-template-columns: max-content 1fr; gap: 0.25rem 1rem; margin: 0 }
+.barrier-details { display: flex; flex-wrap: wrap; gap: 0.5rem 1rem; align-items: start; margin-inline-start: 2.75rem }
+.barrier-details > .facts { flex: 1 1 20rem }
+.barrier-details > .payoff { flex-basis: 100%; margin: 0 }
+.facts { display: grid; grid-template-columns: max-content 1fr; gap: 0.25rem 1rem; align-items: baseline; margin: 0 }
+.facts.card { gap: 0.625rem 2rem }
 .facts > dt { grid-column: 1; color: var(--muted-foreground); font-weight: 400 }
 .facts > dd { grid-column: 2; margin: 0 }
 .payoff { color: var(--success); font-weight: 600 }
@@ -99,3 +122,11 @@ dialog.roomy { width: 44rem }
 
 /* Tables of participants */
 .email, .request { display: block; color: var(--muted-foreground) }
+.request { white-space: normal }
+.badge.extended { margin-inline-start: 0.25rem }
+
+@media (max-width: 40rem) {
+  .barrier-details { margin-inline-start: 0 }
+  .facts { grid-template-columns: 1fr }
+  .facts > dd { grid-column: 1 }
+}

@@ -3,7 +3,7 @@ import icons { Icon }
 import widgets/dialog
 import ../../src/abilities
 import ../../src/state { Ability, Topic }
-import ./layout { FormButtons, Empty, Field, Shell, TextField }
+import ./layout { CatalogLinks, FormButtons, Empty, Field, Shell, TextField }
 
 view AbilitiesScreen() at "/abilities" in Shell {
   live all = await Server.abilities.list()
@@ -20,6 +20,7 @@ view AbilitiesScreen() at "/abilities" in Shell {
       "Add an ability"
     </button>
   </header>
+  <CatalogLinks/>
   if @all.is_empty() {
     <Empty title="No abilities yet">"Add one, such as “Hear a phone call”."</Empty>
   }

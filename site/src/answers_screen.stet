@@ -84,6 +84,8 @@ view DeleteAnswers() {
   }
 
   <section>
-    <div><button class="ghost" on.click={await delete()}>"Delete my answers"</button></div>
+    <h2>"Changed your mind?"</h2>
+    <p>"You can take back everything that you've told the team."</p>
+    <div><button on.click={await delete()}>"Delete my answers"</button></div>
   </section>
 }

@@ -66,33 +66,31 @@ view BarrierDetails(barrier: Barrier, known: List<Ability>) {
   live freed = barrier.tally.would_free
   var is_editing = false
 
-  <dl class="facts">
-    <dt>"Used in"</dt>
-    <dd>{barrier.method_names.join(", ")}</dd>
-    if not barrier.causes.is_empty() {
-      <dt>"People can't"</dt>
-      <dd>{barrier.causes.map(cause => "{cause.wording} ({cause.count})").join(", ")}</dd>
-    }
-    if not barrier.stories.is_empty() {
-      <dt>"Got stuck"</dt>
+  <div class="barrier-details">
+    <dl class="facts">
+      <dt>"Used in"</dt>
+      <dd>{barrier.method_names.join(", ")}</dd>
+      if not barrier.causes.is_empty() {
+        <dt>"People can't"</dt>
+        <dd>{barrier.causes.map(cause => "{cause.wording} ({cause.count})").join(", ")}</dd>
+      }
+      if not barrier.stories.is_empty() { <dt>"Got stuck"</dt> }
       for story in barrier.stories {
         <dd>
           <a href="/participants/{story.person_id}">{story.name}</a>
           if not story.note.is_blank() { ": “{story.note}”" }
         </dd>
       }
-    }
-  </dl>
-  <footer class="row">
+    </dl>
+    <button class="small" aria-label="Edit {@step.text}" on.click={@is_editing = true}>
+      "Edit step"
+    </button>
     if @freed > 0 {
       <p class="payoff">
         "Mending just this gives {@freed.with_noun("more person", "more people")} a way in."
       </p>
     }
-    <button class="small end" aria-label="Edit {@step.text}" on.click={@is_editing = true}>
-      "Edit step"
-    </button>
-  </footer>
+  </div>
   if @is_editing {
     <EditStepDialog step={@step} known={known} on.close={@is_editing = false}/>
   }

@@ -76,7 +76,7 @@ view Granted(rows: List<Case>) {
     data_table.column("standing", "Progress"),
     data_table.column("last_day", "Last day"),
   ]
-  live table = data_table.table(rows, row => row.id, @columns, default_sort: "last_day,name")
+  live table = data_table.table(rows, row => row.id, @columns, default_sort: "last_day")
 
   <section id="granted">
     <header>

@@ -38,7 +38,7 @@ pub view Shell(children: view()) in Layout {
   task live { await Server.follow_changes() }
 
   <a class="skip-link" href="#content">"Skip to the content"</a>
-  <div class="shell" class.side={@is_team}>
+  <div class="shell" class.side={@is_team} class.participant={not @is_team}>
     <header>
       <Brand/>
       <nav aria-label="Main">
@@ -47,9 +47,9 @@ pub view Shell(children: view()) in Layout {
           <NavLink section="participants"><Icon name={icons.users}/>"Participants"</NavLink>
           <NavLink section="extensions"><Icon name={icons.calendar_plus}/>"Extensions"</NavLink>
           <NavLink section="barriers"><Icon name={icons.construction}/>"Barriers"</NavLink>
-          <NavLink section="methods"><Icon name={icons.route}/>"Methods"</NavLink>
-          <NavLink section="steps"><Icon name={icons.footprints}/>"Steps"</NavLink>
-          <NavLink section="abilities"><Icon name={icons.hand}/>"Abilities"</NavLink>
+          <NavLink section="methods" also={["steps", "abilities"]}>
+            <Icon name={icons.route}/>"Methods"
+          </NavLink>
           <NavLink section="people"><Icon name={icons.key_round}/>"Accounts"</NavLink>
         } else {
           <NavLink section=""><Icon name={icons.route}/>"My plan"</NavLink>
@@ -61,7 +61,7 @@ pub view Shell(children: view()) in Layout {
         <button class="ghost small" on.click={Server.sign_out("/")}>"Sign out"</button>
       </div>
     </header>
-    <main id="content" tabindex="-1" class="flow" class.reading={not @is_team}>children()</main>
+    <main id="content" tabindex="-1" class="flow">children()</main>
   </div>
 }
 
@@ -69,8 +69,19 @@ pub view Brand() {
   <a class="brand" href="/"><Icon name={icons.door_open}/>"Way In"</a>
 }
 
-view NavLink(section: Str, children: view()) {
-  live is_current = (router.segments().first() else "") == section
+// The three screens that describe the replacements share one place in the main navigation.
+pub view CatalogLinks() {
+  <nav class="catalog-links" aria-label="Methods and their parts">
+    <NavLink section="methods">"Methods"</NavLink>
+    <NavLink section="steps">"Steps"</NavLink>
+    <NavLink section="abilities">"Abilities"</NavLink>
+  </nav>
+}
+
+// A section is the start of an address. `also` has any others for which this is the current link.
+view NavLink(section: Str, also: List<Text> = [], children: view()) {
+  live open_section = Text(router.segments().first() else "")
+  live is_current = @open_section == section or also.has(@open_section)
 
   <a href="/{section}" aria-current={if @is_current { "page" }}>
     children()

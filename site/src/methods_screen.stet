@@ -8,7 +8,7 @@ import ../../src/methods { ListedMethod }
 import ../../src/reach { Reach }
 import ../../src/state { Ability }
 import ./bars { Bar, Segment }
-import ./layout { Empty, Shell }
+import ./layout { CatalogLinks, Empty, Shell }
 import ./step_views { Demands }
 
 view MethodsScreen() at "/methods" in Shell {
@@ -24,6 +24,7 @@ view MethodsScreen() at "/methods" in Shell {
     </hgroup>
     <a class="button primary" href="/methods/new"><Icon name={icons.plus}/>"Add a method"</a>
   </header>
+  <CatalogLinks/>
   if @all.is_empty() and @known.is_empty() {
     <Empty title="No methods yet">
       <button on.click={await Server.common_methods.add()}>"Start from five common methods"</button>

@@ -39,7 +39,7 @@ view OverviewScreen() at "/overview" in Shell {
   }
   if @summary.participant_count > 0 {
     <Progress summary={@summary}/>
-    <div class="columns">
+    <div class="columns highlights">
       <TopBarriers summary={@summary}/>
       <MostUrgent summary={@summary}/>
     </div>
@@ -106,7 +106,7 @@ view Progress(summary: Overview) {
 }
 
 view TopBarriers(summary: Overview) {
-  <section class="wide">
+  <section>
     <header><h2>"Biggest barriers"</h2> <a href="/barriers">"All barriers"</a></header>
     if summary.top_barriers.is_empty() { <NoBarriers/> }
     <ol class="barriers">

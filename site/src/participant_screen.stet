@@ -58,7 +58,7 @@ view TheirMethods(found: Assessment) {
   }
   if found.answered_count > 0 and not found.ruled_out.is_empty() {
     <section>
-      <h2>"What rules out the others"</h2>
+      <h2>"Methods that are ruled out"</h2>
       <RuledOutList methods={found.ruled_out}/>
     </section>
   }

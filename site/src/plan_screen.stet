@@ -61,7 +61,7 @@ view Headline(found: Assessment) {
       </p>
     } else if found.standing is :ready {
       <h1>"{@count.with_noun("method suits", "methods suit")} you"</h1>
-      <p>"You've told us that you can do every step. Try one, and then tell us how it went."</p>
+      <p>"You've told us that you can do every step. Have a go, and then tell us how it went."</p>
     } else if @is_new {
       <h1>"Let's find a way to sign in that works for you"</h1>
       <p>"Tick what you can do, and we'll show you only the methods that you can use."</p>

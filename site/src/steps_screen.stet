@@ -5,7 +5,7 @@ import widgets/dialog
 import ../../src/abilities
 import ../../src/state { Ability }
 import ../../src/steps { ListedStep, StepDetails }
-import ./layout { Empty, Shell }
+import ./layout { CatalogLinks, Empty, Shell }
 import ./step_views { Demands, EditStepDialog, NewStepDialog }
 
 view StepsScreen() at "/steps" in Shell {
@@ -24,6 +24,7 @@ view StepsScreen() at "/steps" in Shell {
       "Add a step"
     </button>
   </header>
+  <CatalogLinks/>
   if @all.is_empty() {
     <Empty title="No steps yet">"Add one, such as “Answer an automated call”."</Empty>
   }

@@ -6,7 +6,7 @@ pub view Welcome() {
   <main class="welcome">
     <div class="stack">
       <Brand/>
-      <h1>"The way you sign in is changing. Let's find one that works for you."</h1>
+      <h1>"The way you sign in is changing. Let's find a way that works for you."</h1>
       <ol class="steps">
         <li>"Tick what you can do. It takes about two minutes."</li>
         <li>"See the sign-in methods that suit you, step by step."</li>
