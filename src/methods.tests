@@ -1,5 +1,5 @@
 import test_tabs { BrowserTab, css }
-import server/scenarios { TestClient }
+import server/scenarios { TestClient, wait }
 import ./abilities
 import ./account { signed_in }
 import ./main { play }
@@ -120,5 +120,25 @@ test "a method isn't offered if a colleague has changed it since it was shown" {
     _ = team.send(Server.methods.update(id, Edit.of(first, MethodDetails { ..first, name: "Fax" })))
     expect team.send(Server.methods.set_offered(id, seen, true)) fails e
       and e.code == "changed_elsewhere"
+  })
+}
+
+test "when two people change a method's steps at once, the second chooses what to keep"
+    with test_tabs {
+  play(() => {
+    team = signed_in("admin")
+    (wait_step, read_step) = (add_step(team, "Wait", []), add_step(team, "Read", []))
+    first = MethodDetails { name: "Letter", summary: "", step_ids: [wait_step] }
+    id = team.send(Server.methods.add(first))
+    tab = team.open_tab("/methods/{id}/edit")
+    tab.click("Remove Wait")
+    second = MethodDetails { ..first, step_ids: [wait_step, read_step] }
+    _ = team.send(Server.methods.update(id, Edit.of(first, second)))
+    wait(2s)
+
+    tab.click("Save method")
+    expect team.send(Server.methods.details(id)) == second and not tab.screen().contains("Step ids")
+    tab.click("Use theirs")
+    expect tab.texts(css(".chosen-step strong")) == ["Wait", "Read"]
   })
 }

@@ -53,7 +53,9 @@ view MethodForm(id: Text?, saved: MethodDetails?, library: List<Step>, known: Li
     <Field label="Name" value={edit @draft.name} required/>
     <TextField label="What to know, such as where to start (optional)" value={edit @draft.summary}/>
     <h2>"Steps, in order"</h2>
-    <ChosenSteps ids={@ids} library={library} known={known} on.change={@draft.step_ids.set(value)}/>
+    <div form-part={edit @draft.step_ids} tabindex="-1">
+      <ChosenSteps ids={@ids} library={library} known={known} on.change={@draft.step_ids.set(value)}/>
+    </div>
     <StepPicker
       choices={library.filter(step => not @ids.has(step.id))}
       on.pick={@draft.step_ids.push(Draft.of(value))}
