@@ -123,7 +123,7 @@ dialog.roomy { width: 44rem }
 /* Tables of participants */
 .email, .request { display: block; color: var(--muted-foreground) }
 .request { white-space: normal }
-.badge.extended { margin-inline-start: 0.25rem }
+.badge.aside { margin-inline-start: 0.25rem }
 
 @media (max-width: 40rem) {
   .barrier-details { margin-inline-start: 0 }

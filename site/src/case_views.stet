@@ -45,7 +45,7 @@ pub view CaseCell(row: Case, field: Text) {
 
 pub view LastDay(row: Case) {
   if row.last_day is some(day) { {locale.date(day)} }
-  if row.is_extended { " " <span class="badge extended">"Extended"</span> }
+  if row.is_extended { " " <span class="badge aside">"Extended"</span> }
 }
 
 pub view NeedText(row: Case) {

@@ -54,7 +54,12 @@ view MethodForm(id: Text?, saved: MethodDetails?, library: List<Step>, known: Li
     <TextField label="What to know, such as where to start (optional)" value={edit @draft.summary}/>
     <h2>"Steps, in order"</h2>
     <div form-part={edit @draft.step_ids} tabindex="-1">
-      <ChosenSteps ids={@ids} library={library} known={known} on.change={@draft.step_ids.set(value)}/>
+      <ChosenSteps
+        ids={@ids}
+        library={library}
+        known={known}
+        on.change={@draft.step_ids.set(value)}
+      />
     </div>
     <StepPicker
       choices={library.filter(step => not @ids.has(step.id))}
