@@ -32,9 +32,11 @@ The team
 - Steps are shared between methods, so editing one changes every method that has it. A method has each step at most once.
 - A method is a draft until the team offers it. One that's on offer has at least one step, and can't be deleted.
 - A participant can only report on a method that's suggested to them, as they last saw it.
+- Someone who has moved stays moved when their method is edited, as long as they can do all its new steps.
 - A step that someone got stuck on is one that they can't do, in every method, until they choose to try it again.
 - Barriers are the steps of the methods on offer. Steps that block equally many people share a rank.
 - Someone's last day is the cutoff or the end of their extension, whichever is later.
 - A request for more time is open until the person's last day moves later, or they withdraw it or move.
 - The cutoff can't be set to a day that has passed. An extension ends after the cutoff, not in the past, and within a year of the cutoff or of today, whichever is later.
+- The download has every extension that ends after the cutoff, even if its holder has since joined the team or been disabled.
 - A participant can delete all that they've told the team. Their extension stays.

@@ -4,11 +4,13 @@ import csv
 import time { Date }
 import server/backend { Staff, Tx }
 import server/http { Request }
+import server/members { Member }
 import server/sheets
 import server/verbs { Verbs }
-import ./participants
+import ./account
+import ./deadlines
 import ./roster
-import ./state { State }
+import ./state { database, State }
 
 // Returns how many of these people now have longer. Anyone who already had longer keeps that, so
 // two grants have the same outcome in either order, and a screen that's out of date does no harm.
@@ -59,17 +61,22 @@ fn check_end(db: State, until: Date, today: Date) {
 // The planner doesn't control the portal, so whoever runs that needs to be told whom to let in. The
 // sheet doesn't say why anyone has an extension, since it leaves the team.
 pub fn add_download(edit router: backend.Router) {
-  router.read("GET /extensions.csv", (staff: Staff, request: Request) => {
-    today = time.date(Clock.now())
-    cases = roster.read(staff, request, (db, people) => participants.cases(db, people, today))
-    var sheet = csv.Writer.for_people(',', [:words, :words, :general])
-    sheet.write_row(["Name", "Email", "Last day"])
-    for row in cases {
-      if row.is_extended and row.last_day is some(day) {
-        sheet.write_row([row.name, row.email, "{day}"])
-      }
-    }
-
-    sheets.download("extensions.csv", sheet)
+  router.read("GET /extensions.csv", (_: Staff, request: Request) => {
+    accounts = database.members().list().items
+    database.read(request, db => sheets.download("extensions.csv", sheet_of(db, accounts)))
   })
+}
+
+// This has every account, so that joining the team or being disabled here doesn't cost anyone the
+// time that they were promised on the portal.
+fn sheet_of(db: State, accounts: [Member]) -> csv.Writer {
+  var sheet = csv.Writer.for_people(',', [:words, :words, :general])
+  sheet.write_row(["Name", "Email", "Last day"])
+  for member in accounts {
+    if deadlines.deadline_for(db, member.id) is some(deadline) and deadline.is_extended() {
+      sheet.write_row([account.name_of(db, member.id), member.name, "{deadline.last_day()}"])
+    }
+  }
+
+  sheet
 }

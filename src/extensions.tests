@@ -171,3 +171,13 @@ test "the team, and nobody else, can download who has an extension" {
     expect ann.get("/extensions.csv").status() == 403
   })
 }
+
+test "someone who joins the team keeps their extension in the download" {
+  play(() => {
+    (team, (_, id)) = (open_portal().team, invited("ann"))
+    set_cutoff(team, "2027-04-01")
+    extend(team, "ann", "2027-05-01")
+    team.send(Server.people.set_role(id, :staff))
+    expect team.get("/extensions.csv").contains("2027-05-01")
+  })
+}
