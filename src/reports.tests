@@ -1,9 +1,11 @@
 import calls { Edit }
+import tasks
 import test_tabs { css }
 import server/scenarios { TestClient, becomes_true, kill, start, wait }
 import ./main { play }
 import ./matching { Standing }
 import ./methods { add_method, seen_method, set_on_offer }
+import ./participants
 import ./plan { headline, suggested }
 import ./portal { Portal, answer, joined_who_can, open_portal }
 import ./steps { StepDetails }
@@ -126,5 +128,32 @@ test "a setback is saved once, whatever the network does" with test_tabs {
     tab.click("Tell the team")
     wait(45s)
     expect tab.count(css(".stuck-steps li")) == 1 and not tab.is_visible("Tell the team")
+  })
+}
+
+test "a success is saved, even if the server crashes or its disk fails" {
+  play(() => {
+    portal = open_portal()
+    ann = joined_who_can("ann", ["See"]).with_header("idempotency-key", "first-report")
+    report = Server.reports.worked(seen_method(portal.team, portal.email_link))
+    _ = simulate(() => ann.post_call(report))
+    ann.send(report)
+    expect portal.team.send(Server.participants.list()).map(it => it.standing) == [Standing.moved]
+  })
+}
+
+test "when a report races a withdrawal, nobody ends up moved to a withdrawn method" {
+  play(() => {
+    portal = open_portal()
+    people = ["ann", "bo"].map(name => joined_who_can(name, ["See"]))
+    seen = seen_method(portal.team, portal.email_link)
+    simulate(only: [], () => {
+      _ = tasks.map_index(3, i => {
+        if i < 2 { return people[i].post_call(Server.reports.worked(seen)) }
+        portal.team.post_call(Server.methods.set_offered(portal.email_link, seen, false))
+      })
+    })
+
+    expect people.all(person => standing_of(person) == :ready)
   })
 }
