@@ -66,3 +66,17 @@ test "a participant who opens another's page is refused, and shown nothing of it
     expect not bo.open_tab("/participants/{id}").screen().contains("annabel")
   })
 }
+
+test "a person's page says what they reported, and why they need an extension" with test_tabs {
+  play(() => {
+    portal = open_portal()
+    add_five_people(portal)
+    set_cutoff(portal.team, "2027-03-10")
+    tab = portal.team.open_tab("/participants/{case_named(portal.team, "ann").id}")
+    expect tab.texts(css(".facts dd"))
+      == ["Moved", "“Email link” worked, on Mar 1, 2027", "3 of 3 questions", "Mar 10, 2027"]
+    tab.visit("/participants/{case_named(portal.team, "di").id}")
+    expect tab.texts(css(".facts dd"))
+      == ["Yet to answer", "0 of 3 questions", "Mar 10, 2027", "Time is nearly up"]
+  })
+}

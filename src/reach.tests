@@ -21,5 +21,6 @@ test "the team sees whom each method serves, and whom a draft would" with scenar
     ]
     expect tab.attribute(css("[aria-label=Voicemail] .bar .ready"), "style") == "width: 40%;"
     expect tab.attribute(css("[aria-label='Email link'] .bar .moved"), "style") == "width: 20%;"
+    expect tab.count(css("[aria-label='Email link'] .bar .ready")) == 0
   })
 }

@@ -8,6 +8,7 @@ import ./methods { add_method, seen_method, set_on_offer }
 import ./participants
 import ./plan { headline, suggested }
 import ./portal { Portal, answer, joined_who_can, open_portal }
+import ./retirement { set_cutoff }
 import ./steps { StepDetails }
 
 with scenarios
@@ -155,5 +156,17 @@ test "when a report races a withdrawal, nobody ends up moved to a withdrawn meth
     })
 
     expect people.all(person => standing_of(person) == :ready)
+  })
+}
+
+test "someone who has moved is no longer shown a countdown" with test_tabs {
+  play(() => {
+    portal = open_portal()
+    set_cutoff(portal.team, "2027-06-30")
+    ann = joined_who_can("ann", ["See"])
+    tab = ann.open_tab("/")
+    expect tab.count(css(".deadline")) == 1
+    report_success(portal, ann, portal.email_link)
+    expect becomes_true(5s, () => tab.count(css(".deadline")) == 0)
   })
 }
