@@ -53,6 +53,7 @@ test "only staff can tell what a member's email address is" with scenarios {
   set_time_limit(5m)
   two_worlds.run(play_with_portal, worlds => {
     (admin, (bo, bo_id)) = (signed_in("admin"), invited("bo"))
+    answer(bo, ["See", "Hear", "Speak"])
     step = admin.send(Server.steps.list())[0].step
     method = Seen.of(admin.send(Server.methods.list())[0].method)
     details = StepDetails { text: step.text, demands: step.demands }
@@ -68,7 +69,7 @@ test "only staff can tell what a member's email address is" with scenarios {
       _ = outsider.post_call(Server.steps.update(step.id, Edit.of(details, details)))
       _ = outsider.post_call(Server.extensions.grant([copy bo_id], day("2027-07-31")))
       _ = outsider.post_call(Server.reports.worked(method))
-      _ = outsider.post_call(Server.reports.got_stuck(method, step.id, ""))
+      _ = outsider.post_call(Server.reports.got_stuck(method, method.value.steps[0].id, ""))
       _ = outsider.post_call(Server.common_methods.add())
     }
   })
