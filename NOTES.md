@@ -8,6 +8,7 @@ The brief leaves these open. Each says what the app does today.
 3. **Is someone still moved if their method is withdrawn, or no longer suits them?** No, since they could be shut out unnoticed. Their report is kept, and counts again if the method suits them again.
 4. **Do people who have moved count as blocked?** Yes. A step that they can't do still blocks them, though they found a way around it.
 5. **Whose calendar is the cutoff in?** UTC's. The old method works through the whole of that day.
+6. **Can an invitation be withdrawn once its holder has an extension?** No, since the extension would go with their account. The team can disable the account, which ends its link and leaves the extension in the download. So an extension that's granted to a mistyped address stays there too.
 
 ## Rules that must always hold
 Participants
@@ -22,7 +23,7 @@ The team
 - Only the team changes the abilities, the steps, the methods and the cutoff, and grants extensions.
 - Each blocked person counts once per step, however many of its demands they can't meet, and however many methods have it.
 - Nobody who hasn't moved gets within 14 days of their last day without being listed as needing an extension.
-- An extension is never shortened or taken away.
+- An extension is never shortened or taken away, in what's saved or in the download.
 - An ability is never reworded, since that would change what people have answered.
 - A step that a method has can't be deleted, and nor can an ability that a step demands.
 

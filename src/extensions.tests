@@ -1,7 +1,7 @@
 import tasks
 import test_tabs { css }
 import server/scenarios { TestClient, wait }
-import ./account { joined }
+import ./account { joined, signed_in }
 import ./main { play }
 import ./participants { add_five_people, case_named }
 import ./people { invited }
@@ -179,5 +179,76 @@ test "someone who joins the team keeps their extension in the download" {
     extend(team, "ann", "2027-05-01")
     team.send(Server.people.set_role(id, :staff))
     expect team.get("/extensions.csv").contains("2027-05-01")
+  })
+}
+
+fn invite_zed(team: TestClient) -> Text {
+  team.send(Server.people.invite("Zed", "zed@example.com", :member))
+  case_named(team, "Zed").id
+}
+
+const zed_until_may = "\"Zed\",\"zed@example.com\",\"2027-05-01\""
+
+test "an invitation can't be withdrawn once it has an extension, which outlasts disabling it"
+    with test_tabs {
+  play(() => {
+    team = open_portal().team
+    set_cutoff(team, "2027-04-01")
+    id = invite_zed(team)
+    extend(team, "Zed", "2027-05-01")
+    tab = team.open_tab("/people")
+    tab.click("Change zed@example.com")
+    tab.click("Withdraw the invitation")
+    expect team.get("/extensions.csv").contains(zed_until_may)
+    expect tab.screen().contains("Disable their account instead.")
+
+    team.send(Server.people.set_disabled(id, true))
+    expect team.get("/extensions.csv").contains(zed_until_may)
+    team.send(Server.people.set_disabled(id, false))
+    expect invite_zed(team) == id
+    expect case_named(team, "Zed").last_day == day("2027-05-01")
+  })
+}
+
+test "an extension that the cutoff has overtaken is kept too, since the cutoff can move back" {
+  play(() => {
+    team = open_portal().team
+    set_cutoff(team, "2027-04-01")
+    id = invite_zed(team)
+    extend(team, "Zed", "2027-05-01")
+    set_cutoff(team, "2027-06-01")
+    expect team.send(Server.people.withdraw(id)) fails e and e.message.contains("an extension")
+    set_cutoff(team, "2027-04-01")
+    expect team.get("/extensions.csv").contains(zed_until_may)
+  })
+}
+
+test "an invitation with no extension can be withdrawn, and then can't be given one" {
+  play(() => {
+    team = signed_in("admin")
+    set_cutoff(team, "2027-04-01")
+    id = invite_zed(team)
+    team.send(Server.people.withdraw(id))
+    expect team.send(Server.participants.list()).is_empty()
+    expect team.send(Server.extensions.grant([id], day("2027-05-01"))) fails e
+      and e.message.contains("no longer a participant")
+  })
+}
+
+test "when a grant races a withdrawal, just one goes through, and the download agrees" {
+  play(() => {
+    team = signed_in("admin")
+    set_cutoff(team, "2027-04-01")
+    id = invite_zed(team)
+    replies = simulate(only: [], () => {
+      tasks.map_index(2, i => {
+        if i == 0 { return team.post_call(Server.people.withdraw(id)) }
+        team.post_call(Server.extensions.grant([copy id], day("2027-05-01")))
+      })
+    })
+
+    (is_withdrawn, is_granted) = (replies[0].status() < 300, replies[1].status() < 300)
+    expect is_withdrawn != is_granted
+    expect team.get("/extensions.csv").contains(zed_until_may) == is_granted
   })
 }
