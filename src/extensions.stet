@@ -21,6 +21,19 @@ export mutation grant(
   person_ids: List<Text>,
   until: Date,
 ) -> Int {
+  // Whoever is chosen has at least that long, and an account by which the download finds them.
+  claim if succeeds {
+    every id in person_ids {
+      db.extensions.row(id) is some(end) and end >= until and tx.members.get(id) is not none
+    }
+  }
+
+  // Nobody gets what they weren't granted.
+  claim every id: Text {
+    db.extensions.row(id) == (old db).extensions.row(id)
+      or (person_ids.has(id) and db.extensions.row(id) == until)
+  }
+
   check_end(db, until, time.date(tx.now))
   var extended = 0
   for id in person_ids {
@@ -60,23 +73,55 @@ fn check_end(db: State, until: Date, today: Date) {
 
 // The planner doesn't control the portal, so whoever runs that needs to be told whom to let in. The
 // sheet doesn't say why anyone has an extension, since it leaves the team.
-pub fn add_download(edit router: backend.Router) {
-  router.read("GET /extensions.csv", (_: Staff, request: Request) => {
-    accounts = database.members().list().items
-    database.read(request, db => sheets.download("extensions.csv", sheet_of(db, accounts)))
-  })
+pub fn add_download(edit router: backend.Router) { router.read("GET /extensions.csv", download) }
+
+// This goes by every account, so that joining the team or being disabled here doesn't cost anyone
+// the time that they were promised on the portal.
+fn download(_: Staff, request: Request) -> http.Response {
+  claim before sheet_of(_, given) {
+    any roster.all_accounts() returned accounts { given == accounts }
+  }
+
+  claim before sheets.download(_, sent) {
+    any sheet_of(_, _) returned sheet { identical(sent, sheet) }
+  }
+
+  accounts = roster.all_accounts()
+  database.read(request, db => sheets.download("extensions.csv", sheet_of(db, accounts)))
 }
 
-// This has every account, so that joining the team or being disabled here doesn't cost anyone the
-// time that they were promised on the portal.
+// The end of someone's extension, unless the cutoff gives them as long.
+spec fn promised_day(db: State, person_id: Str) -> Date? {
+  until = try db.extensions.row(person_id)
+  if until > (try db.retirement).cutoff { until } else { none }
+}
+
 fn sheet_of(db: State, accounts: [Member]) -> csv.Writer {
+  // Everyone who was promised a day is written down, with their own address and that very day.
+  claim every member in accounts {
+    if promised_day(db, member.id) is some(day) {
+      any write_line(_, _, email, last_day) returned _ { email == member.name and last_day == day }
+    }
+  }
+
+  // The portal isn't told to let anyone else in, or for any longer.
+  claim before write_line(_, _, email, last_day) {
+    any member in accounts {
+      email == member.name and promised_day(db, member.id) == last_day
+    }
+  }
+
   var sheet = csv.Writer.for_people(',', [:words, :words, :general])
   sheet.write_row(["Name", "Email", "Last day"])
   for member in accounts {
     if deadlines.deadline_for(db, member.id) is some(deadline) and deadline.is_extended() {
-      sheet.write_row([account.name_of(db, member.id), member.name, "{deadline.last_day()}"])
+      write_line(edit sheet, account.name_of(db, member.id), member.name, deadline.last_day())
     }
   }
 
   sheet
+}
+
+fn write_line(edit sheet: csv.Writer, name: Str, email: Str, last_day: Date) {
+  sheet.write_row([name, email, "{last_day}"])
 }

@@ -10,6 +10,7 @@ import server/compression
 import server/config
 import server/earlier_pages
 import server/http
+import server/members
 import server/private_rows
 import server/saved_state
 import ./access
@@ -20,6 +21,14 @@ import ./state { database }
 
 // Nothing else can look inside what a participant has told the team.
 claim never uses private_rows.read_as except [access.own_profile, access.profile_for_team]
+
+// The download finds an extension by its holder's account, and the portal by their address. So no
+// address changes, and only `withdraw` removes an account, which it claims has no extension.
+claim never uses members.withdraw_invitation except [people.withdraw]
+claim never uses members.remove_account except [members.withdraw_invitation]
+claim never uses members.delete_account
+claim never uses members.set_name
+claim never uses members.change_name
 
 fn main() {
   system.private_file_modes()  // so that this machine's other users can't read what it saves

@@ -74,6 +74,10 @@ Invitation is backend.Change {
 
 // Removes someone who hasn't accepted, which ends their link and frees their address.
 export mutation withdraw(staff: Staff, edit db: State, edit tx: Tx, id: Text) {
+  claim before members.withdraw_invitation(_, removed_id, _, _) {
+    not (old db).extensions.has(removed_id)
+  }
+
   // The download finds an extension by its holder's account, so it would be lost with that.
   if db.extensions.has(id) {
     fail calls.invalid(

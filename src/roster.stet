@@ -2,6 +2,7 @@
 import server/backend { Staff }
 import server/http { Request }
 import server/members { Member }
+import server/saved_state
 import ./access
 import ./account
 import ./state { database, Profile, State }
@@ -17,8 +18,16 @@ pub fn read<T: Copy + Owned>(
   request: Request,
   work: pure fn(State, [Participant]) -> T,
 ) -> T {
-  accounts = database.members().list().items.filter(takes_part)
+  accounts = all_accounts().filter(takes_part)
   database.read(request, db => work(db, accounts.map(member => participant(db, staff, member))))
+}
+
+pub fn all_accounts() -> List<Member> {
+  claim any saved_state.Database<State>.members(_) returned everyone {
+    result == everyone.list().items
+  }
+
+  database.members().list().items
 }
 
 pub fn takes_part(member: Member) -> Bool {
