@@ -4,7 +4,7 @@ import calls
 import server/backend { Staff, User }
 import server/private_rows { Private }
 import ./roles { Role }
-import ./state { Profile, State }
+import ./state { Profile, State, Success }
 
 pub fn is_participant(rank: Int) -> Bool { rank < Role.staff.rank() }
 
@@ -15,9 +15,15 @@ pub fn check_participant(user: User) {
   }
 }
 
-// Someone who hasn't said anything yet has an empty profile.
+// What's saved of one person, for the claims. It's empty if they haven't said anything yet.
+pub spec fn saved_profile(db: State, person_id: Str) -> Profile {
+  stored = db.profiles.row(person_id) else return Profile {}
+  stored.read(private_rows.read_as(person_id)) else Profile {}
+}
+
 pub fn own_profile(db: State, user: User) -> Profile {
   claim before private_rows.read_as(owner) { owner == user.id }
+  claim if succeeds { identical(result, saved_profile(db, user.id)) }
 
   check_participant(user)
   stored = db.profiles.get(user.id) else return Profile {}
@@ -26,10 +32,20 @@ pub fn own_profile(db: State, user: User) -> Profile {
 
 // Taking a `Staff` means that only one of the team's exports can call this.
 pub fn profile_for_team(db: State, _: Staff, person_id: Str) -> Profile {
+  claim identical(result, saved_profile(db, person_id))
+
   stored = db.profiles.get(person_id) else return Profile {}
   stored.read(private_rows.read_as(person_id)) else panic("a profile is saved under its owner")
 }
 
+// Every caller has to prove that it leaves the success as it was, or clears it.
 pub fn save_own_profile(edit db: State, user: User, take profile: Profile) {
+  proved require profile.success is none or profile.success == saved_profile(db, user.id).success
+
   db.profiles.put(user.id, Private(user.id, profile))
+}
+
+// This is the only way to set a success, and main.stet keeps it for “It worked”.
+pub fn save_own_success(edit db: State, user: User, success: Success) {
+  db.profiles.put(user.id, Private(user.id, Profile { ..own_profile(db, user), success }))
 }

@@ -3,17 +3,28 @@
 import calls { Seen }
 import time
 import server/backend { Now, User }
-import ./access
+import ./access { saved_profile }
 import ./catalog { Method }
-import ./matching
+import ./matching { can_do }
 import ./state { Note, Profile, Setback, State, Success }
 
 // allow(mass-assignment): what was seen is only compared.
 export mutation worked(user: User, now: Now, edit db: State, seen: Seen<Method>) {
-  var profile = access.own_profile(db, user)
-  method = tried_method(db, profile, seen)
-  profile.success = Success { method_id: method.id, day: time.date(now) }
-  access.save_own_profile(edit db, user, profile)
+  spec was = saved_profile(old db, user.id)
+  spec success = Success { method_id: seen.value.id, day: time.date(now) }
+
+  // It records the method that they named and nothing else, and only if that's a way in for them.
+  claim if succeeds {
+    identical(saved_profile(db, user.id), Profile { ..was, success })
+  }
+
+  claim if succeeds {
+    catalog.offered(old db).has(seen.value)
+      and (every step in seen.value.steps { can_do(was, step) })
+  }
+
+  method = tried_method(db, access.own_profile(db, user), seen)
+  access.save_own_success(edit db, user, Success { method_id: method.id, day: time.date(now) })
 }
 
 export mutation stopped_working(user: User, edit db: State) {

@@ -1,6 +1,8 @@
 // The page. Each screen is a view with an address, in one of the files that's imported here.
 import calls { CallError }
 import site
+import widgets/dialog
+import ../../src/reports
 import ./layout { Layout, PlainPage }
 import ./abilities_screen
 import ./account_screen
@@ -17,6 +19,9 @@ import ./plan_screen
 import ./reset_screens
 import ./steps_screen
 import ./welcome { Welcome }
+
+// The page never reports a success until the person has said yes to it.
+claim before Server.reports.worked(_) { dialog.confirm returned true }
 
 const config = site.Config {}
 
