@@ -1,7 +1,7 @@
 // A participant's own answers about what they can do.
 import calls { Edit }
 import server/backend { User }
-import ./access
+import ./access { saved_profile }
 import ./state { Ability, Profile, State }
 
 // `ticked` and `unasked` have the ids of abilities.
@@ -24,20 +24,48 @@ export mutation save(
   shown: List<Text>,
   ticked: Edit<List<Text>>,
 ) -> List<Text> {
-  var profile = access.own_profile(db, user)
-  now_ticked = ticked.over(ticked_by(db, profile))
-  for id in db.abilities.all().keys() {
-    if shown.has(id) { profile.answers[id] = now_ticked.has(id) }
+  spec was = saved_profile(old db, user.id)
+
+  // Each ability that was shown is saved as it was ticked, and no other is answered for them.
+  claim if succeeds {
+    saved = saved_profile(db, user.id)
+    ticked.over(ticked_by(old db, was)) returns chosen
+      and (every id: Text {
+        is_asked = shown.has(id) and db.abilities.has(id)
+        saved.answers.get(id) == if is_asked { some(chosen.has(id)) } else { was.answers.get(id) }
+      })
   }
 
+  claim if succeeds {
+    saved = saved_profile(db, user.id)
+    identical(saved, Profile { ..was, answers: saved.answers })
+  }
+
+  var profile = access.own_profile(db, user)
+  now_ticked = ticked.over(ticked_by(db, profile))
+  asked = db.abilities.all().keys().filter(id => shown.has(id))
+  prove every id: Text { asked.has(id) == (shown.has(id) and db.abilities.has(id)) }
+  prove identical(now_ticked, ticked.over(ticked_by(old db, was)))
+  record(edit profile.answers, asked, now_ticked)
   access.save_own_profile(edit db, user, profile)
+  prove identical(saved_profile(db, user.id), profile)
   ticked_by(db, profile)
 }
 
 // Removes their reports and their request too, since those also say what they can't do.
 export mutation delete_all(user: User, edit db: State) {
+  claim if succeeds { not db.profiles.has(user.id) }
+
   access.check_participant(user)
   db.profiles.remove(user.id)
+}
+
+fn record(edit answers: Map<Text, Bool>, asked: [Text], ticked: [Text]) {
+  claim every id: Text {
+    answers.get(id) == if asked.has(id) { some(ticked.has(id)) } else { (old answers).get(id) }
+  }
+
+  for id in asked { answers[id] = ticked.has(id) }
 }
 
 fn ticked_by(db: State, profile: Profile) -> List<Text> {

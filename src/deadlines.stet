@@ -8,6 +8,13 @@ const warning_days = 14
 
 pub data Deadline { cutoff: Date, extension: Date? }
 
+// Someone's last day by what's saved. The claims use this, and the code doesn't.
+pub spec fn last_day_of(db: State, person_id: Str) -> Date? {
+  cutoff = (try db.retirement).cutoff
+  until = db.extensions.row(person_id) else cutoff
+  if until > cutoff { until } else { cutoff }
+}
+
 // This is none until the team has set a cutoff.
 pub fn deadline_for(db: State, person_id: Str) -> Deadline? {
   Deadline { cutoff: (try db.retirement).cutoff, extension: db.extensions.get(person_id) }

@@ -2,17 +2,40 @@
 import calls
 import time
 import server/backend { Now, User }
-import ./access
+import ./access { saved_profile }
 import ./assessment { Assessment }
-import ./catalog
+import ./catalog { Method }
 import ./deadlines { Timing }
-import ./matching
+import ./matching { can_do }
+import ./roles { Role }
 import ./state { Note, Profile, State, TimeRequest }
 
 pub data Plan { assessment: Assessment, timing: Timing?, has_asked: Bool }
 
 // This is none for the team, whose first screen is another.
 export query mine(user: User, now: Now, db: State) -> Plan? {
+  spec own = saved_profile(db, user.id)
+  claim succeeds and (result is none) == (user.role >= Role.staff.rank())
+
+  // They're suggested just the methods on offer that they can do, going by their own saved profile.
+  claim if succeeds and result is some(plan) {
+    every method: Method {
+      plan.assessment.suggested.has(method)
+        == (catalog.offered(db).has(method) and (every step in method.steps { can_do(own, step) }))
+    }
+  }
+
+  claim if succeeds and result is some(plan) {
+    if plan.assessment.standing == :moved or plan.assessment.move is not none {
+      own.success is not none
+    }
+  }
+
+  // The last day that they're told is the cutoff or their own extension's end, whichever is later.
+  claim if succeeds and result is some(plan) {
+    plan.timing?.last_day == deadlines.last_day_of(db, user.id)
+  }
+
   if not access.is_participant(user.role) { return none }
   profile = access.own_profile(db, user)
   deadline = deadlines.deadline_for(db, user.id)
@@ -24,6 +47,15 @@ export query mine(user: User, now: Now, db: State) -> Plan? {
 }
 
 export mutation ask_for_time(user: User, edit db: State, reason: Note) {
+  spec was = saved_profile(old db, user.id)
+  claim if succeeds {
+    deadlines.last_day_of(db, user.id) is some(past)
+      and identical(saved_profile(db, user.id), Profile {
+        ..was,
+        request: TimeRequest { past, reason },
+      })
+  }
+
   profile = access.own_profile(db, user)
   deadline = deadlines.deadline_for(db, user.id)
     else fail calls.invalid("There's no cutoff yet, so you don't need to ask.")
@@ -36,6 +68,11 @@ export mutation ask_for_time(user: User, edit db: State, reason: Note) {
 }
 
 export mutation withdraw_request(user: User, edit db: State) {
+  spec was = saved_profile(old db, user.id)
+  claim if succeeds {
+    identical(saved_profile(db, user.id), Profile { ..was, request: none })
+  }
+
   profile = access.own_profile(db, user)
   access.save_own_profile(edit db, user, Profile { ..profile, request: none })
 }

@@ -6,7 +6,7 @@ import server/backend { Now, User }
 import ./access { saved_profile }
 import ./catalog { Method }
 import ./matching { can_do }
-import ./state { Note, Profile, Setback, State, Success }
+import ./state { Note, Profile, Setback, State, Step, Success }
 
 // allow(mass-assignment): what was seen is only compared.
 export mutation worked(user: User, now: Now, edit db: State, seen: Seen<Method>) {
@@ -28,6 +28,11 @@ export mutation worked(user: User, now: Now, edit db: State, seen: Seen<Method>)
 }
 
 export mutation stopped_working(user: User, edit db: State) {
+  spec was = saved_profile(old db, user.id)
+  claim if succeeds {
+    identical(saved_profile(db, user.id), Profile { ..was, success: none })
+  }
+
   profile = access.own_profile(db, user)
   access.save_own_profile(edit db, user, Profile { ..profile, success: none })
 }
@@ -40,6 +45,15 @@ export mutation got_stuck(
   step_id: Text,
   note: Note,
 ) {
+  spec was = saved_profile(old db, user.id)
+
+  // That step is ruled out for them, and so is whatever was before.
+  claim if succeeds {
+    every step: Step {
+      if can_do(saved_profile(db, user.id), step) { step.id != step_id and can_do(was, step) }
+    }
+  }
+
   var profile = access.own_profile(db, user)
   step = tried_method(db, profile, seen).steps.first_where(it => it.id == step_id)
     else fail calls.invalid("Choose one of this method's steps.", field: "step_id")
@@ -54,6 +68,12 @@ export mutation got_stuck(
 }
 
 export mutation try_again(user: User, edit db: State, step_id: Text) {
+  spec was = saved_profile(old db, user.id)
+  spec setbacks = was.setbacks.filter(setback => setback.step.id != step_id)
+  claim if succeeds {
+    identical(saved_profile(db, user.id), Profile { ..was, setbacks })
+  }
+
   var profile = access.own_profile(db, user)
   profile.setbacks.retain(setback => setback.step.id != step_id)
   access.save_own_profile(edit db, user, profile)
