@@ -1,5 +1,7 @@
 // How long someone has, and whether they need longer.
 import time { Date }
+import ./access { saved_profile }
+import ./catalog { Method }
 import ./matching { Standing }
 import ./state { State, TimeRequest }
 
@@ -38,6 +40,17 @@ pub fn Deadline.days_left(self, today: Date) -> Int { time.days_between(today, @
 // A request is answered by anything that gives the person longer than they had when they asked.
 pub fn open_request(request: TimeRequest?, deadline: Deadline?) -> TimeRequest? {
   if (try deadline).last_day() <= (try request).past { request } else { none }
+}
+
+// Who needs an extension, by their own saved profile and extension. This is for the claims too.
+pub spec fn needs_extension(db: State, offered: [Method], person_id: Str, today: Date) -> Bool {
+  profile = saved_profile(db, person_id)
+  standing = matching.standing(profile, offered)
+  last_day = last_day_of(db, person_id) else return standing == :stuck
+  has_asked = profile.request is some(request) and request.past >= last_day
+  has_nothing = standing == :stuck and last_day == db.retirement?.cutoff
+  standing != :moved
+    and (has_asked or has_nothing or last_day.day_number() - today.day_number() <= 14)
 }
 
 // Why someone needs an extension, with the most urgent first.

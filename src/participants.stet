@@ -4,11 +4,12 @@ import fields
 import time { Date }
 import server/backend { Now, Staff }
 import server/http { Request }
+import ./access { saved_profile }
 import ./assessment { Assessment }
 import ./catalog { Method }
-import ./deadlines { Need }
+import ./deadlines { Need, last_day_of, needs_extension }
 import ./matching { Standing }
-import ./roster { Participant }
+import ./roster { Participant, counted }
 import ./state { State }
 
 // One participant's row. `method` is the one that they've moved to, and `request` is the
@@ -29,11 +30,55 @@ pub Case is fields.Fields
 
 pub data CaseDetails { row: Case, assessment: Assessment }
 
+// Says that a row goes by this person's own saved profile and extension.
+pub spec fn is_case_of(
+  row: Case,
+  db: State,
+  offered: [Method],
+  person_id: Str,
+  today: Date,
+) -> Bool {
+  row.id == person_id
+    and row.standing == matching.standing(saved_profile(db, person_id), offered)
+    and row.last_day == last_day_of(db, person_id)
+    and row.is_extended == (row.last_day != db.retirement?.cutoff)
+    and (row.need is not none) == needs_extension(db, offered, person_id, today)
+}
+
 export query list(staff: Staff, now: Now, request: Request) -> List<Case> {
+  // Each participant has one row, which is their own.
+  claim if succeeds {
+    any roster.all_accounts() returned accounts {
+      any roster.everyone(db, _, _) returned _ {
+        result.size == counted(accounts).size
+          and (every i, member in counted(accounts) {
+            is_case_of(result[i], db, catalog.offered(db), member.id, time.date(now))
+          })
+      }
+    }
+  }
+
+  // Whatever they've answered, nobody who hasn't reported a success nears their last day unlisted.
+  claim if succeeds {
+    any roster.everyone(db, _, _) returned _ {
+      every row in result {
+        if saved_profile(db, row.id).success is none and last_day_of(db, row.id) is some(day) {
+          row.need is not none or day.day_number() - time.date(now).day_number() > 14
+        }
+      }
+    }
+  }
+
   roster.read(staff, request, (db, people) => cases(db, people, time.date(now)))
 }
 
 export query one(staff: Staff, now: Now, request: Request, id: Text) -> CaseDetails {
+  claim if succeeds {
+    any roster.everyone(db, _, _) returned _ {
+      is_case_of(result.row, db, catalog.offered(db), id, time.date(now))
+    }
+  }
+
   found = roster.read(staff, request, (db, people) => {
     people
       .first_where(person => person.id == id)
@@ -49,6 +94,10 @@ pub fn cases(db: State, people: [Participant], today: Date) -> List<Case> {
 }
 
 fn case_of(db: State, person: Participant, offered: [Method], today: Date) -> Case {
+  claim if identical(person.profile, saved_profile(db, person.id)) {
+    is_case_of(result, db, offered, person.id, today)
+  }
+
   standing = matching.standing(person.profile, offered)
   deadline = deadlines.deadline_for(db, person.id)
   request = deadlines.open_request(person.profile.request, deadline)
