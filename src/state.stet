@@ -167,6 +167,12 @@ pub State is saved_state.Stored {
       })
 
     checks.guard_rule("every step of a method exists", steps_exist)
+
+    // Answers and setbacks go by the id in a row. Two rows with one id would be counted twice.
+    ids_match = steps.all_changes(before.steps, (id, _, step) => (step?.id else id) == id)
+      and abilities.all_changes(before.abilities, (id, _, ability) => (ability?.id else id) == id)
+    kept_ids = checks.keeps_rule("a step or an ability is saved under its own id", ids_match)
+    proved require kept_ids
   }
 }
 

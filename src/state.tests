@@ -61,6 +61,11 @@ test "every step of a method exists" {
   expect not is_allowed("bo", team, db => db.methods.put("puzzle", method("fly")))
 }
 
+test "a step or an ability is saved under its own id" {
+  expect not is_allowed("bo", team, db => db.steps.put("peer", step("look", "see")))
+  expect not is_allowed("bo", team, db => db.abilities.put("hear", ability("see", "Hear")))
+}
+
 test "a method that's on offer isn't deleted" {
   expect not is_allowed("bo", team, db => db.methods.remove("puzzle"))
 }
