@@ -23,7 +23,7 @@ pub data Barrier {
 
 pub data Barriers { participant_count: Int, ranked: List<Barrier>, clear_steps: List<Text> }
 
-pub spec fn steps_on_offer(db: State, offered: [Method]) -> [Step] {
+spec fn steps_on_offer(db: State, offered: [Method]) -> [Step] {
   db.steps.all().values().filter(step => any method in offered { method.steps.has(step) })
 }
 
@@ -32,7 +32,7 @@ spec fn blocked_count(people: [Participant], step: Step) -> Int {
 }
 
 // Says that each of `steps` that blocks anyone is listed once, with its count, the largest first.
-pub spec fn is_ranking(tallies: [Tally], steps: [Step], people: [Participant]) -> Bool {
+spec fn is_ranking(tallies: [Tally], steps: [Step], people: [Participant]) -> Bool {
   is_permutation(tallies.map(it => it.step), steps.filter(step => blocked_count(people, step) > 0))
     and (every it in tallies { it.blocked == blocked_count(people, it.step) })
     and (every i in 1..tallies.size { tallies[i - 1].blocked >= tallies[i].blocked })

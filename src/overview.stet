@@ -3,9 +3,12 @@ import time { Date }
 import server/backend { Now, Staff }
 import server/http { Request }
 import ./barriers { Barrier }
+import ./access { saved_profile }
+import ./catalog { Method }
+import ./deadlines { needs_extension }
 import ./matching { Standing }
 import ./participants { Case }
-import ./roster { Participant }
+import ./roster { Participant, is_everyone }
 import ./state { State }
 
 const preview_size = 5
@@ -23,11 +26,44 @@ pub data Overview {
   top_barriers: List<Barrier>,
 }
 
+// Says that the overview counts each of these people once, and all of them who need an extension.
+spec fn counts_people(
+  shown: Overview,
+  db: State,
+  offered: [Method],
+  people: [Participant],
+  today: Date,
+) -> Bool {
+  shown.participant_count == people.size
+    and shown.needing_count
+      == people.count(person => needs_extension(db, offered, person.id, today))
+    and (every share in shown.shares {
+      share.count
+        == people.count(person => matching.standing(person.profile, offered) == share.standing)
+    })
+}
+
 export query summary(staff: Staff, now: Now, request: Request) -> Overview {
+  claim if succeeds {
+    any roster.all_accounts() returned accounts {
+      any roster.everyone(db, _, _) returned people {
+        is_everyone(people, db, accounts)
+          and counts_people(result, db, catalog.offered(db), people, time.date(now))
+          and result.top_barriers == first_few(barriers.find(db, people).ranked)
+      }
+    }
+  }
+
   roster.read(staff, request, (db, people) => summarize(db, people, time.date(now)))
 }
 
 fn summarize(db: State, people: [Participant], today: Date) -> Overview {
+  claim if every person in people { identical(person.profile, saved_profile(db, person.id)) } {
+    counts_people(result, db, catalog.offered(db), people, today)
+  }
+
+  claim result.top_barriers == first_few(barriers.find(db, people).ranked)
+
   cases = participants.cases(db, people, today)
   needing =
     cases.filter(row => row.need is not none).sorted_by(row => row.need.map(it => Int(it)) else 0)
