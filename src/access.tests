@@ -49,14 +49,27 @@ test "a participant can't tell what another has answered, reported or asked" wit
   })
 }
 
+test "a participant can't tell that another has an extension" with scenarios {
+  set_time_limit(5m)
+  two_worlds.run(play_with_portal, worlds => {
+    (team, (_, ann_id), (bo, _)) = (signed_in("admin"), invited("ann"), invited("bo"))
+    answer(bo, ["See", "Hear", "Speak"])
+    _ = worlds.secretly(owner: team, outsiders: [bo, anonymous()], () => {
+      team.post_call(Server.extensions.grant([copy ann_id], day("2027-07-31")))
+    })
+
+    // A request saves the asker's last day, which mustn't be taken from anyone else's extension.
+    _ = bo.send(Server.plan.mine())
+    bo.send(Server.plan.ask_for_time("I'm away"))
+    send_hard_writes(team, [bo, anonymous()], ann_id)
+  })
+}
+
 test "only staff can tell what a member's email address is" with scenarios {
   set_time_limit(5m)
   two_worlds.run(play_with_portal, worlds => {
     (admin, (bo, bo_id)) = (signed_in("admin"), invited("bo"))
     answer(bo, ["See", "Hear", "Speak"])
-    step = admin.send(Server.steps.list())[0].step
-    method = Seen.of(admin.send(Server.methods.list())[0].method)
-    details = StepDetails { text: step.text, demands: step.demands }
     _ = worlds.secretly_either(
       owner: admin,
       outsiders: [bo, anonymous()],
@@ -64,15 +77,22 @@ test "only staff can tell what a member's email address is" with scenarios {
       () => admin.post_call(Server.people.invite("Ann", "amy@example.com", :member)),
     )
 
-    // The test can't find arguments for these by itself.
-    for outsider in [bo, anonymous()] {
-      _ = outsider.post_call(Server.steps.update(step.id, Edit.of(details, details)))
-      _ = outsider.post_call(Server.extensions.grant([copy bo_id], day("2027-07-31")))
-      _ = outsider.post_call(Server.reports.worked(method))
-      _ = outsider.post_call(Server.reports.got_stuck(method, method.value.steps[0].id, ""))
-      _ = outsider.post_call(Server.common_methods.add())
-    }
+    send_hard_writes(admin, [bo, anonymous()], bo_id)
   })
+}
+
+// A two-worlds test can't find arguments for these by itself.
+fn send_hard_writes(team: TestClient, outsiders: [TestClient], person_id: Str) {
+  step = team.send(Server.steps.list())[0].step
+  method = Seen.of(team.send(Server.methods.list())[0].method)
+  details = StepDetails { text: step.text, demands: step.demands }
+  for outsider in outsiders {
+    _ = outsider.post_call(Server.steps.update(step.id, Edit.of(details, details)))
+    _ = outsider.post_call(Server.extensions.grant([person_id], day("2027-07-31")))
+    _ = outsider.post_call(Server.reports.worked(method))
+    _ = outsider.post_call(Server.reports.got_stuck(method, method.value.steps[0].id, ""))
+    _ = outsider.post_call(Server.common_methods.add())
+  }
 }
 
 const only_for_the_team = """

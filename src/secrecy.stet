@@ -1,33 +1,91 @@
-// A proof that nothing a participant reads depends on anyone else's profile. Nothing calls this.
+// Proofs that a participant learns nothing about another. Each makes the same call on two States,
+// which may differ in anything that isn't public or the caller's own. Nothing calls this code.
+import calls { Edit, Seen }
 import server/backend { Now, User }
-import server/private_rows { Private }
+import ./account
 import ./answers
+import ./catalog { Method }
 import ./plan
-import ./state { Profile, State }
+import ./reports
+import ./state { Note, State }
+
+// This lists all that a participant may know, so a table that's added later is a secret.
+spec fn look_alike(one: State, other: State, user_id: Str) -> Bool {
+  identical(one.retirement, other.retirement)
+    and identical(one.abilities, other.abilities)
+    and identical(one.steps, other.steps)
+    and identical(one.methods, other.methods)
+    and identical(one.names.row(user_id), other.names.row(user_id))
+    and identical(one.profiles.row(user_id), other.profiles.row(user_id))
+    and identical(one.extensions.row(user_id), other.extensions.row(user_id))
+}
 
 type Outcome<T, E> = replied(T) | refused(E)
 
 // A refusal could give something away too, so it's compared as a reply is.
-fn outcome<T, E>(read: fn() -> T fails E) -> Outcome<T, E> {
-  :replied(read() catch refusal { return :refused(refusal) })
+fn outcome<T, E>(call: fn() -> T fails E) -> Outcome<T, E> {
+  :replied(call() catch refusal { return :refused(refusal) })
 }
 
-pub fn hides_other_profiles(
-  edit db: State,
-  user: User,
-  now: Now,
-  other_id: Text,
-  other_profile: Profile,
-) -> ProofOnly<Bool> fails nothing {
+pub fn plan_hides_others(one: State, other: State, user: User, now: Now) -> ProofOnly<Bool>
+    fails nothing {
+  proved require look_alike(one, other, user.id)
   claim result
 
-  if other_id == user.id { return proof_only(true) }
-  plan_before = outcome(() => plan.mine(user, now, db))
-  questions_before = outcome(() => answers.questions(user, db))
+  first = outcome(() => plan.mine(user, now, one))
+  second = outcome(() => plan.mine(user, now, other))
+  proof_only(identical(first, second))
+}
 
-  db.profiles.put(other_id, Private(other_id, other_profile))
+pub fn questions_hide_others(one: State, other: State, user: User) -> ProofOnly<Bool>
+    fails nothing {
+  proved require look_alike(one, other, user.id)
+  claim result
 
-  plan_after = outcome(() => plan.mine(user, now, db))
-  questions_after = outcome(() => answers.questions(user, db))
-  proof_only(identical(plan_before, plan_after) and identical(questions_before, questions_after))
+  first = outcome(() => (answers.questions(user, one), account.my_name(user, one)))
+  second = outcome(() => (answers.questions(user, other), account.my_name(user, other)))
+  proof_only(identical(first, second))
+}
+
+// Every mutation of a participant's that takes the data. Add a case for each new one.
+pub type Change =
+  | save_answers(shown: List<Text>, ticked: Edit<List<Text>>)
+  | delete_answers
+  | worked(seen: Seen<Method>)
+  | stopped_working
+  | got_stuck(seen: Seen<Method>, step_id: Text, note: Note)
+  | try_again(step_id: Text)
+  | ask_for_time(reason: Note)
+  | withdraw_request
+
+// Only saving answers has a reply.
+fn make(change: Change, user: User, now: Now, edit db: State) -> List<Text> {
+  match change {
+    :save_answers(shown, ticked) => return answers.save(user, edit db, shown, ticked)
+    :delete_answers => answers.delete_all(user, edit db)
+    :worked(seen) => reports.worked(user, now, edit db, seen)
+    :stopped_working => reports.stopped_working(user, edit db)
+    :got_stuck(seen, step_id, note) => reports.got_stuck(user, edit db, seen, step_id, note)
+    :try_again(step_id) => reports.try_again(user, edit db, step_id)
+    :ask_for_time(reason) => plan.ask_for_time(user, edit db, reason)
+    :withdraw_request => plan.withdraw_request(user, edit db)
+  }
+
+  []
+}
+
+// The States still look alike afterward, so a change can't copy a secret to where a query shows it.
+pub fn changes_hide_others(
+  edit one: State,
+  edit other: State,
+  user: User,
+  now: Now,
+  change: Change,
+) -> ProofOnly<Bool> fails nothing {
+  proved require look_alike(one, other, user.id)
+  claim result
+
+  first = outcome(() => make(change, user, now, edit one))
+  second = outcome(() => make(change, user, now, edit other))
+  proof_only(identical(first, second) and look_alike(one, other, user.id))
 }
