@@ -1,0 +1,337 @@
+// Runs generated actions on the server and on a plain model of NOTES.md, and compares all that the
+// team and the participants are then told. The model calls none of the server's code.
+import csv
+import time { Date }
+import server/scenarios { TestClient, kill, start, wait }
+import ./account { joined }
+import ./answers
+import ./barriers
+import ./deadlines { Need }
+import ./extensions
+import ./main { play }
+import ./matching { Standing }
+import ./methods { set_on_offer }
+import ./overview
+import ./participants { case_named }
+import ./people
+import ./plan
+import ./portal { Portal, answer, open_portal }
+import ./reports { report_setback, report_success }
+import ./retirement { day, set_cutoff }
+
+with scenarios
+
+// Zed is only ever invited.
+type Who = ann | bo | zed
+
+table Task | text: Str          | demands: List<Text> {
+  puzzle   | "Solve the puzzle" | ["See"]
+  call     | "Answer a call"    | ["Hear", "Speak"]
+  code     | "Type the code"    | []
+}
+
+table Way      | title: Str     | tasks: List<Task> {
+  phone_call   | "Phone call"   | [:call, :code]
+  text_message | "Text message" | [:puzzle, :code]
+  email_link   | "Email link"   | [:puzzle]
+}
+
+// Days count from the scene's first. These fall on each side of the 14 days' warning.
+table Day    | number: Int {
+  tomorrow   | 1
+  fortnight  | 14
+  just_after | 15
+  later      | 60
+}
+
+type OwnAction =
+  | tick(see: Bool, hear: Bool, speak: Bool)
+  | succeed(Way)
+  | take_back
+  | get_stuck(Way, Task)
+  | try_again(Task)
+  | ask
+  | stop_asking
+  | delete_all
+
+type Action =
+  | by_ann(OwnAction)
+  | by_bo(OwnAction)
+  | grant(Who, Day)
+  | move_cutoff(Day)
+  | offer(Way, Bool)
+  | put_bo_on_team(Bool)
+  | invite_zed
+  | withdraw_zed
+  | disable_zed(Bool)
+  | pass_day
+  | crash
+
+data Told {
+  ticked: List<Text>? = none,
+  stuck_on: List<Task> = [],
+  success: Way? = none,
+  asked_past: Int? = none,
+}
+
+data Person {
+  who: Who,
+  has_account: Bool = true,
+  is_aside: Bool = false,  // on the team, or disabled
+  extension: Int? = none,
+  told: Told = Told {},
+}
+
+data Model { people: List<Person>, offered: List<Way>, cutoff: Int, today: Int = 0 }
+
+fn date(number: Int) -> Date {
+  day("2027-03-01").plus_days(number) else panic("that's a date")
+}
+
+fn Person.is_counted(self) -> Bool { @has_account and not @is_aside }
+
+fn Told.can(self, task: Task) -> Bool {
+  not @stuck_on.has(task) and task.demands.all(it => @ticked?.has(it) == true)
+}
+
+fn Told.cannot(self, task: Task) -> Bool {
+  @stuck_on.has(task) or task.demands.any(it => @ticked?.has(it) == false)
+}
+
+fn Model.suggested(self, person: Person) -> List<Way> {
+  Way.all.filter(way => @offered.has(way) and way.tasks.all(task => person.told.can(task)))
+}
+
+fn Model.standing(self, person: Person) -> Standing {
+  if person.told.success is some(way) and @suggested(person).has(way) { return :moved }
+  if not @suggested(person).is_empty() { return :ready }
+  is_stuck = @offered.all(way => way.tasks.any(task => person.told.cannot(task)))
+  if is_stuck { :stuck } else { :unanswered }
+}
+
+fn Model.last_day(self, person: Person) -> Int { max(@cutoff, person.extension else 0) }
+
+fn Model.need(self, person: Person) -> Need? {
+  last_day = @last_day(person)
+  if @standing(person) == :moved { return none }
+  if last_day < @today { return :overdue }
+  if person.told.asked_past is some(past) and last_day <= past { return :asked }
+  if @standing(person) == :stuck and last_day == @cutoff { return :no_method }
+  if last_day <= @today + 14 { :running_out } else { none }
+}
+
+// Returns whether the server should accept the action.
+fn Model.act_as(edit self, who: Who, action: OwnAction) -> Bool {
+  person = copy @people[Int(who)]
+  if person.is_aside { return false }
+  var told = copy person.told
+  match action {
+    :tick(see, hear, speak) => told.ticked = wordings(see, hear, speak)
+    :succeed(way) => {
+      if not @suggested(person).has(way) { return false }
+      told.success = way
+    }
+    :take_back => told.success = none
+    :get_stuck(way, task) => {
+      if not (@suggested(person).has(way) and way.tasks.has(task)) { return false }
+      if told.success is some(used) and used.tasks.has(task) { told.success = none }
+      told.stuck_on.push(task)
+    }
+    :try_again(task) => told.stuck_on.retain(it => it != task)
+    :ask => {
+      if @standing(person) == :moved { return false }
+      told.asked_past = @last_day(person)
+    }
+    :stop_asking => told.asked_past = none
+    :delete_all => told = Told {}
+  }
+
+  @people[Int(who)].told = told
+  true
+}
+
+fn Model.act(edit self, action: Action) -> Bool {
+  zed = copy @people[Int(Who.zed)]
+  match action {
+    :by_ann(own) => return @act_as(:ann, own)
+    :by_bo(own) => return @act_as(:bo, own)
+    :grant(who, until) => {
+      person = copy @people[Int(who)]
+      is_longer = until.number > @last_day(person) and until.number >= @today
+      if not (person.is_counted() and is_longer) { return false }
+      @people[Int(who)].extension = until.number
+    }
+    :move_cutoff(to) => {
+      if to.number < @today and to.number != @cutoff { return false }
+      @cutoff = to.number
+    }
+    :offer(way, is_offered) => {
+      @offered.retain(it => it != way)
+      if is_offered { @offered.push(way) }
+    }
+    :put_bo_on_team(is_on) => @people[Int(Who.bo)].is_aside = is_on
+    :invite_zed => {
+      if zed.is_aside { return false }
+      @people[Int(Who.zed)].has_account = true
+    }
+    :withdraw_zed => {
+      if not zed.has_account or zed.extension is not none { return false }
+      @people[Int(Who.zed)] = Person { ..zed, has_account: false, is_aside: false }
+    }
+    :disable_zed(is_disabled) => {
+      if not zed.has_account { return false }
+      @people[Int(Who.zed)].is_aside = is_disabled
+    }
+    :pass_day => @today += 1
+    :crash => {}
+  }
+
+  true
+}
+
+fn wordings(see: Bool, hear: Bool, speak: Bool) -> List<Text> {
+  [("See", see), ("Hear", hear), ("Speak", speak)].filter(it => it.1).map(it => Text(it.0))
+}
+
+fn Way.id(self, portal: Portal) -> Str {
+  match self {
+    :phone_call => portal.phone_call
+    :text_message => portal.text_message
+    :email_link => portal.email_link
+  }
+}
+
+fn Task.id(self, portal: Portal) -> Str {
+  match self {
+    :puzzle => portal.puzzle_step
+    :call => portal.call_step
+    :code => portal.code_step
+  }
+}
+
+fn send_own(portal: Portal, client: TestClient, action: OwnAction) {
+  match action {
+    :tick(see, hear, speak) => answer(client, wordings(see, hear, speak).map(it => it[..]))
+    :succeed(way) => report_success(portal, client, way.id(portal))
+    :take_back => client.send(Server.reports.stopped_working())
+    :get_stuck(way, task) => report_setback(portal, client, way.id(portal), task.id(portal))
+    :try_again(task) => client.send(Server.reports.try_again(task.id(portal)))
+    :ask => client.send(Server.plan.ask_for_time(""))
+    :stop_asking => client.send(Server.plan.withdraw_request())
+    :delete_all => client.send(Server.answers.delete_all())
+  }
+}
+
+// `ids` has each person's account, which for Zed changes when he's invited afresh.
+fn send(portal: Portal, clients: [TestClient], edit ids: List<Text>, action: Action) {
+  team = portal.team
+  match action {
+    :by_ann(own) => send_own(portal, clients[0], own)
+    :by_bo(own) => send_own(portal, clients[1], own)
+    :grant(who, until) => {
+      _ = team.send(Server.extensions.grant([copy ids[Int(who)]], date(until.number)))
+    }
+    :move_cutoff(to) => set_cutoff(team, "{date(to.number)}")
+    :offer(way, is_offered) => set_on_offer(team, way.id(portal), is_offered)
+    :put_bo_on_team(is_on) =>
+      team.send(Server.people.set_role(ids[1], if is_on { :staff } else { :member }))
+    :invite_zed => {
+      team.send(Server.people.invite("zed", "zed@example.com", :member))
+      ids[2] = case_named(team, "zed").id
+    }
+    :withdraw_zed => team.send(Server.people.withdraw(ids[2]))
+    :disable_zed(is_disabled) => team.send(Server.people.set_disabled(ids[2], is_disabled))
+    :pass_day => wait(24h)
+    :crash => {
+      kill()
+      start([])
+    }
+  }
+}
+
+fn Model.compare_team(self, team: TestClient) {
+  counted = @people.filter(person => person.is_counted())
+  expect team.send(Server.participants.list())
+      .map(row => (copy row.name, row.standing, row.last_day, row.need))
+    == counted.map(it => (Text(it.who.name), @standing(it), some(date(@last_day(it))), @need(it)))
+
+  blocking = Task.all
+    .filter(task => @offered.any(way => way.tasks.has(task)))
+    .map(task => (Text(task.text), Int(counted.count(person => person.told.cannot(task)))))
+    .filter(it => it.1 > 0)
+  ranked = team.send(Server.barriers.list()).ranked
+  expect ranked.map(it => (Text(it.tally.step.text), it.tally.blocked)).sorted()
+    == blocking.sorted()
+  expect ranked.all(it => it.rank == 1 + blocking.count(other => other.1 > it.tally.blocked))
+
+  summary = team.send(Server.overview.summary())
+  expect summary.needing_count == counted.count(person => @need(person) is not none)
+  expect summary.shares.map(share => share.count)
+    == Standing.all.map(standing => Int(counted.count(person => @standing(person) == standing)))
+
+  // An extension has to be here whatever has become of its holder's account.
+  extended = @people.filter(person => @last_day(person) > @cutoff)
+  expect csv.rows(team.get("/extensions.csv").body, ',')[1..].map(cells => cells.join(" "))
+    == extended.map(it => "{it.who.name} {it.who.name}@example.com {date(@last_day(it))}")
+}
+
+fn Model.compare_plan(self, person: Person, client: TestClient) {
+  mine = client.send(Server.plan.mine())
+  expect (mine is none) == person.is_aside
+  if mine is some(shown) {
+    expect shown.assessment.suggested.map(it => Text(it.name))
+      == @suggested(person).map(way => Text(way.title))
+    expect shown.assessment.standing == @standing(person)
+    expect shown.timing?.last_day == date(@last_day(person))
+  }
+}
+
+fn run_both(actions: [Action]) {
+  play(() => {
+    portal = open_portal()
+    clients = [joined("ann"), joined("bo")]
+    portal.team.send(Server.people.invite("zed", "zed@example.com", :member))
+    set_cutoff(portal.team, "{date(Day.fortnight.number)}")
+    var ids = Who.all.map(who => copy case_named(portal.team, who.name).id)
+    var model = Model {
+      people: Who.all.map(who => Person { who }),
+      offered: Way.all,
+      cutoff: Day.fortnight.number,
+    }
+
+    // Ann starts with every method, or most of her generated reports would be refused.
+    for action in [Action.by_ann(:tick(true, true, true))] + actions {
+      if model.act(action) {
+        send(portal, clients, edit ids, action)
+      } else {
+        expect send(portal, clients, edit ids, action) fails e
+          and e.kind is :invalid | :forbidden | :not_found
+      }
+
+      model.compare_team(portal.team)
+      for i, client in clients { model.compare_plan(model.people[i], client) }
+    }
+  })
+}
+
+test "the server agrees with a plain model" (actions: [Action; 16]) {
+  set_time_limit(5m)
+  run_both(actions)
+}
+
+test "nothing but “It worked” sets a success, or changes its method" {
+  run_both([
+    :by_ann(:get_stuck(:phone_call, :call)),
+    :by_ann(:try_again(:call)),
+    :by_ann(:succeed(:email_link)),
+    :by_ann(:get_stuck(:phone_call, :code)),
+    :by_ann(:try_again(:code)),
+    :offer(:email_link, false),
+    :by_ann(:tick(true, true, true)),
+    :by_ann(:ask),
+    :by_ann(:stop_asking),
+    :offer(:email_link, true),
+    :by_ann(:delete_all),
+    :by_ann(:tick(true, true, true)),
+  ])
+}
