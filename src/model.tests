@@ -335,3 +335,20 @@ test "nothing but “It worked” sets a success, or changes its method" {
     :by_ann(:tick(true, true, true)),
   ])
 }
+
+test "an extension stays in the download, whatever is done to its holder's account" {
+  run_both([
+    :withdraw_zed,
+    :invite_zed,
+    :grant(:zed, :just_after),
+    :grant(:bo, :later),
+    :withdraw_zed,
+    :invite_zed,
+    :disable_zed(true),
+    :withdraw_zed,
+    :put_bo_on_team(true),
+    :move_cutoff(:later),
+    :move_cutoff(:tomorrow),
+    :crash,
+  ])
+}
