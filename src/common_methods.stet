@@ -47,6 +47,8 @@ export mutation add(_: Staff, edit db: State, edit tx: Tx) {
 
   var ability_ids = Map<CommonAbility, Text>()
   for common in CommonAbility.all {
+    invariant every _, added in ability_ids { db.abilities.has(added) }
+
     id = tx.new_id()
     db.abilities.insert(id, Ability {
       id,
@@ -60,6 +62,8 @@ export mutation add(_: Staff, edit db: State, edit tx: Tx) {
 
   var step_ids = Map<CommonStep, Text>()
   for common in CommonStep.all {
+    invariant every _, added in step_ids { db.steps.has(added) }
+
     id = tx.new_id()
     db.steps.insert(id, Step {
       id,
@@ -80,5 +84,9 @@ export mutation add(_: Staff, edit db: State, edit tx: Tx) {
 }
 
 fn ids_of<T: Key + Copy + Owned>(wanted: [T], ids: Map<T, Text>) -> List<Text> {
+  claim every id in result {
+    any _, known in ids { known == id }
+  }
+
   wanted.map(it => ids.get(it) else panic("each was added before what uses it"))
 }

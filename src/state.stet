@@ -97,7 +97,8 @@ pub State is saved_state.Stored {
     is_team = tx.role >= Role.staff.rank()
 
     only_own_name = names.all_changes(before.names, (member_id, _, _) => member_id == tx.user_id)
-    tx.guard_rule("only staff can set someone else's name", only_own_name or is_team)
+    kept_names = tx.keeps_rule("only staff can set someone else's name", only_own_name or is_team)
+    proved require kept_names
 
     // Not even the team can answer or report for someone.
     only_own_profile = profiles.all_changes(before.profiles, (id, _, profile) => {
@@ -155,7 +156,9 @@ pub State is saved_state.Stored {
         abilities.has(id) or after.steps_demanding(id).is_empty()
       })
 
-    checks.guard_rule("every ability that a step demands exists", demands_exist)
+    kept_demands_exist =
+      checks.keeps_rule("every ability that a step demands exists", demands_exist)
+    proved require kept_demands_exist
 
     steps_exist = methods.all_new_values(
       before.methods,
@@ -166,7 +169,8 @@ pub State is saved_state.Stored {
         steps.has(id) or after.methods_with(id).is_empty()
       })
 
-    checks.guard_rule("every step of a method exists", steps_exist)
+    kept_steps_exist = checks.keeps_rule("every step of a method exists", steps_exist)
+    proved require kept_steps_exist
 
     // Answers and setbacks go by the id in a row. Two rows with one id would be counted twice.
     ids_match = steps.all_changes(before.steps, (id, _, step) => (step?.id else id) == id)
