@@ -4,7 +4,7 @@ import server/scenarios { TestClient, anonymous }
 import server/two_worlds
 import ./account { joined, signed_in }
 import ./main { play }
-import ./methods { seen_method }
+import ./methods { MethodDetails, add_step, seen_method }
 import ./people { invited }
 import ./portal { answer, open_portal }
 import ./retirement { day, set_cutoff }
@@ -62,6 +62,22 @@ test "a participant can't tell that another has an extension" with scenarios {
     _ = bo.send(Server.plan.mine())
     bo.send(Server.plan.ask_for_time("I'm away"))
     send_hard_writes(team, [bo, anonymous()], ann_id)
+  })
+}
+
+// The proofs in secrecy.stet count the whole catalog as public, so they don't cover this.
+test "a participant can't tell that there's a draft, or a step that only a draft has"
+    with scenarios {
+  set_time_limit(5m)
+  two_worlds.run(play_with_portal, worlds => {
+    (team, (bo, bo_id)) = (signed_in("admin"), invited("bo"))
+    answer(bo, ["See", "Hear", "Speak"])
+    _ = worlds.secretly(owner: team, outsiders: [bo, anonymous()], () => {
+      step_ids: List<Text> = [add_step(team, "Read a letter", [])]
+      team.post_call(Server.methods.add(MethodDetails { name: "Letter", summary: "", step_ids }))
+    })
+
+    send_hard_writes(team, [bo, anonymous()], bo_id)
   })
 }
 
