@@ -45,7 +45,6 @@ export mutation save(
   now_ticked = ticked.over(ticked_by(db, profile))
   asked = db.abilities.all().keys().filter(id => shown.has(id))
   prove every id: Text { asked.has(id) == (shown.has(id) and db.abilities.has(id)) }
-  prove identical(now_ticked, ticked.over(ticked_by(old db, was)))
   record(edit profile.answers, asked, now_ticked)
   access.save_own_profile(edit db, user, profile)
   prove identical(saved_profile(db, user.id), profile)

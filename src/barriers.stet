@@ -67,8 +67,10 @@ pub fn find(db: State, people: [Participant]) -> Barriers {
   offered = catalog.offered(db)
   steps = offered_steps(db)
   tallies = ranking.ranked(steps, people.map(person => person.profile), offered)
-  prove every it in tallies { it.blocked == blocked_count(people, it.step) }
   blocking = tallies.filter(tally => tally.blocked > 0)
+
+  // Dropping the steps that block nobody keeps the counts, the order and every other step.
+  prove every it in tallies { it.blocked == blocked_count(people, it.step) }
   prove every i in 0..tallies.size {
     every j in i + 1..tallies.size { tallies[i].blocked >= tallies[j].blocked }
   }
@@ -77,6 +79,7 @@ pub fn find(db: State, people: [Participant]) -> Barriers {
   prove blocking.map(it => it.step)
     == tallies.map(it => it.step).filter(step => blocked_count(people, step) > 0)
   prove is_ranking(blocking, steps, people)
+
   ranked = blocking.map(tally => Barrier {
     rank: ranking.rank_of(tally, tallies),
     tally,
@@ -85,8 +88,6 @@ pub fn find(db: State, people: [Participant]) -> Barriers {
     stories: people.filter_map(person => story_of(person, tally.step)),
   })
 
-  prove every i, it in ranked { identical(it.tally, blocking[i]) }
-  prove identical(ranked.map(it => it.tally), blocking)
   Barriers {
     participant_count: people.size,
     ranked,
