@@ -14,7 +14,7 @@ The brief leaves these open. Each says what the app does today.
 Participants
 - A suggested method never includes a step that the person can't do, or hasn't said that they can do.
 - Every method on offer whose steps they can all do is suggested.
-- Nobody is marked as moved until they report success themselves.
+- Nobody is marked as moved until they report success themselves. Only “It worked” records a success, or changes its method.
 - Only a participant can change their own answers, reports and request for more time.
 - Participants never see one another's answers, or anything else about one another.
 
