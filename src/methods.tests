@@ -25,6 +25,11 @@ pub fn set_on_offer(team: TestClient, id: Str, is_offered: Bool) {
   team.send(Server.methods.set_offered(id, seen_method(team, id), is_offered))
 }
 
+pub fn set_steps(team: TestClient, id: Str, step_ids: List<Text>) {
+  was = team.send(Server.methods.details(id))
+  _ = team.send(Server.methods.update(id, Edit.of(was, MethodDetails { ..was, step_ids })))
+}
+
 fn pick_step(tab: BrowserTab, typed: Str) {
   tab.type("Add an existing step", typed)
   tab.press("enter")

@@ -4,7 +4,7 @@ import test_tabs { css }
 import server/scenarios { TestClient, becomes_true, kill, start, wait }
 import ./main { play }
 import ./matching { Standing }
-import ./methods { add_method, seen_method, set_on_offer }
+import ./methods { add_method, seen_method, set_on_offer, set_steps }
 import ./participants
 import ./plan { headline, suggested }
 import ./portal { Portal, answer, joined_who_can, open_portal }
@@ -116,6 +116,24 @@ test "trying a step again doesn't bring back a success that it undid" {
     expect standing_of(ann) == :stuck
     ann.send(Server.reports.try_again(portal.puzzle_step))
     expect standing_of(ann) == :ready
+  })
+}
+
+test "trying a step again doesn't move someone whose method has since gained it" with test_tabs {
+  play(() => {
+    portal = open_portal()
+    ann = joined_who_can("ann", ["See"])
+    report_setback(portal, ann, portal.text_message, portal.code_step)
+    report_success(portal, ann, portal.email_link)
+    set_steps(portal.team, portal.email_link, [portal.puzzle_step, portal.code_step])
+    expect standing_of(ann) == :stuck
+
+    tab = ann.open_tab("/")
+    tab.click("Try again: Type the code")
+    expect headline(tab) == "2 methods suit you"
+    tab.click("It worked: Email link")
+    tab.click("Yes, I got in")
+    expect standing_of(ann) == :moved
   })
 }
 
