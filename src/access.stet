@@ -38,9 +38,17 @@ pub fn profile_for_team(db: State, _: Staff, person_id: Str) -> Profile {
   stored.read(private_rows.read_as(person_id)) else panic("a profile is saved under its owner")
 }
 
-// Every caller has to prove that it leaves the success as it was, or clears it.
 pub fn save_own_profile(edit db: State, user: User, take profile: Profile) {
+  // Every caller has to prove that it leaves the success as it was, or clears it.
   proved require profile.success is none or profile.success == saved_profile(db, user.id).success
+
+  // Only a new report shows that someone has got past a step that stopped them. So if the success
+  // is kept, so is every setback on its method.
+  proved require if profile.success is some(kept) and db.methods.row(kept.method_id) is some(used) {
+    every setback in saved_profile(db, user.id).setbacks {
+      if used.step_ids.has(setback.step.id) { profile.setbacks.has(setback) }
+    }
+  }
 
   db.profiles.put(user.id, Private(user.id, profile))
 }

@@ -10,7 +10,7 @@ import ./deadlines { Need }
 import ./extensions
 import ./main { play }
 import ./matching { Standing }
-import ./methods { set_on_offer }
+import ./methods { set_on_offer, set_steps }
 import ./overview
 import ./participants { case_named }
 import ./people
@@ -30,7 +30,7 @@ table Task | text: Str          | demands: List<Text> {
   code     | "Type the code"    | []
 }
 
-table Way      | title: Str     | tasks: List<Task> {
+table Way      | title: Str     | first_tasks: List<Task> {
   phone_call   | "Phone call"   | [:call, :code]
   text_message | "Text message" | [:puzzle, :code]
   email_link   | "Email link"   | [:puzzle]
@@ -60,6 +60,7 @@ type Action =
   | grant(Who, Day)
   | move_cutoff(Day)
   | offer(Way, Bool)
+  | give_task(Way, Task, Bool)
   | put_bo_on_team(Bool)
   | invite_zed
   | withdraw_zed
@@ -82,7 +83,13 @@ data Person {
   told: Told = Told {},
 }
 
-data Model { people: List<Person>, offered: List<Way>, cutoff: Int, today: Int = 0 }
+data Model {
+  people: List<Person>,
+  offered: List<Way>,
+  task_lists: List<List<Task>>,  // by Way
+  cutoff: Int,
+  today: Int = 0,
+}
 
 fn date(number: Int) -> Date {
   day("2027-03-01").plus_days(number) else panic("that's a date")
@@ -98,14 +105,16 @@ fn Told.cannot(self, task: Task) -> Bool {
   @stuck_on.has(task) or task.demands.any(it => @ticked?.has(it) == false)
 }
 
+fn Model.tasks(self, way: Way) -> [Task] { @task_lists[Int(way)] }
+
 fn Model.suggested(self, person: Person) -> List<Way> {
-  Way.all.filter(way => @offered.has(way) and way.tasks.all(task => person.told.can(task)))
+  Way.all.filter(way => @offered.has(way) and @tasks(way).all(task => person.told.can(task)))
 }
 
 fn Model.standing(self, person: Person) -> Standing {
   if person.told.success is some(way) and @suggested(person).has(way) { return :moved }
   if not @suggested(person).is_empty() { return :ready }
-  is_stuck = @offered.all(way => way.tasks.any(task => person.told.cannot(task)))
+  is_stuck = @offered.all(way => @tasks(way).any(task => person.told.cannot(task)))
   if is_stuck { :stuck } else { :unanswered }
 }
 
@@ -133,11 +142,17 @@ fn Model.act_as(edit self, who: Who, action: OwnAction) -> Bool {
     }
     :take_back => told.success = none
     :get_stuck(way, task) => {
-      if not (@suggested(person).has(way) and way.tasks.has(task)) { return false }
-      if told.success is some(used) and used.tasks.has(task) { told.success = none }
+      if not (@suggested(person).has(way) and @tasks(way).has(task)) { return false }
+      if told.success is some(used) and @tasks(used).has(task) { told.success = none }
       told.stuck_on.push(task)
     }
-    :try_again(task) => told.stuck_on.retain(it => it != task)
+    :try_again(task) => {
+      if told.stuck_on.has(task) and told.success is some(used) and @tasks(used).has(task) {
+        told.success = none
+      }
+
+      told.stuck_on.retain(it => it != task)
+    }
     :ask => {
       if @standing(person) == :moved { return false }
       told.asked_past = @last_day(person)
@@ -166,8 +181,15 @@ fn Model.act(edit self, action: Action) -> Bool {
       @cutoff = to.number
     }
     :offer(way, is_offered) => {
+      if is_offered and @tasks(way).is_empty() { return false }
       @offered.retain(it => it != way)
       if is_offered { @offered.push(way) }
+    }
+    :give_task(way, task, is_given) => {
+      var tasks = @tasks(way).filter(it => it != task)
+      if is_given { tasks.push(task) }
+      if tasks.is_empty() and @offered.has(way) { return false }
+      @task_lists[Int(way)] = tasks
     }
     :put_bo_on_team(is_on) => @people[Int(Who.bo)].is_aside = is_on
     :invite_zed => {
@@ -233,6 +255,12 @@ fn send(portal: Portal, clients: [TestClient], edit ids: List<Text>, action: Act
     }
     :move_cutoff(to) => set_cutoff(team, "{date(to.number)}")
     :offer(way, is_offered) => set_on_offer(team, way.id(portal), is_offered)
+    :give_task(way, task, is_given) => {
+      saved = team.send(Server.methods.details(way.id(portal)))
+      var step_ids = saved.step_ids.filter(id => id != task.id(portal))
+      if is_given { step_ids.push(task.id(portal)) }
+      set_steps(team, way.id(portal), step_ids)
+    }
     :put_bo_on_team(is_on) =>
       team.send(Server.people.set_role(ids[1], if is_on { :staff } else { :member }))
     :invite_zed => {
@@ -256,7 +284,7 @@ fn Model.compare_team(self, team: TestClient) {
     == counted.map(it => (Text(it.who.name), @standing(it), some(date(@last_day(it))), @need(it)))
 
   blocking = Task.all
-    .filter(task => @offered.any(way => way.tasks.has(task)))
+    .filter(task => @offered.any(way => @tasks(way).has(task)))
     .map(task => (Text(task.text), Int(counted.count(person => person.told.cannot(task)))))
     .filter(it => it.1 > 0)
   ranked = team.send(Server.barriers.list()).ranked
@@ -296,6 +324,7 @@ fn run_both(actions: [Action]) {
     var model = Model {
       people: Who.all.map(who => Person { who }),
       offered: Way.all,
+      task_lists: Way.all.map(way => way.first_tasks),
       cutoff: Day.fortnight.number,
     }
 
@@ -333,6 +362,22 @@ test "nothing but “It worked” sets a success, or changes its method" {
     :offer(:email_link, true),
     :by_ann(:delete_all),
     :by_ann(:tick(true, true, true)),
+  ])
+}
+
+test "trying a step again undoes just a success that the setback stood in the way of" {
+  is_offered = each(true, false)
+  run_both([
+    :by_ann(:get_stuck(:phone_call, :call)),
+    :by_ann(:get_stuck(:text_message, :code)),
+    :by_ann(:succeed(:email_link)),
+    :by_ann(:try_again(:call)),
+    :offer(:email_link, is_offered),
+    :give_task(:email_link, :code, true),
+    :by_ann(:try_again(:code)),
+    :offer(:email_link, true),
+    :by_ann(:succeed(:email_link)),
+    :by_ann(:try_again(:code)),
   ])
 }
 
