@@ -34,7 +34,7 @@ The team
 - A method is a draft until the team offers it. One that's on offer has at least one step, and can't be deleted.
 - A participant can only report on a method that's suggested to them, as they last saw it.
 - Someone who has moved stays moved when their method is edited, as long as they can do all its new steps.
-- A step that someone got stuck on is one that they can't do, in every method, until they choose to try it again.
+- A step that someone got stuck on is one that they can't do, in every method, until they choose to try it again. If the method that worked for them has that step, even if it was added later, they have to report success afresh.
 - Barriers are the steps of the methods on offer. Steps that block equally many people share a rank.
 - Someone's last day is the cutoff or the end of their extension, whichever is later.
 - A request for more time is open until the person's last day moves later, or they withdraw it or move.

@@ -58,11 +58,7 @@ export mutation got_stuck(
   step = tried_method(db, profile, seen).steps.first_where(it => it.id == step_id)
     else fail calls.invalid("Choose one of this method's steps.", field: "step_id")
 
-  // Otherwise, choosing to try the step again would mark them as moved before they had.
-  if profile.success is some(success) and has_step(db, success.method_id, step_id) {
-    profile.success = none
-  }
-
+  if success_has_step(db, profile, step_id) { profile.success = none }
   profile.setbacks.push(Setback { step, note })
   access.save_own_profile(edit db, user, profile)
 }
@@ -70,11 +66,19 @@ export mutation got_stuck(
 export mutation try_again(user: User, edit db: State, step_id: Text) {
   spec was = saved_profile(old db, user.id)
   spec setbacks = was.setbacks.filter(setback => setback.step.id != step_id)
+  spec was_stuck = any setback in was.setbacks { setback.step.id == step_id }
+
+  // The setback goes, and with it only a success that it stood in the way of.
   claim if succeeds {
-    identical(saved_profile(db, user.id), Profile { ..was, setbacks })
+    success = if was_stuck and success_has_step(old db, was, step_id) { none } else { was.success }
+    identical(saved_profile(db, user.id), Profile { ..was, setbacks, success })
   }
 
   var profile = access.own_profile(db, user)
+
+  // Their method may have gained the step since they got stuck, and they have yet to get past it.
+  is_stuck = profile.setbacks.any(setback => setback.step.id == step_id)
+  if is_stuck and success_has_step(db, profile, step_id) { profile.success = none }
   profile.setbacks.retain(setback => setback.step.id != step_id)
   access.save_own_profile(edit db, user, profile)
 }
@@ -93,6 +97,9 @@ fn tried_method(db: State, profile: Profile, seen: Seen<Method>) -> Method {
   method
 }
 
-fn has_step(db: State, method_id: Str, step_id: Str) -> Bool {
-  db.methods.get(method_id) is some(method) and method.step_ids.has(step_id)
+// Whether the method that they've reported success with has this step now.
+fn success_has_step(db: State, profile: Profile, step_id: Str) -> Bool {
+  profile.success is some(success)
+    and db.methods.get(success.method_id) is some(method)
+    and method.step_ids.has(step_id)
 }
