@@ -182,6 +182,19 @@ test "someone who joins the team keeps their extension in the download" {
   })
 }
 
+test "the download is still offered when the only holder has been disabled" with test_tabs {
+  play(() => {
+    (team, (_, id)) = (open_portal().team, invited("ann"))
+    set_cutoff(team, "2027-04-01")
+    extend(team, "ann", "2027-05-01")
+    team.send(Server.people.set_disabled(id, true))
+    tab = team.open_tab("/extensions")
+    expect tab.is_visible("Download for the portal")
+    expect tab.texts(css("#granted tbody tr"))
+      == ["ann ann@example.com No longer a participant May 1, 2027"]
+  })
+}
+
 fn invite_zed(team: TestClient) -> Text {
   team.send(Server.people.invite("Zed", "zed@example.com", :member))
   case_named(team, "Zed").id
