@@ -195,6 +195,32 @@ test "the download is still offered when the only holder has been disabled" with
   })
 }
 
+type Fate = stays | is_disabled | joins_team | is_overtaken
+
+test "the screen lists just those in the download, and offers it if there are any" with test_tabs {
+  set_time_limit(2m)
+  fates = [each(Fate.all), each(Fate.all)]
+  play(() => {
+    team = signed_in("admin")
+    set_cutoff(team, "2027-04-01")
+    for i, fate in fates {
+      team.send(Server.people.invite("p{i}", "p{i}@example.com", :member))
+      id = case_named(team, "p{i}").id
+      extend(team, "p{i}", if fate is :is_overtaken { "2027-04-15" } else { "2027-05-01" })
+      if fate is :is_disabled { team.send(Server.people.set_disabled(id, true)) }
+      if fate is :joins_team { team.send(Server.people.set_role(id, :staff)) }
+    }
+
+    set_cutoff(team, "2027-04-15")
+    emails = csv.rows(team.get("/extensions.csv").body, ',')[1..].map(cells => copy cells[1])
+    expect emails.size == fates.count(fate => fate is not :is_overtaken)
+    tab = team.open_tab("/extensions")
+    expect tab.texts(css("#granted .email")) == emails
+    expect tab.is_visible("Granted ({emails.size})")
+    expect tab.is_visible("Download for the portal") == not emails.is_empty()
+  })
+}
+
 fn invite_zed(team: TestClient) -> Text {
   team.send(Server.people.invite("Zed", "zed@example.com", :member))
   case_named(team, "Zed").id
