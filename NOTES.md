@@ -39,5 +39,5 @@ The team
 - Someone's last day is the cutoff or the end of their extension, whichever is later.
 - A request for more time is open until the person's last day moves later, or they withdraw it or move.
 - The cutoff can't be set to a day that has passed. An extension ends after the cutoff, not in the past, and within a year of the cutoff or of today, whichever is later.
-- The download has every extension that ends after the cutoff, even if its holder has since joined the team or been disabled.
+- The download and the Extensions screen have every extension that ends after the cutoff, even if its holder has since joined the team or been disabled.
 - A participant can delete all that they've told the team. Their extension stays.

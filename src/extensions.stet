@@ -1,6 +1,7 @@
 // Giving people time past the cutoff.
 import calls
 import csv
+import fields
 import time { Date }
 import server/backend { Staff, Tx }
 import server/http { Request }
@@ -8,7 +9,10 @@ import server/members { Member }
 import server/sheets
 import server/verbs { Verbs }
 import ./account
+import ./access
+import ./catalog { Method }
 import ./deadlines
+import ./matching { Standing }
 import ./roster
 import ./state { database, State }
 
@@ -68,6 +72,35 @@ fn check_end(db: State, until: Date, today: Date) {
   start = if today > cutoff { today } else { cutoff }
   if start.plus_months(12) is some(latest) and until > latest {
     fail calls.invalid("Grant at most a year at a time.", field: "until")
+  }
+}
+
+// Someone who has time past the cutoff. `standing` is none if they're no longer a participant.
+pub data Holder { key id: Text, name: Text, email: Text, standing: Standing?, last_day: Date }
+
+pub Holder is fields.Fields
+
+// These are the people in the download, so that the team can see what the portal is told.
+export query holders(staff: Staff, request: Request) -> List<Holder> {
+  accounts = roster.all_accounts()
+  database.read(request, db => {
+    offered = catalog.offered(db)
+    accounts.filter_map(member => holder(db, staff, member, offered))
+  })
+}
+
+fn holder(db: State, staff: Staff, member: Member, offered: [Method]) -> Holder? {
+  claim result?.last_day == promised_day(db, member.id)
+
+  deadline = try deadlines.deadline_for(db, member.id)
+  if not deadline.is_extended() { return none }
+  standing = matching.standing(access.profile_for_team(db, staff, member.id), offered)
+  Holder {
+    id: member.id,
+    name: account.name_of(db, member.id),
+    email: member.name,
+    standing: if roster.takes_part(member) { standing } else { none },
+    last_day: deadline.last_day(),
   }
 }
 

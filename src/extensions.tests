@@ -191,7 +191,7 @@ test "the download is still offered when the only holder has been disabled" with
     tab = team.open_tab("/extensions")
     expect tab.is_visible("Download for the portal")
     expect tab.texts(css("#granted tbody tr"))
-      == ["ann ann@example.com No longer a participant May 1, 2027"]
+      == ["ann ann@example.com No longer a participant May 1, 2027 Extended"]
   })
 }
 

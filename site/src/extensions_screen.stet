@@ -1,16 +1,18 @@
 // Who needs time past the cutoff, and who has been given it.
 import extra/data_table { DataTable, FilterOption }
+import locale
 import widgets/dialog
 import widgets/toasts
 import ../../src/deadlines { Need }
-import ../../src/extensions
+import ../../src/extensions { Holder }
 import ../../src/participants { Case }
 import ../../src/retirement
-import ./case_views { CaseCell, need_label }
+import ./case_views { CaseCell, StandingBadge, need_label }
 import ./layout { Field, FormButtons, Shell }
 
 view ExtensionsScreen() at "/extensions" in Shell {
   live rows = await Server.participants.list()
+  live holders = await Server.extensions.holders()
   live retiring = await Server.retirement.details()
 
   <title>"Extensions"</title>
@@ -24,7 +26,7 @@ view ExtensionsScreen() at "/extensions" in Shell {
     <p class="alert">"To grant extensions, first " <a href="/overview">"set the cutoff"</a> "."</p>
   }
   <Needing rows={@rows.filter(row => row.need is not none)} may_grant={@retiring is not none}/>
-  <Granted rows={@rows.filter(row => row.is_extended)}/>
+  <Granted rows={@holders}/>
 }
 
 view Needing(rows: List<Case>, may_grant: Bool) {
@@ -70,7 +72,7 @@ view Needing(rows: List<Case>, may_grant: Bool) {
   }
 }
 
-view Granted(rows: List<Case>) {
+view Granted(rows: List<Holder>) {
   live columns = [
     data_table.column("name", "Name"),
     data_table.column("standing", "Progress"),
@@ -89,12 +91,31 @@ view Granted(rows: List<Case>) {
       table={@table}
       label="People who have an extension"
       empty="None has been granted."
-      cell={CaseCell}
+      cell={HolderCell}
     />
     if not rows.is_empty() {
       <data_table.Footer table={@table} label="Pages of granted extensions"/>
     }
   </section>
+}
+
+view HolderCell(row: Holder, field: Text) {
+  match field {
+    "name" => {
+      if row.standing is none { {row.name} } else { <a href="/participants/{row.id}">{row.name}</a> }
+      <small class="email">{row.email}</small>
+    }
+    "standing" => {
+      if row.standing is some(standing) {
+        <StandingBadge standing={standing}/>
+      } else {
+        <span class="muted">"No longer a participant"</span>
+      }
+    }
+    else => {
+      "{locale.date(row.last_day)} " <span class="badge aside">"Extended"</span>
+    }
+  }
 }
 
 pub view GrantDialog(people: List<Case>, on.grant, on.close) {
