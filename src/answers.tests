@@ -4,6 +4,9 @@ import ./account { joined }
 import ./main { play }
 import ./portal { answer, joined_who_can, open_portal }
 import ./abilities
+import ./extensions { extend }
+import ./plan
+import ./retirement { set_cutoff }
 
 with scenarios
 
@@ -26,6 +29,16 @@ test "a participant ticks what they can do, changes it, and deletes it" with tes
     tab.click("Delete my answers")
     tab.click("Delete")
     expect ann.send(Server.answers.questions()).unasked.size == 3
+  })
+}
+
+test "someone who has only asked for more time can delete that, once it's granted" with test_tabs {
+  play(() => {
+    (team, ann) = (open_portal().team, joined("ann"))
+    set_cutoff(team, "2027-04-01")
+    ann.send(Server.plan.ask_for_time("I'm in hospital"))
+    extend(team, "ann", "2027-05-01")
+    expect ann.open_tab("/answers").is_visible("Delete my answers")
   })
 }
 
