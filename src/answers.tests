@@ -5,7 +5,10 @@ import ./main { play }
 import ./portal { answer, joined_who_can, open_portal }
 import ./abilities
 import ./extensions { extend }
+import ./methods { add_method, set_on_offer }
+import ./participants { case_named }
 import ./plan
+import ./reports { report_setback, report_success }
 import ./retirement { set_cutoff }
 
 with scenarios
@@ -39,6 +42,36 @@ test "someone who has only asked for more time can delete that, once it's grante
     ann.send(Server.plan.ask_for_time("I'm in hospital"))
     extend(team, "ann", "2027-05-01")
     expect ann.open_tab("/answers").is_visible("Delete my answers")
+  })
+}
+
+type Telling = answers | success | setback | request
+
+test "whichever one thing someone has told the team, the page lets them delete it" with test_tabs {
+  telling = each(Telling.all)
+  play(() => {
+    (portal, ann) = (open_portal(), joined("ann"))
+    set_cutoff(portal.team, "2027-04-01")
+
+    // This demands nothing, so she can report on it without answering.
+    easy = add_method(portal.team, "Letter", [portal.code_step])
+    set_on_offer(portal.team, easy, true)
+    her_case = Server.participants.one(case_named(portal.team, "ann").id)
+    untold = portal.team.send(her_case)
+    match telling {
+      :answers => answer(ann, [])
+      :success => report_success(portal, ann, easy)
+      :setback => report_setback(portal, ann, easy, portal.code_step)
+      :request => ann.send(Server.plan.ask_for_time("I'm in hospital"))
+    }
+
+    expect portal.team.send(her_case) != untold
+    tab = ann.open_tab("/answers")
+    tab.click("Delete my answers")
+    tab.click("Delete")
+    expect portal.team.send(her_case) == untold
+    tab.click("My answers")
+    expect not tab.is_visible("Delete my answers")
   })
 }
 
