@@ -4,8 +4,14 @@ import server/backend { User }
 import ./access { saved_profile }
 import ./state { Ability, Profile, State }
 
-// `ticked` and `unasked` have the ids of abilities.
-pub data Questions { abilities: List<Ability>, ticked: List<Text>, unasked: List<Text> }
+// `ticked` and `unasked` have the ids of abilities. `has_profile` says that there's something to
+// delete, which may be only a report or a request.
+pub data Questions {
+  abilities: List<Ability>,
+  ticked: List<Text>,
+  unasked: List<Text>,
+  has_profile: Bool,
+}
 
 export query questions(user: User, db: State) -> Questions {
   profile = access.own_profile(db, user)
@@ -13,6 +19,7 @@ export query questions(user: User, db: State) -> Questions {
     abilities: db.abilities.all().values(),
     ticked: ticked_by(db, profile),
     unasked: db.abilities.all().keys().filter(id => not profile.answers.has(id)),
+    has_profile: db.profiles.has(user.id),
   }
 }
 

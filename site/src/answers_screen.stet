@@ -28,7 +28,7 @@ view AnswersScreen() at "/answers" in Shell {
   } else {
     <AnswersForm questions={@questions} has_answered={@has_answered}/>
   }
-  if @has_answered { <DeleteAnswers/> }
+  if @questions.has_profile { <DeleteAnswers/> }
 }
 
 view AnswersForm(questions: Questions, has_answered: Bool) {
