@@ -1,5 +1,5 @@
 import test_tabs { css }
-import server/scenarios { anonymous }
+import server/scenarios { anonymous, wait }
 import ./account { joined }
 import ./main { play }
 import ./portal { answer, joined_who_can, open_portal }
@@ -93,6 +93,19 @@ test "an ability that the form didn't show stays unanswered, and is marked as ne
     expect ann.send(Server.answers.questions()).unasked == [remember]
     expect ann.open_tab("/answers").texts(css(".choice"))
       == ["See", "Hear", "Speak", "Remember New"]
+  })
+}
+
+test "a question that's added while the form is open isn't saved as a no" with test_tabs {
+  play(() => {
+    (portal, ann) = (open_portal(), joined("ann"))
+    tab = ann.open_tab("/answers")
+    tab.click("Tick everything")
+    read = portal.team.send(Server.abilities.add(:seeing, "Read", ""))
+    wait(5s)
+    tab.click("Save and see my methods")
+    expect ann.send(Server.answers.questions()).unasked == [read]
+    expect tab.is_visible("Answer 1 new question")
   })
 }
 
