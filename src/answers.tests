@@ -109,6 +109,34 @@ test "a question that's added while the form is open isn't saved as a no" with t
   })
 }
 
+type Meanwhile = add_question | delete_question | add_and_delete
+
+test "only what she left unticked is saved as a no, whatever the team does meanwhile"
+    with test_tabs {
+  set_time_limit(2m)
+  (has_answered, is_before_ticking) = (each(false, true), each(false, true))
+  meanwhile = each(Meanwhile.all)
+  play(() => {
+    (portal, ann) = (open_portal(), joined("ann"))
+    spare = portal.team.send(Server.abilities.add(:moving, "Type", ""))
+    if has_answered { answer(ann, ["Hear"]) }
+    tab = ann.open_tab("/answers")
+    if not is_before_ticking { tab.click("Tick everything") }
+    if meanwhile is not :add_question { portal.team.send(Server.abilities.delete(spare)) }
+    if meanwhile is not :delete_question {
+      _ = portal.team.send(Server.abilities.add(:seeing, "Read", ""))
+    }
+
+    wait(5s)
+    if is_before_ticking { tab.click("Tick everything") }
+    tab.click("Hear")
+    tab.click("Save and see my methods")
+    saved = ann.send(Server.answers.questions())
+    lacking = saved.abilities.filter(it => not (saved.ticked + saved.unasked).has(it.id))
+    expect lacking.map(it => Text(it.wording)) == ["Hear"]
+  })
+}
+
 test "a form that's out of date doesn't put back a tick that was taken off elsewhere" {
   play(() => {
     portal = open_portal()
