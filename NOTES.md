@@ -29,7 +29,7 @@ The team
 
 ## Other rules
 - A participant is anyone whose account is enabled and isn't the team's, even if they're only invited. Someone who joins the team leaves the counts, and comes back with their answers if they leave it.
-- An ability that was shown and left unticked is one that the person can't do. One that was added after they answered is unknown: it stops a suggestion, but doesn't count as blocking them.
+- An ability that was shown and left unticked is one that the person can't do. One that was added after they opened the questions is unknown: it stops a suggestion, but doesn't count as blocking them.
 - Steps are shared between methods, so editing one changes every method that has it. A method has each step at most once.
 - A method is a draft until the team offers it. One that's on offer has at least one step, and can't be deleted.
 - A participant can only report on a method that's suggested to them, as they last saw it.

@@ -33,7 +33,12 @@ view AnswersScreen() at "/answers" in Shell {
 
 view AnswersForm(questions: Questions, has_answered: Bool) {
   var draft = Draft.of(questions.ticked)
-  live shown = questions.abilities.map(ability => ability.id)
+
+  // A question that's added now waits for their next visit. Otherwise it could appear unticked in a
+  // part that they've passed, and be saved as something that they can't do.
+  var first_ids = questions.abilities.map(ability => ability.id)
+  live asked = questions.abilities.filter(ability => @first_ids.has(ability.id))
+  live shown = @asked.map(ability => ability.id)
 
   // These answers shouldn't stay behind on a shared computer.
   <form
@@ -50,10 +55,10 @@ view AnswersForm(questions: Questions, has_answered: Bool) {
       <button type="button" on.click={@draft.set(@shown)}>"Tick everything"</button>
       <span class="muted">"Then untick what you can't do."</span>
     </div>
-    for topic in Topic.all if questions.abilities.any(it => it.topic == topic) key topic {
+    for topic in Topic.all if @asked.any(it => it.topic == topic) key topic {
       <fieldset class="choices">
         <legend>"{topic.label}: I can…"</legend>
-        for ability in questions.abilities if ability.topic == topic {
+        for ability in @asked if ability.topic == topic {
           <label class="choice">
             <input type="checkbox" value={ability.id} checked={edit @draft}/>
             <span>{ability.wording} <small>{ability.hint}</small></span>
