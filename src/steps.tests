@@ -1,5 +1,5 @@
 import test_tabs { css }
-import server/scenarios
+import server/scenarios { wait }
 import ./abilities
 import ./account { signed_in }
 import ./main { play }
@@ -41,6 +41,24 @@ test "a step can't demand what isn't asked, and what it demands can't be deleted
     _ = team.send(Server.steps.add(StepDetails { text: "Answer a call", demands: [hear] }))
     expect team.send(Server.abilities.delete(hear)) fails e
       and e.message == "The step “Answer a call” demands that. Change the step first."
+  })
+}
+
+test "a demand that a colleague deletes while it's ticked can be unticked" with test_tabs {
+  play(() => {
+    team = signed_in("admin")
+    hear = team.send(Server.abilities.add(:hearing, "Hear", ""))
+    tab = team.open_tab("/steps")
+    tab.click("Add a step")
+    tab.type("What the person has to do", "Answer a call")
+    tab.click("Hear")
+    team.send(Server.abilities.delete(hear))
+    wait(5s)
+    tab.click("Add")
+    expect tab.screen().contains("One of those abilities has been deleted.")
+    tab.click("A deleted ability")
+    tab.click("Add")
+    expect tab.texts(css(".demands li")) == ["Demands nothing"]
   })
 }
 
