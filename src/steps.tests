@@ -62,6 +62,34 @@ test "a demand that a colleague deletes while it's ticked can be unticked" with 
   })
 }
 
+test "every step form shows each tick that it would send, whichever abilities are deleted"
+    with test_tabs {
+  set_time_limit(2m)
+  (address, opener, saver) = each(
+    ("/steps", "Add a step", "Add"),
+    ("/steps", "Edit Wait", "Save step"),
+    ("/methods/new", "Write a new step", "Add"),
+  )
+  deleted_count = each(0..=2)
+  play(() => {
+    team = signed_in("admin")
+    _ = team.send(Server.steps.add(StepDetails { text: "Wait", demands: [] }))
+    ids = ["Hear", "Speak"].map(wording => team.send(Server.abilities.add(:hearing, wording, "")))
+    tab = team.open_tab(address)
+    tab.click(opener)
+    tab.type("What the person has to do", "Answer a call")
+    for wording in ["Hear", "Speak"] { tab.click(wording) }
+    for id in ids[..deleted_count] { team.send(Server.abilities.delete(id)) }
+    wait(5s)
+
+    expect tab.count(css(".demand-choices input:checked")) == 2
+    for id in ids[..deleted_count] { tab.click(css(".demand-choices input[value='{id}']")) }
+    tab.click(saver)
+    saved = team.send(Server.steps.list()).first_where(it => it.step.text == "Answer a call")
+    expect saved?.step.demands == ids[deleted_count..]
+  })
+}
+
 test "a step isn't added twice, or edited or deleted from a screen that's out of date" {
   play(() => {
     team = signed_in("admin")
