@@ -56,6 +56,10 @@ pub view EditStepDialog(step: Step, known: List<Ability>, on.close) {
 }
 
 view StepFields(edit draft: Draft<StepDetails>, known: List<Ability>) {
+  // Someone else may delete an ability that's ticked but not saved. It keeps a box, so that it can
+  // be unticked.
+  live deleted_ids = (@draft.demands.value() else []).filter(id => not known.any(it => it.id == id))
+
   <Field label="What the person has to do" value={edit @draft.text} required autofocus/>
   <p>"Tick all that it demands. Someone who lacks any one of these is blocked."</p>
   if known.is_empty() {
@@ -72,6 +76,12 @@ view StepFields(edit draft: Draft<StepDetails>, known: List<Ability>) {
           </label>
         }
       </fieldset>
+    }
+    for id in @deleted_ids {
+      <label>
+        <input type="checkbox" value={id} checked={edit @draft.demands}/>
+        "A deleted ability"
+      </label>
     }
   </div>
 }
