@@ -1,6 +1,6 @@
 // Who needs time past the cutoff, and who has been given it.
-import extra/data_table { DataTable, FilterOption }
 import locale
+import extra/data_table { DataTable, FilterOption }
 import widgets/dialog
 import widgets/toasts
 import ../../src/deadlines { Need }
@@ -102,7 +102,11 @@ view Granted(rows: List<Holder>) {
 view HolderCell(row: Holder, field: Text) {
   match field {
     "name" => {
-      if row.standing is none { {row.name} } else { <a href="/participants/{row.id}">{row.name}</a> }
+      if row.standing is none {
+        {row.name}
+      } else {
+        <a href="/participants/{row.id}">{row.name}</a>
+      }
       <small class="email">{row.email}</small>
     }
     "standing" => {
