@@ -77,6 +77,10 @@ pub fn standing(profile: Profile, offered: [Method]) -> Standing {
   // Nobody is marked as moved until they report success.
   claim if result == :moved { profile.success is not none }
   claim (result == :moved) == (moved_to(profile, offered) is not none)
+  claim (result is :moved | :ready) == (any method in offered {
+    every step in method.steps { can_do(profile, step) }
+  })
+
   claim (result == :stuck) == (every method in offered {
     any step in method.steps { cannot_do(profile, step) }
   })

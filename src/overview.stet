@@ -37,6 +37,7 @@ spec fn counts_people(
   shown.participant_count == people.size
     and shown.needing_count
       == people.count(person => needs_extension(db, offered, person.id, today))
+    and shown.shares.map(share => share.standing) == Standing.all
     and (every share in shown.shares {
       share.count
         == people.count(person => matching.standing(person.profile, offered) == share.standing)

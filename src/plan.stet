@@ -31,6 +31,12 @@ export query mine(user: User, now: Now, db: State) -> Plan? {
     }
   }
 
+  // They're told that they've moved by the same rule as the team is, and to the same method.
+  claim if succeeds and result is some(plan) {
+    plan.assessment.standing == matching.standing(own, catalog.offered(db))
+      and plan.assessment.move?.method_id == matching.moved_to(own, catalog.offered(db))?.id
+  }
+
   // The last day that they're told is the cutoff or their own extension's end, whichever is later.
   claim if succeeds and result is some(plan) {
     plan.timing?.last_day == deadlines.last_day_of(db, user.id)
