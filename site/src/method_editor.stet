@@ -66,6 +66,11 @@ view MethodForm(id: Text?, saved: MethodDetails?, library: List<Step>, known: Li
       on.pick={@draft.step_ids.push(Draft.of(value))}
       on.write_step={@is_writing_step = true}
     />
+    if id is not none {
+      <p class="muted">
+        "Anyone who has moved to it stays moved if they can do its new steps, without trying them. For a different way of signing in, add a new method."
+      </p>
+    }
     <FormButtons
       accept={if id is none { "Save as a draft" } else { "Save method" }}
       on.cancel={router.push("/methods")}
