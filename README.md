@@ -19,22 +19,24 @@ Open http://127.0.0.1:8081 and sign in. The overview says what to do next, and M
 |-|-|-|
 | A suggested method never has a step that the person can't do | A participant's plan suggests every method on offer whose steps they can all do, and no other, by their own saved answers and setbacks. Each is judged by all its saved steps. Ticks are saved as given, and a step that they got stuck on is ruled out | The reasons that are given for the other methods |
 | Each blocked person counts once per step | The barriers that are sent to the team have each step on offer that blocks anyone once, the largest first. Its count is the number of participants whom it blocks, each by their own profile | The rank numbers, the other figures, and whom each method serves |
-| Nobody is marked as moved until they report success | Someone counts as moved only if their profile has a success with a method that's on offer and suits them. Only “It worked” records one, for the method that was named. Any other change keeps it as it was or clears it, and none can change anyone else's profile. The page sends that report only after a yes in a dialog | Which button opens that dialog, and what it asks |
+| Nobody is marked as moved until they report success | Someone counts as moved only if their profile has a success with a method that's on offer and suits them. Only “It worked” records one, for the method that was named. Any other change keeps it as it was or clears it, and none can change anyone else's profile. Trying a step again never brings a success back. The page sends that report only after a yes in a dialog | Which button opens that dialog, and what it asks |
 | Participants learn nothing about one another | Anyone else's answers, reports, requests, extension and name make no difference to a participant's plan, questions or name, or to the replies to their own changes, refusals included. Nor can such a change copy them to where the participant could read them. Only two functions can open a profile: one for its owner, and one that takes a member of the team | That no other route gives anything away, and that drafts and addresses stay hidden |
 | Nobody at risk is overlooked | The team's list has each participant once, with their own standing and last day. It marks them as needing an extension just when they haven't moved and have 14 days or fewer left, an open request, or no method and no extension. The overview counts the same people | Which reason is given, and the five whom the overview names |
-| An extension is never shortened or taken away | No mutation shortens or removes one, removes its holder's account, or changes an address. A grant gives at least that long to everyone chosen, and changes nobody else's. The download gets a line for each account whose extension ends after the cutoff, with its address and that day, and for no other. A participant is told the same last day | How those lines are written as CSV, and the limits on dates |
+| An extension is never shortened or taken away | No mutation shortens or removes one, removes its holder's account, or changes an address. A grant gives at least that long to everyone chosen, and changes nobody else's. The download gets a line for each account whose extension ends after the cutoff, with its address and that day, and for no other. A participant is told the same last day | How those lines are written as CSV, that the Extensions screen lists the same people, and the limits on dates |
 | The team is in charge | No mutation lets a participant change an ability, a step, a method, a date or someone else's name. None rewords an ability, or deletes a method that's on offer or a step or an ability that's in use | That the team's screens and download are refused to everyone else |
 
 The proofs stop at these places:
 - **The page.** They end at what the server replies. Apart from the dialog above, what's drawn is only tested, by reading its figures back. It hasn't been tried with a real screen reader.
+- **Edited methods.** A success is with a method, and not with the steps that it had then. So someone can count as moved without having tried its present steps (NOTES.md, question 1).
+- **Refusals.** They say what a change does if it's accepted. That a fair one is accepted is only tested.
 - **Stet's libraries.** They trust the store, that sign-in finds the right person, and that the list of accounts has each one once. They say nothing of a call that panics.
 - **New exports.** The secrecy proofs cover those that src/secrecy.stet lists. One that's added to src/reports.stet could record a success by calling `worked` itself.
-- **Timing.** An open page refreshes whenever anyone saves, so a participant could tell when that happens, though not who saved or what.
+- **Timing.** They say nothing of how long a reply takes. An open page is only sent something when what it shows has changed.
 
 The rules in src/state.stet are also checked on every change. src/model.tests compares the server with a plain model on generated actions, and other tests cover stale screens, races, lost replies and crashes.
 
 ## Limits
-- The planner doesn't control the portal. Download the extensions, and give them to whoever does.
+- The planner doesn't control the portal. Download the extensions, and give them to whoever does. In that file, an address that starts with a sign such as + or - has a ' in front.
 - It mails only invitations, codes and password links. Participants see an extension or a new method when they next open it.
 - Each of the team's screens reads every participant, which suits thousands of them and not millions.
 - Deleted answers leave every screen at once, but may stay in the store's log and in backups.
