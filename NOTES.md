@@ -4,14 +4,6 @@
 The brief leaves these open. Each says what the app does today.
 
 1. **Is someone still moved once their method has been edited?** Yes, as long as they can do all its steps, even if every one is new and it has another name. The editor warns of that. So they may be told that there's nothing more to do, and go unlisted, with a method that they've never tried. The alternative is to ask everyone who moved to it to report again whenever it gains a step.
-2. **May the team see one person's answers?** It may, since it can't help someone without knowing what stops them. The questions say so before anyone answers.
-3. **Who needs an extension?** Anyone who hasn't moved and has asked for more time, or has no method and no extension, or has 14 days or fewer left. So people who never answered are listed before the cutoff, and not after it has shut them out.
-4. **Is someone still moved if their method is withdrawn, or no longer suits them?** No, since they could be shut out unnoticed. Their report is kept, and counts again if the method suits them again.
-5. **Do people who have moved count as blocked?** Yes. A step that they can't do still blocks them, though they found a way around it.
-6. **Whose calendar is the cutoff in?** UTC's. The old method works through the whole of that day.
-7. **Can an invitation be withdrawn once its holder has an extension?** No, since the extension would go with their account. The team can disable the account, which ends its link and leaves the extension in the download. So an extension that's granted to a mistyped address stays there too.
-8. **Does the portal import the download, or does a person read it?** It's written for a spreadsheet, so a name or an address that starts with =, +, - or @ gets a ' in front, which keeps it from running as a formula. A program that imports it has to take that off, or it won't find the address.
-9. **Can a request for more time come back?** Yes, with its old reason, if the person stops being moved or the cutoff moves back, since they're then as short of time as when they asked. The team can't decline one.
 
 ## Rules that must always hold
 Participants
@@ -32,14 +24,19 @@ The team
 
 ## Other rules
 - A participant is anyone whose account is enabled and isn't the team's, even if they're only invited. Someone who joins the team leaves the counts, and comes back with their answers if they leave it.
+- The team may see one person's answers, and the questions say so before anyone answers.
 - An ability that was shown and left unticked is one that the person can't do. One that was added after they opened the questions is unknown: it stops a suggestion, but doesn't count as blocking them.
 - Steps are shared between methods, so editing one changes every method that has it. A method has each step at most once.
 - A method is a draft until the team offers it. One that's on offer has at least one step, and can't be deleted.
 - A participant can only report on a method that's suggested to them, as they last saw it.
+- Someone isn't moved while their method is withdrawn or doesn't suit them. Their report is kept, and counts again if that changes.
 - A step that someone got stuck on is one that they can't do, in every method, until they choose to try it again. If the method that worked for them has that step, even if it was added later, they have to report success afresh.
-- Barriers are the steps of the methods on offer. Steps that block equally many people share a rank.
-- Someone's last day is the cutoff or the end of their extension, whichever is later.
-- A request for more time is open while the person hasn't moved, and their last day is no later than when they asked. They can withdraw it.
+- Barriers are the steps of the methods on offer. Steps that block equally many people share a rank. A step blocks whoever can't do it, even if they've moved to another method.
+- Someone's last day is the cutoff or the end of their extension, whichever is later. Days are UTC's, and the old method works through the whole of the last one.
+- Someone needs an extension if they haven't moved and have an open request, or no method and no extension, or 14 days or fewer left. That includes people who never answered.
+- A request for more time is open while the person hasn't moved, and their last day is no later than when they asked. So it comes back, with its old reason, if they stop being moved or the cutoff moves back. They can withdraw it, and the team can't decline it.
 - The cutoff can't be set to a day that has passed. An extension ends after the cutoff, not in the past, and within a year of the cutoff or of today, whichever is later.
+- An extension can't be revoked, even for a mistyped address, so its holder's invitation can't be withdrawn. Disabling the account ends its link.
 - The download and the Extensions screen have every extension that ends after the cutoff, even if its holder has since joined the team or been disabled.
+- The download is for a person with a spreadsheet, so a name or an address that starts with =, +, - or @ gets a ' in front.
 - A participant can delete all that they've told the team. Their extension stays. Someone who has joined the team or been disabled can't, until they're a participant again.
