@@ -1,10 +1,16 @@
 import test_tabs { css }
-import server/scenarios { wait }
+import server/scenarios { TestClient, wait }
 import ./abilities
 import ./account { signed_in }
 import ./main { play }
 
 with scenarios
+
+pub fn set_step(team: TestClient, id: Str, text: Title, demands: List<Text>) {
+  listed = team.send(Server.steps.list()).first_where(it => it.step.id == id)
+  was = details_of((listed else panic("it isn't listed")).step)
+  _ = team.send(Server.steps.update(id, Edit.of(was, StepDetails { text, demands })))
+}
 
 test "the team writes a step, changes what it demands, and deletes it" with test_tabs {
   play(() => {
