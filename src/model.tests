@@ -1,5 +1,6 @@
 // Runs generated actions on the server and on a plain model of NOTES.md, and compares all that the
 // team and the participants are then told. The model calls none of the server's code.
+import calls { Edit }
 import csv
 import time { Date }
 import server/scenarios { TestClient, kill, start, wait }
@@ -10,23 +11,31 @@ import ./deadlines { Need }
 import ./extensions
 import ./main { play }
 import ./matching { Standing }
-import ./methods { set_on_offer, set_steps }
+import ./methods { MethodDetails, set_on_offer, set_steps }
 import ./overview
 import ./participants { case_named }
 import ./people
 import ./plan
 import ./portal { Portal, answer, open_portal }
+import ./reach
 import ./reports { report_setback, report_success }
 import ./retirement { day, set_cutoff }
+import ./steps { saved_step, set_step }
 
 with scenarios
 
 // Zed is only ever invited.
 type Who = ann | bo | zed
 
-table Task | text: Str          | demands: List<Text> {
-  puzzle   | "Solve the puzzle" | ["See"]
-  call     | "Answer a call"    | ["Hear", "Speak"]
+table Skill | wording: Str {
+  see       | "See"
+  hear      | "Hear"
+  speak     | "Speak"
+}
+
+table Task | text: Str          | first_demands: List<Skill> {
+  puzzle   | "Solve the puzzle" | [:see]
+  call     | "Answer a call"    | [:hear, :speak]
   code     | "Type the code"    | []
 }
 
@@ -54,13 +63,20 @@ type OwnAction =
   | stop_asking
   | delete_all
 
+// Giving a task or a demand that's already there moves it to the end.
+type Revision =
+  | give_task(Way, Task, Bool)
+  | give_demand(Task, Skill, Bool)
+  | rename(Way)
+  | reword(Task)
+
 type Action =
   | by_ann(OwnAction)
   | by_bo(OwnAction)
   | grant(Who, Day)
   | move_cutoff(Day)
   | offer(Way, Bool)
-  | give_task(Way, Task, Bool)
+  | revise(Revision)
   | put_bo_on_team(Bool)
   | invite_zed
   | withdraw_zed
@@ -68,10 +84,15 @@ type Action =
   | pass_day
   | crash
 
+// One thing that a way asks of someone: to do a task at all, or to use a skill in it.
+type Part = doing(Task) | using(Task, Skill)
+
+data Report { way: Way, day: Int, parts: List<Part> }
+
 data Told {
-  ticked: List<Text>? = none,
+  ticked: List<Skill>? = none,
   stuck_on: List<Task> = [],
-  success: Way? = none,
+  success: Report? = none,
   asked_past: Int? = none,
 }
 
@@ -86,7 +107,10 @@ data Person {
 data Model {
   people: List<Person>,
   offered: List<Way>,
-  task_lists: List<List<Task>>,  // by Way
+  task_lists: List<List<Task>>,     // by Way
+  demand_lists: List<List<Skill>>,  // by Task
+  titles: List<Text>,               // by Way
+  texts: List<Text>,                // by Task
   cutoff: Int,
   today: Int = 0,
 }
@@ -97,24 +121,38 @@ fn date(number: Int) -> Date {
 
 fn Person.is_counted(self) -> Bool { @has_account and not @is_aside }
 
-fn Told.can(self, task: Task) -> Bool {
-  not @stuck_on.has(task) and task.demands.all(it => @ticked?.has(it) == true)
-}
-
-fn Told.cannot(self, task: Task) -> Bool {
-  @stuck_on.has(task) or task.demands.any(it => @ticked?.has(it) == false)
-}
-
 fn Model.tasks(self, way: Way) -> [Task] { @task_lists[Int(way)] }
 
+fn Model.demands(self, task: Task) -> [Skill] { @demand_lists[Int(task)] }
+
+fn Model.parts(self, way: Way) -> List<Part> {
+  @tasks(way).map(task => Part.doing(task))
+    + @tasks(way).flat_map(task => @demands(task).map(skill => Part.using(task, skill)))
+}
+
+fn Model.can(self, told: Told, task: Task) -> Bool {
+  not told.stuck_on.has(task) and @demands(task).all(it => told.ticked?.has(it) == true)
+}
+
+fn Model.cannot(self, told: Told, task: Task) -> Bool {
+  told.stuck_on.has(task) or @demands(task).any(it => told.ticked?.has(it) == false)
+}
+
 fn Model.suggested(self, person: Person) -> List<Way> {
-  Way.all.filter(way => @offered.has(way) and @tasks(way).all(task => person.told.can(task)))
+  Way.all.filter(way => @offered.has(way) and @tasks(way).all(task => @can(person.told, task)))
+}
+
+// Their report, if it counts.
+fn Model.move(self, person: Person) -> Report? {
+  report = try person.told.success
+  is_tried = @parts(report.way).all(part => report.parts.has(part))
+  if is_tried and @suggested(person).has(report.way) { report } else { none }
 }
 
 fn Model.standing(self, person: Person) -> Standing {
-  if person.told.success is some(way) and @suggested(person).has(way) { return :moved }
+  if @move(person) is not none { return :moved }
   if not @suggested(person).is_empty() { return :ready }
-  is_stuck = @offered.all(way => @tasks(way).any(task => person.told.cannot(task)))
+  is_stuck = @offered.all(way => @tasks(way).any(task => @cannot(person.told, task)))
   if is_stuck { :stuck } else { :unanswered }
 }
 
@@ -135,19 +173,19 @@ fn Model.act_as(edit self, who: Who, action: OwnAction) -> Bool {
   if person.is_aside { return false }
   var told = copy person.told
   match action {
-    :tick(see, hear, speak) => told.ticked = wordings(see, hear, speak)
+    :tick(see, hear, speak) => told.ticked = skills(see, hear, speak)
     :succeed(way) => {
       if not @suggested(person).has(way) { return false }
-      told.success = way
+      told.success = Report { way, day: @today, parts: @parts(way) }
     }
     :take_back => told.success = none
     :get_stuck(way, task) => {
       if not (@suggested(person).has(way) and @tasks(way).has(task)) { return false }
-      if told.success is some(used) and @tasks(used).has(task) { told.success = none }
+      if told.success is some(used) and @tasks(used.way).has(task) { told.success = none }
       told.stuck_on.push(task)
     }
     :try_again(task) => {
-      if told.stuck_on.has(task) and told.success is some(used) and @tasks(used).has(task) {
+      if told.stuck_on.has(task) and told.success is some(used) and @tasks(used.way).has(task) {
         told.success = none
       }
 
@@ -162,6 +200,22 @@ fn Model.act_as(edit self, who: Who, action: OwnAction) -> Bool {
   }
 
   @people[Int(who)].told = told
+  true
+}
+
+fn Model.revise(edit self, revision: Revision) -> Bool {
+  match revision {
+    :give_task(way, task, is_given) => {
+      tasks = given(@tasks(way), task, is_given)
+      if tasks.is_empty() and @offered.has(way) { return false }
+      @task_lists[Int(way)] = tasks
+    }
+    :give_demand(task, skill, is_given) =>
+      @demand_lists[Int(task)] = given(@demands(task), skill, is_given)
+    :rename(way) => @titles[Int(way)].add("!")
+    :reword(task) => @texts[Int(task)].add("!")
+  }
+
   true
 }
 
@@ -185,12 +239,7 @@ fn Model.act(edit self, action: Action) -> Bool {
       @offered.retain(it => it != way)
       if is_offered { @offered.push(way) }
     }
-    :give_task(way, task, is_given) => {
-      var tasks = @tasks(way).filter(it => it != task)
-      if is_given { tasks.push(task) }
-      if tasks.is_empty() and @offered.has(way) { return false }
-      @task_lists[Int(way)] = tasks
-    }
+    :revise(revision) => return @revise(revision)
     :put_bo_on_team(is_on) => @people[Int(Who.bo)].is_aside = is_on
     :invite_zed => {
       if zed.is_aside { return false }
@@ -211,8 +260,22 @@ fn Model.act(edit self, action: Action) -> Bool {
   true
 }
 
-fn wordings(see: Bool, hear: Bool, speak: Bool) -> List<Text> {
-  [("See", see), ("Hear", hear), ("Speak", speak)].filter(it => it.1).map(it => Text(it.0))
+fn given<T: Equal + Copy + Owned>(items: [T], item: T, is_given: Bool) -> List<T> {
+  var changed = items.filter(it => it != item)
+  if is_given { changed.push(item) }
+  changed
+}
+
+fn skills(see: Bool, hear: Bool, speak: Bool) -> List<Skill> {
+  Skill.all.filter(skill => [see, hear, speak][Int(skill)])
+}
+
+fn Skill.id(self, portal: Portal) -> Str {
+  match self {
+    :see => portal.see
+    :hear => portal.hear
+    :speak => portal.speak
+  }
 }
 
 fn Way.id(self, portal: Portal) -> Str {
@@ -233,7 +296,7 @@ fn Task.id(self, portal: Portal) -> Str {
 
 fn send_own(portal: Portal, client: TestClient, action: OwnAction) {
   match action {
-    :tick(see, hear, speak) => answer(client, wordings(see, hear, speak).map(it => it[..]))
+    :tick(see, hear, speak) => answer(client, skills(see, hear, speak).map(it => it.wording))
     :succeed(way) => report_success(portal, client, way.id(portal))
     :take_back => client.send(Server.reports.stopped_working())
     :get_stuck(way, task) => report_setback(portal, client, way.id(portal), task.id(portal))
@@ -241,6 +304,29 @@ fn send_own(portal: Portal, client: TestClient, action: OwnAction) {
     :ask => client.send(Server.plan.ask_for_time(""))
     :stop_asking => client.send(Server.plan.withdraw_request())
     :delete_all => client.send(Server.answers.delete_all())
+  }
+}
+
+fn send_revision(portal: Portal, revision: Revision) {
+  team = portal.team
+  match revision {
+    :give_task(way, task, is_given) => {
+      was = team.send(Server.methods.details(way.id(portal)))
+      set_steps(team, way.id(portal), given(was.step_ids, Text(task.id(portal)), is_given))
+    }
+    :give_demand(task, skill, is_given) => {
+      was = saved_step(team, task.id(portal))
+      set_step(team, was.id, was.text, given(was.demands, Text(skill.id(portal)), is_given))
+    }
+    :rename(way) => {
+      was = team.send(Server.methods.details(way.id(portal)))
+      now = MethodDetails { ..was, name: "{was.name}!", summary: "{was.summary}!" }
+      _ = team.send(Server.methods.update(way.id(portal), Edit.of(was, now)))
+    }
+    :reword(task) => {
+      was = saved_step(team, task.id(portal))
+      set_step(team, was.id, "{was.text}!", was.demands)
+    }
   }
 }
 
@@ -255,12 +341,7 @@ fn send(portal: Portal, clients: [TestClient], edit ids: List<Text>, action: Act
     }
     :move_cutoff(to) => set_cutoff(team, "{date(to.number)}")
     :offer(way, is_offered) => set_on_offer(team, way.id(portal), is_offered)
-    :give_task(way, task, is_given) => {
-      saved = team.send(Server.methods.details(way.id(portal)))
-      var step_ids = saved.step_ids.filter(id => id != task.id(portal))
-      if is_given { step_ids.push(task.id(portal)) }
-      set_steps(team, way.id(portal), step_ids)
-    }
+    :revise(revision) => send_revision(portal, revision)
     :put_bo_on_team(is_on) =>
       team.send(Server.people.set_role(ids[1], if is_on { :staff } else { :member }))
     :invite_zed => {
@@ -285,7 +366,7 @@ fn Model.compare_team(self, team: TestClient) {
 
   blocking = Task.all
     .filter(task => @offered.any(way => @tasks(way).has(task)))
-    .map(task => (Text(task.text), Int(counted.count(person => person.told.cannot(task)))))
+    .map(task => (copy @texts[Int(task)], Int(counted.count(it => @cannot(it.told, task)))))
     .filter(it => it.1 > 0)
   ranked = team.send(Server.barriers.list()).ranked
   expect ranked.map(it => (Text(it.tally.step.text), it.tally.blocked)).sorted()
@@ -296,6 +377,9 @@ fn Model.compare_team(self, team: TestClient) {
   expect summary.needing_count == counted.count(person => @need(person) is not none)
   expect summary.shares.map(share => share.count)
     == Standing.all.map(standing => Int(counted.count(person => @standing(person) == standing)))
+
+  expect team.send(Server.reach.of_methods()).map(it => it.moved)
+    == Way.all.map(way => Int(counted.count(person => @move(person)?.way == way)))
 
   // An extension has to be here whatever has become of its holder's account.
   extended = @people.filter(person => @last_day(person) > @cutoff)
@@ -308,8 +392,10 @@ fn Model.compare_plan(self, person: Person, client: TestClient) {
   expect (mine is none) == person.is_aside
   if mine is some(shown) {
     expect shown.assessment.suggested.map(it => Text(it.name))
-      == @suggested(person).map(way => Text(way.title))
+      == @suggested(person).map(way => copy @titles[Int(way)])
     expect shown.assessment.standing == @standing(person)
+    expect shown.assessment.move.map(it => (copy it.method_name, it.day))
+      == @move(person).map(it => (copy @titles[Int(it.way)], date(it.day)))
     expect shown.timing?.last_day == date(@last_day(person))
   }
 }
@@ -325,6 +411,9 @@ fn run_both(actions: [Action]) {
       people: Who.all.map(who => Person { who }),
       offered: Way.all,
       task_lists: Way.all.map(way => way.first_tasks),
+      demand_lists: Task.all.map(task => task.first_demands),
+      titles: Way.all.map(way => Text(way.title)),
+      texts: Task.all.map(task => Text(task.text)),
       cutoff: Day.fortnight.number,
     }
 
@@ -345,6 +434,23 @@ fn run_both(actions: [Action]) {
 
 test "the server agrees with a plain model" (actions: [Action; 16]) {
   set_time_limit(5m)
+  run_both(actions)
+}
+
+// Among all the actions, a report is seldom followed by an edit of its method. So here Ann has
+// moved at the start, and Bo reports before each round of edits.
+test "a report counts just while its method asks for nothing that wasn't tried" (
+  first: Way,
+  rounds: [(Way, [Revision; 3], OwnAction); 3],
+) {
+  set_time_limit(5m)
+  var actions: List<Action> = [:by_bo(:tick(true, true, true)), :by_ann(:succeed(first)), :pass_day]
+  for (way, revisions, own) in rounds {
+    actions.push(:by_bo(:succeed(way)))
+    actions.extend(revisions.map(revision => Action.revise(revision)))
+    actions.push(:by_ann(own))
+  }
+
   run_both(actions)
 }
 
@@ -373,7 +479,7 @@ test "trying a step again undoes just a success that the setback stood in the wa
     :by_ann(:succeed(:email_link)),
     :by_ann(:try_again(:call)),
     :offer(:email_link, is_offered),
-    :give_task(:email_link, :code, true),
+    :revise(:give_task(:email_link, :code, true)),
     :by_ann(:try_again(:code)),
     :offer(:email_link, true),
     :by_ann(:succeed(:email_link)),

@@ -6,9 +6,12 @@ import ./main { play }
 
 with scenarios
 
+pub fn saved_step(team: TestClient, id: Str) -> Step {
+  team.send(Server.steps.list()).first_where(it => it.step.id == id)?.step else panic("not listed")
+}
+
 pub fn set_step(team: TestClient, id: Str, text: Title, demands: List<Text>) {
-  listed = team.send(Server.steps.list()).first_where(it => it.step.id == id)
-  was = details_of((listed else panic("it isn't listed")).step)
+  was = details_of(saved_step(team, id))
   _ = team.send(Server.steps.update(id, Edit.of(was, StepDetails { text, demands })))
 }
 
