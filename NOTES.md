@@ -1,15 +1,14 @@
 # Notes
 
 ## Open questions
-The brief leaves these open. Each says what the app does today.
-
-1. **Is someone still moved once their method has been edited?** Yes, as long as they can do all its steps, even if every one is new and it has another name. The editor warns of that. So they may be told that there's nothing more to do, and go unlisted, with a method that they've never tried. The alternative is to ask everyone who moved to it to report again whenever it gains a step.
+None.
 
 ## Rules that must always hold
 Participants
 - A suggested method never includes a step that the person can't do, or hasn't said that they can do.
 - Every method on offer whose steps they can all do is suggested.
 - Nobody is marked as moved until they report success themselves. Only “It worked” records a success, or changes its method.
+- Nobody counts as moved to a method that has a step or a demand that it didn't have when they reported success with it.
 - Only a participant can change their own answers, reports and request for more time.
 - Participants never see one another's answers, or anything else about one another.
 
@@ -19,6 +18,7 @@ The team
 - Each blocked person counts once per step, however many of its demands they can't meet, and however many methods have it.
 - Nobody who hasn't moved gets within 14 days of their last day without being listed as needing an extension.
 - An extension is never shortened or taken away, in what's saved or in the download.
+- An edit in the method editor or the step editor that adds no step and no demand never costs anyone their move.
 - An ability is never reworded, since that would change what people have answered.
 - A step that a method has can't be deleted, and nor can an ability that a step demands.
 
@@ -29,7 +29,9 @@ The team
 - Steps are shared between methods, so editing one changes every method that has it. A method has each step at most once.
 - A method is a draft until the team offers it. One that's on offer has at least one step, and can't be deleted.
 - A participant can only report on a method that's suggested to them, as they last saw it.
-- Someone isn't moved while their method is withdrawn or doesn't suit them. Their report is kept, and counts again if that changes.
+- A report of success is about the method's steps, and their demands, as they were when it was made. It counts only while the method is on offer, suits the person, and has no other step or demand. So a new step means reporting again even if it demands nothing, and so does a new demand, in every method that shares the step. Both editors say so.
+- A report that doesn't count is kept. It counts again, with its own day, if the edit is undone or the method is a way in for them again, unless it has been cleared meanwhile. Until then they're like anyone else who hasn't moved.
+- A report from a release that didn't save what was tried never counts.
 - A step that someone got stuck on is one that they can't do, in every method, until they choose to try it again. If the method that worked for them has that step, even if it was added later, they have to report success afresh.
 - Barriers are the steps of the methods on offer. Steps that block equally many people share a rank. A step blocks whoever can't do it, even if they've moved to another method.
 - Someone's last day is the cutoff or the end of their extension, whichever is later. Days are UTC's, and the old method works through the whole of the last one.

@@ -1,6 +1,8 @@
 // What the team's edits to methods and steps do to the people who have moved.
 import calls { Edit }
-import server/scenarios { TestClient }
+import tasks
+import test_tabs
+import server/scenarios { TestClient, wait }
 import ./abilities
 import ./account { signed_in }
 import ./deadlines { Need }
@@ -8,10 +10,11 @@ import ./main { play }
 import ./matching { Standing }
 import ./methods { MethodDetails, add_method, add_step, seen_method, set_on_offer, set_steps }
 import ./participants { case_named }
+import ./plan
 import ./portal { joined_who_can }
 import ./reach
 import ./reports { standing_of }
-import ./retirement { set_cutoff }
+import ./retirement { day, set_cutoff }
 import ./state { Title }
 import ./steps { set_step }
 
@@ -92,5 +95,98 @@ test "a new demand means reporting again in every method that shares the step, a
     set_step(team, setup.link_step, "Open the link", [setup.see, setup.speak])
     expect setup.listed() == [(:ready, "", none), (:ready, "", none), (:moved, "Voice ID", none)]
     expect setup.moved_counts() == [0, 0, 1]
+  })
+}
+
+test "a report counts again, with its own day, once the edit is undone" {
+  play(() => {
+    setup = ann_has_moved(cutoff: "2027-03-03")
+    setup.make_it_voice_id()
+    wait(24h)
+    set_steps(setup.team, setup.email_link, [setup.link_step])
+    expect setup.listed() == [(:moved, "Voice ID", none)]
+    expect setup.ann.send(Server.plan.mine())?.assessment.move?.day == day("2027-03-01")
+  })
+}
+
+test "undoing an edit doesn't bring back a report that getting stuck has cleared" {
+  play(() => {
+    setup = ann_has_moved(cutoff: "2027-04-30")
+    setup.make_it_voice_id()
+    seen = seen_method(setup.team, setup.email_link)
+    setup.ann.send(Server.reports.got_stuck(seen, setup.phrase_step, ""))
+    set_steps(setup.team, setup.email_link, [setup.link_step])
+    expect standing_of(setup.ann) == :ready
+  })
+}
+
+test "rewording and taking out leave people moved, and putting back only those who tried it" {
+  play(() => {
+    setup = ann_has_moved(cutoff: "2027-04-30")
+    (team, id) = (setup.team, setup.email_link)
+    set_steps(team, id, [setup.link_step, setup.phrase_step])
+    setup.ann.send(Server.reports.worked(seen_method(team, id)))
+
+    set_step(team, setup.link_step, "Follow the link", [])
+    was = team.send(Server.methods.details(id))
+    now = MethodDetails { name: "Magic link", summary: "It's quick", step_ids: [setup.link_step] }
+    _ = team.send(Server.methods.update(id, Edit.of(was, now)))
+    expect standing_of(setup.ann) == :moved
+
+    _ = joined_and_moved(team, "bo", id)
+    set_steps(team, id, [setup.phrase_step, setup.link_step])
+    expect setup.listed() == [(:moved, "Magic link", none), (:ready, "", none)]
+  })
+}
+
+test "a new step that demands nothing means reporting again, so they may ask for more time" {
+  play(() => {
+    setup = ann_has_moved(cutoff: "2027-04-30")
+    set_steps(setup.team, setup.email_link, [setup.link_step, add_step(setup.team, "Wait", [])])
+    expect setup.listed() == [(:ready, "", none)]
+    setup.ann.send(Server.plan.ask_for_time("I'm away"))
+    expect setup.listed() == [(:ready, "", :asked)]
+  })
+}
+
+test "a step that's added while someone is confirming isn't taken as tried" with test_tabs {
+  play(() => {
+    setup = ann_has_moved(cutoff: "2027-04-30")
+    bo = joined_who_can("bo", ["See", "Speak aloud"])
+    tab = bo.open_tab("/")
+    tab.click("It worked: Email link")
+    set_steps(setup.team, setup.email_link, [setup.link_step, setup.phrase_step])
+    wait(each(0s, 5s))
+    tab.click("Yes, I got in")
+    expect standing_of(bo) == :ready
+  })
+}
+
+test "when reports race an edit, nobody ends up moved to a step that they didn't see" {
+  play(() => {
+    setup = ann_has_moved(cutoff: "2027-04-30")
+    people = [copy setup.ann, joined_who_can("bo", ["See", "Speak aloud"])]
+    seen = seen_method(setup.team, setup.email_link)
+    was = setup.team.send(Server.methods.details(setup.email_link))
+    change = Edit.of(was, MethodDetails { ..was, step_ids: [setup.phrase_step] })
+    simulate(only: [], () => {
+      _ = tasks.map_index(3, i => {
+        if i < 2 { return people[i].post_call(Server.reports.worked(seen)) }
+        setup.team.post_call(Server.methods.update(setup.email_link, change))
+      })
+    })
+
+    expect people.all(person => standing_of(person) == :ready)
+  })
+}
+
+test "both editors say which edits make people report again" with test_tabs {
+  play(() => {
+    setup = ann_has_moved(cutoff: "2027-04-30")
+    tab = setup.team.open_tab("/methods/{setup.email_link}/edit")
+    expect tab.screen().contains("Adding a step makes people who have moved to this method report")
+    tab.visit("/steps")
+    tab.click("Edit Open the link")
+    expect tab.screen().contains("Adding a demand makes people who have moved to those methods")
   })
 }

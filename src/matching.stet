@@ -1,9 +1,9 @@
 // Which methods suit a person. These are plain functions, which know nothing of the store.
 import ./catalog { Method }
-import ./state { Profile, Step }
+import ./state { Profile, Step, Success }
 
-// The claims use these two definitions, and the code doesn't, so one slip can't change both.
-// Neither is true of a step if the person hasn't been asked about what it demands.
+// The claims use these three definitions, and the code doesn't, so one slip can't change both.
+// The first two are false of a step if the person hasn't been asked about what it demands.
 pub spec fn can_do(profile: Profile, step: Step) -> Bool {
   (every id in step.demands { profile.answers.get(id) == true })
     and (every setback in profile.setbacks { setback.step.id != step.id })
@@ -12,6 +12,12 @@ pub spec fn can_do(profile: Profile, step: Step) -> Bool {
 pub spec fn cannot_do(profile: Profile, step: Step) -> Bool {
   (any id in step.demands { profile.answers.get(id) == false })
     or (any setback in profile.setbacks { setback.step.id == step.id })
+}
+
+// Says that the report was about this step, and about all that it demands now.
+pub spec fn was_tried(success: Success, step: Step) -> Bool {
+  success.tried is some(tried)
+    and (any it in tried { it.id == step.id and (every id in step.demands { it.demands.has(id) }) })
 }
 
 pub fn got_stuck_on(profile: Profile, step: Step) -> Bool {
@@ -52,22 +58,37 @@ pub fn suggestions(profile: Profile, methods: [Method]) -> List<Method> {
   methods.filter(method => suits(profile, method))
 }
 
-// Returns the method that they've reported success with, as long as it's still a way in for them.
+// This goes by ids, so rewording a step changes nothing.
+pub fn has_tried(success: Success, step: Step) -> Bool {
+  claim result == was_tried(success, step)
+
+  success.tried is some(tried)
+    and tried.any(it => it.id == step.id and step.demands.all(id => it.demands.has(id)))
+}
+
+// Returns the method that they've reported success with, as long as it's still a way in for them,
+// and asks for nothing that they didn't try.
 pub fn moved_to(profile: Profile, offered: [Method]) -> Method? {
   claim if result is some(method) {
-    profile.success?.method_id == method.id
+    profile.success is some(success)
+      and success.method_id == method.id
       and offered.has(method)
-      and (every step in method.steps { can_do(profile, step) })
+      and (every step in method.steps { can_do(profile, step) and was_tried(success, step) })
   }
 
-  claim if result is none {
+  claim if result is none and profile.success is some(success) {
     every method in offered {
-      profile.success?.method_id != method.id or not suits(profile, method)
+      success.method_id != method.id
+        or (any step in method.steps { not can_do(profile, step) or not was_tried(success, step) })
     }
   }
 
   success = try profile.success
-  offered.first_where(method => method.id == success.method_id and suits(profile, method))
+  offered.first_where(method => {
+    method.id == success.method_id
+      and suits(profile, method)
+      and method.steps.all(step => has_tried(success, step))
+  })
 }
 
 // `unanswered` is for someone whose missing answers might yet open a method.

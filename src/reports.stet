@@ -11,9 +11,9 @@ import ./state { Note, Profile, Setback, State, Step, Success }
 // allow(mass-assignment): what was seen is only compared.
 export mutation worked(user: User, now: Now, edit db: State, seen: Seen<Method>) {
   spec was = saved_profile(old db, user.id)
-  spec success = Success { method_id: seen.value.id, day: time.date(now) }
+  spec success = Success { method_id: seen.value.id, day: time.date(now), tried: seen.value.steps }
 
-  // It records the method that they named and nothing else, and only if that's a way in for them.
+  // It records the method as they saw it and nothing else, and only if that's a way in for them.
   claim if succeeds {
     identical(saved_profile(db, user.id), Profile { ..was, success })
   }
@@ -24,7 +24,8 @@ export mutation worked(user: User, now: Now, edit db: State, seen: Seen<Method>)
   }
 
   method = tried_method(db, access.own_profile(db, user), seen)
-  access.save_own_success(edit db, user, Success { method_id: method.id, day: time.date(now) })
+  report = Success { method_id: method.id, day: time.date(now), tried: method.steps }
+  access.save_own_success(edit db, user, report)
 }
 
 export mutation stopped_working(user: User, edit db: State) {

@@ -107,19 +107,6 @@ test "someone isn't counted as moved while their method is no way in for them" w
   })
 }
 
-// This is NOTES.md's first open question.
-test "the team is warned that editing a method leaves its people moved" with test_tabs {
-  play(() => {
-    portal = open_portal()
-    ann = joined_who_can("ann", ["See"])
-    report_success(portal, ann, portal.email_link)
-    tab = portal.team.open_tab("/methods/{portal.email_link}/edit")
-    expect tab.screen().contains("Anyone who has moved to it stays moved")
-    set_steps(portal.team, portal.email_link, [portal.code_step])
-    expect standing_of(ann) == :moved
-  })
-}
-
 test "trying a step again doesn't bring back a success that it undid" {
   play(() => {
     portal = open_portal()

@@ -39,8 +39,9 @@ pub Step is Json  // Whoever is shown a step may see all of it.
 pub data SavedMethod { name: Title, summary: Note, step_ids: List<Text>, is_offered: Bool = false }
   where not is_offered or not step_ids.is_empty()
 
-// A participant's report that a method worked.
-pub data Success { method_id: Text, day: time.Date }
+// A participant's report that a method worked. `tried` has its steps as they were then, and is none
+// in a report from a release that didn't save them.
+pub data Success { method_id: Text, day: time.Date, tried: List<Step>? = none }
 
 // A participant's report that they got stuck. It keeps the step as it was then, so that they can be
 // told when it has changed.

@@ -68,7 +68,7 @@ view MethodForm(id: Text?, saved: MethodDetails?, library: List<Step>, known: Li
     />
     if id is not none {
       <p class="muted">
-        "Anyone who has moved to it stays moved if they can do its new steps, without trying them. For a different way of signing in, add a new method."
+        "Adding a step makes people who have moved to this method report again, even if it demands nothing. Changing the name or what to know, or reordering or removing steps, leaves them moved."
       </p>
     }
     <FormButtons

@@ -50,6 +50,9 @@ pub view EditStepDialog(step: Step, known: List<Ability>, on.close) {
       <h2>"Edit a step"</h2>
       <StepFields draft={edit @draft} known={known}/>
       <p class="muted">"This changes every method that has the step, and who each one suits."</p>
+      <p class="muted">
+        "Adding a demand makes people who have moved to those methods report again. Rewording the step or taking out a demand leaves them moved, so if it's really a different step, write a new one."
+      </p>
       <FormButtons accept="Save step" on.cancel={on.close()}/>
     </form>
   </dialog.Dialog>
