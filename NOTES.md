@@ -31,7 +31,8 @@ The team
 - A participant can only report on a method that's suggested to them, as they last saw it.
 - A report of success is about the method's steps, and their demands, as they were when it was made. It counts only while the method is on offer, suits the person, and has no other step or demand. So a new step means reporting again even if it demands nothing, and so does a new demand, in every method that shares the step. Both editors say so.
 - A report that doesn't count is kept. It counts again, with its own day, if the edit is undone or the method is a way in for them again, unless it has been cleared meanwhile. Until then they're like anyone else who hasn't moved.
-- A report from a release that didn't save what was tried never counts.
+- If a method has changed since someone's report, and is still suggested to them, their plan names the steps that are new or demand more, and asks them to try it again. So does the team's page for them.
+- A report from a release that didn't save what was tried never counts. If its method is suggested, the plan asks for a new one.
 - A step that someone got stuck on is one that they can't do, in every method, until they choose to try it again. If the method that worked for them has that step, even if it was added later, they have to report success afresh.
 - Barriers are the steps of the methods on offer. Steps that block equally many people share a rank. A step blocks whoever can't do it, even if they've moved to another method.
 - Someone's last day is the cutoff or the end of their extension, whichever is later. Days are UTC's, and the old method works through the whole of the last one.

@@ -81,6 +81,7 @@ dialog.roomy { width: 44rem }
 /* A participant's plan */
 .headline h1 { font-size: clamp(1.625rem, 4vw, 2.125rem); line-height: 1.2 }
 .headline p { margin-top: 0.5rem; font-size: 1.125rem }
+.alert.lapse { flex-direction: column }
 .ruled-out p { margin: 0.25rem 0 0 }
 .method.chosen { border-color: var(--success-mark); box-shadow: 0 0 0 1px var(--success-mark) }
 

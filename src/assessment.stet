@@ -13,11 +13,16 @@ pub data Move { method_id: Text, method_name: Text, day: time.Date }
 
 pub data StuckStep { key id: Text, text: Text, note: Text, has_changed: Bool }
 
-// `has_lost_method` says that they reported success with a method that's no longer a way in.
+// Why someone's report of success doesn't count.
+pub type Lapse =
+  | lost_method  // It has been withdrawn, or doesn't suit them.
+  | changed(method_name: Text, step_texts: List<Text>)  // These steps are new, or demand more.
+  | steps_unknown(method_name: Text)  // The report doesn't say what was tried.
+
 pub data Assessment {
   standing: Standing,
   move: Move?,
-  has_lost_method: Bool,
+  lapse: Lapse?,
   suggested: List<Method>,
   ruled_out: List<RuledOut>,
   stuck_steps: List<StuckStep>,
@@ -36,12 +41,12 @@ pub fn assess(profile: Profile, offered: [Method], abilities: [Ability]) -> Asse
 
   unsuitable = offered.filter(method => not matching.suits(profile, method))
   answered_count = abilities.count(ability => profile.answers.has(ability.id))
-  move = move_of(profile, offered)
+  suggested = matching.suggestions(profile, offered)
   Assessment {
     standing: matching.standing(profile, offered),
-    move,
-    has_lost_method: move is none and profile.success is not none,
-    suggested: matching.suggestions(profile, offered),
+    move: move_of(profile, offered),
+    lapse: lapse_of(profile, suggested),
+    suggested,
     ruled_out: unsuitable.map(method => rule_out(profile, method, abilities)),
     stuck_steps: profile.setbacks.filter_map(setback => stuck_step(setback, offered)),
     answered_count,
@@ -52,6 +57,14 @@ pub fn assess(profile: Profile, offered: [Method], abilities: [Ability]) -> Asse
 fn move_of(profile: Profile, offered: [Method]) -> Move? {
   method = try matching.moved_to(profile, offered)
   Move { method_id: method.id, method_name: method.name, day: (try profile.success).day }
+}
+
+fn lapse_of(profile: Profile, suggested: [Method]) -> Lapse? {
+  success = try profile.success
+  method = suggested.first_where(it => it.id == success.method_id) else return :lost_method
+  if success.tried is none { return :steps_unknown(method.name) }
+  untried = method.steps.filter(step => not matching.has_tried(success, step))
+  if untried.is_empty() { none } else { :changed(method.name, untried.map(it => Text(it.text))) }
 }
 
 // This is none once no method on offer has the step.

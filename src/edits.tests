@@ -1,8 +1,8 @@
 // What the team's edits to methods and steps do to the people who have moved.
 import calls { Edit }
 import tasks
-import test_tabs
-import server/scenarios { TestClient, wait }
+import test_tabs { css }
+import server/scenarios { TestClient, becomes_true, wait }
 import ./abilities
 import ./account { signed_in }
 import ./deadlines { Need }
@@ -10,8 +10,8 @@ import ./main { play }
 import ./matching { Standing }
 import ./methods { MethodDetails, add_method, add_step, seen_method, set_on_offer, set_steps }
 import ./participants { case_named }
-import ./plan
-import ./portal { joined_who_can }
+import ./plan { headline, suggested }
+import ./portal { answer, joined_who_can }
 import ./reach
 import ./reports { standing_of }
 import ./retirement { day, set_cutoff }
@@ -177,6 +177,57 @@ test "when reports race an edit, nobody ends up moved to a step that they didn't
     })
 
     expect people.all(person => standing_of(person) == :ready)
+  })
+}
+
+test "the plan and the team's page say what has changed, until it has been tried" with test_tabs {
+  play(() => {
+    setup = ann_has_moved(cutoff: "2027-03-03")
+    setup.make_it_voice_id()
+    team_tab = setup.team.open_tab("/participants/{case_named(setup.team, "ann").id}")
+    expect team_tab.texts(css(".facts dd")) == [
+      "Has a method",
+      "“Voice ID” has changed since it worked for them, so they need to try it again. These steps are new, or demand more: Say a phrase",
+      "2 of 2 questions",
+      "Mar 3, 2027",
+      "Time is nearly up",
+    ]
+
+    tab = setup.ann.open_tab("/")
+    expect headline(tab) == "1 method suits you" and suggested(tab) == ["Voice ID"]
+    expect tab.texts(css(".lapse p, .lapse li")) == [
+      "“Voice ID” has changed since it worked for you, so we don't count you as moved. These steps are new, or demand more:",
+      "Say a phrase",
+      "Please try it again, and tell us how it went.",
+    ]
+
+    tab.click("It worked: Voice ID")
+    tab.click("Yes, I got in")
+    expect headline(tab) == "You've moved to “Voice ID”" and tab.count(css(".lapse")) == 0
+    expect becomes_true(5s, () => team_tab.count(css(".lapse")) == 0)
+  })
+}
+
+test "just the steps that are new or demand more are named, while the method is a way in"
+    with test_tabs {
+  play(() => {
+    setup = ann_has_moved(cutoff: "2027-04-30")
+    (team, id) = (setup.team, setup.email_link)
+    set_steps(team, id, [setup.link_step, setup.phrase_step])
+    setup.ann.send(Server.reports.worked(seen_method(team, id)))
+    set_step(team, setup.phrase_step, "Say any phrase", [])
+    set_step(team, setup.link_step, "Read the link out", [setup.see, setup.speak])
+    set_steps(team, id, [add_step(team, "Wait", []), setup.phrase_step, setup.link_step])
+    tabs = [setup.ann.open_tab("/"), team.open_tab("/participants/{case_named(team, "ann").id}")]
+    for tab in tabs {
+      expect tab.texts(css(".lapse li")) == ["Wait", "Read the link out"]
+    }
+
+    if each(true, false) { set_on_offer(team, id, false) } else { answer(setup.ann, ["See"]) }
+    for tab in tabs {
+      expect becomes_true(5s, () => tab.screen().contains("has been withdrawn"))
+      expect not tab.screen().contains("try it again")
+    }
   })
 }
 

@@ -6,6 +6,7 @@ import time { Date }
 import server/scenarios { TestClient, kill, start, wait }
 import ./account { joined }
 import ./answers
+import ./assessment { Lapse }
 import ./barriers
 import ./deadlines { Need }
 import ./extensions
@@ -147,6 +148,18 @@ fn Model.move(self, person: Person) -> Report? {
   report = try person.told.success
   is_tried = @parts(report.way).all(part => report.parts.has(part))
   if is_tried and @suggested(person).has(report.way) { report } else { none }
+}
+
+fn Model.lapse(self, person: Person) -> Lapse? {
+  report = try person.told.success
+  if @move(person) is not none { return none }
+  if not @suggested(person).has(report.way) { return :lost_method }
+  changed = @tasks(report.way).filter(task => {
+    not report.parts.has(:doing(task))
+      or @demands(task).any(skill => not report.parts.has(:using(task, skill)))
+  })
+
+  :changed(@titles[Int(report.way)], changed.map(task => copy @texts[Int(task)]))
 }
 
 fn Model.standing(self, person: Person) -> Standing {
@@ -396,6 +409,7 @@ fn Model.compare_plan(self, person: Person, client: TestClient) {
     expect shown.assessment.standing == @standing(person)
     expect shown.assessment.move.map(it => (copy it.method_name, it.day))
       == @move(person).map(it => (copy @titles[Int(it.way)], date(it.day)))
+    expect shown.assessment.lapse == @lapse(person)
     expect shown.timing?.last_day == date(@last_day(person))
   }
 }

@@ -1,6 +1,6 @@
 // What the team sees of one participant.
 import locale
-import ../../src/assessment { Assessment }
+import ../../src/assessment { Assessment, Lapse }
 import ../../src/participants
 import ./case_views { LastDay, NeedText, StandingBadge }
 import ./extensions_screen { GrantDialog }
@@ -26,9 +26,9 @@ view ParticipantScreen(id: Text) at "/participants/{id}" in Shell {
     if @found.move is some(move) {
       <dt>"Reported"</dt>
       <dd>"“{move.method_name}” worked, on {locale.date(move.day)}"</dd>
-    } else if @found.has_lost_method {
+    } else if @found.lapse is some(lapse) {
       <dt>"Reported"</dt>
-      <dd>"A method worked, but it has been withdrawn or may no longer suit them"</dd>
+      <dd class="lapse"><WhyNotMoved lapse={lapse}/></dd>
     }
     <dt>"Answered"</dt>
     <dd>"{@found.answered_count} of {@found.answered_count + @found.unasked_count} questions"</dd>
@@ -45,6 +45,20 @@ view ParticipantScreen(id: Text) at "/participants/{id}" in Shell {
     <GrantDialog people={[@row]} on.close={@is_granting = false}/>
   }
   <TheirMethods found={@found}/>
+}
+
+view WhyNotMoved(lapse: Lapse) {
+  match lapse {
+    :lost_method => "A method worked, but it has been withdrawn or may no longer suit them"
+    :changed(method_name, step_texts) => {
+      "“{method_name}” has changed since it worked for them, so they need to try it again. These steps are new, or demand more:"
+      <ul>
+        for i, text in step_texts key i { <li>{text}</li> }
+      </ul>
+    }
+    :steps_unknown(method_name) =>
+      "“{method_name}” worked, but the report doesn't say which steps it had, so they need to try it again"
+  }
 }
 
 view TheirMethods(found: Assessment) {

@@ -1,7 +1,7 @@
 // A participant's first screen, with the methods that suit them.
 import locale
 import router
-import ../../src/assessment { Assessment }
+import ../../src/assessment { Assessment, Lapse }
 import ../../src/plan { Plan }
 import ./deadline_views { MyDeadline }
 import ./layout { Shell }
@@ -25,11 +25,7 @@ view MyPlan(mine: Plan) {
 
   <title>"My plan"</title>
   <Headline found={@found}/>
-  if @found.has_lost_method {
-    <p class="alert warning">
-      "The method that worked for you has been withdrawn, or may no longer suit you, so we don't count you as moved."
-    </p>
-  }
+  if @found.lapse is some(lapse) { <WhyNotMoved lapse={lapse}/> }
   if @found.move is none and mine.timing is some(timing) {
     <MyDeadline timing={timing} has_asked={mine.has_asked}/>
   }
@@ -47,6 +43,24 @@ view MyPlan(mine: Plan) {
       <RuledOutList methods={@found.ruled_out}/>
     </section>
   }
+}
+
+view WhyNotMoved(lapse: Lapse) {
+  <div class="alert warning lapse">
+    match lapse {
+      :lost_method =>
+        <p>"The method that worked for you has been withdrawn, or may no longer suit you, so we don't count you as moved."</p>
+      :changed(method_name, step_texts) => {
+        <p>"“{method_name}” has changed since it worked for you, so we don't count you as moved. These steps are new, or demand more:"</p>
+        <ul>
+          for i, text in step_texts key i { <li>{text}</li> }
+        </ul>
+        <p>"Please try it again, and tell us how it went."</p>
+      }
+      :steps_unknown(method_name) =>
+        <p>"You told us that “{method_name}” worked, but we didn't record which steps it had then, so we don't count you as moved. Please try it again, and tell us how it went."</p>
+    }
+  </div>
 }
 
 view Headline(found: Assessment) {
