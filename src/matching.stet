@@ -17,7 +17,9 @@ pub spec fn cannot_do(profile: Profile, step: Step) -> Bool {
 // Says that the report was about this step, and about all that it demands now.
 pub spec fn was_tried(success: Success, step: Step) -> Bool {
   success.tried is some(tried)
-    and (any it in tried { it.id == step.id and (every id in step.demands { it.demands.has(id) }) })
+    and (any it in tried {
+      it.id == step.id and (every id in step.demands { it.demands.has(id) })
+    })
 }
 
 pub fn got_stuck_on(profile: Profile, step: Step) -> Bool {

@@ -3,6 +3,7 @@ import calls { Edit, Seen }
 import unicode
 import server/backend { Staff, Tx }
 import ./catalog { Method }
+import ./moves { keeps_moves }
 import ./state { Note, SavedMethod, State, Title }
 
 // A method is saved whole, so that participants never see one that's half edited.
@@ -31,6 +32,11 @@ export mutation update(
   id: Text,
   change: Edit<MethodDetails>,
 ) -> MethodDetails {
+  // An edit that adds no step costs nobody their move.
+  claim if succeeds and (old db).methods.row(id) is some(was) {
+    if every step_id in result.step_ids { was.step_ids.has(step_id) } { keeps_moves(old db, db) }
+  }
+
   saved = find(db, id)
   entered = change.over(details_of(saved))
   db.methods.put(id, checked_method(db, id, entered, saved.is_offered))

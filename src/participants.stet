@@ -9,6 +9,7 @@ import ./assessment { Assessment }
 import ./catalog { Method }
 import ./deadlines { Need, last_day_of, needs_extension }
 import ./matching { Standing }
+import ./moves { has_moved }
 import ./roster { Participant, counted }
 import ./state { State }
 
@@ -58,11 +59,18 @@ export query list(staff: Staff, now: Now, request: Request) -> List<Case> {
     }
   }
 
-  // Whatever they've answered, nobody who hasn't reported a success nears their last day unlisted.
+  // Someone is shown as moved just while their method is a way in, and they've tried all of it.
+  claim if succeeds {
+    any roster.everyone(db, _, _) returned _ {
+      every row in result { (row.standing == :moved) == has_moved(db, row.id) }
+    }
+  }
+
+  // Nobody nears their last day unlisted, unless they've got through all of a method as it is now.
   claim if succeeds {
     any roster.everyone(db, _, _) returned _ {
       every row in result {
-        if saved_profile(db, row.id).success is none and last_day_of(db, row.id) is some(day) {
+        if not has_moved(db, row.id) and last_day_of(db, row.id) is some(day) {
           row.need is not none or day.day_number() - time.date(now).day_number() > 14
         }
       }
@@ -89,6 +97,10 @@ export query one(staff: Staff, now: Now, request: Request, id: Text) -> CaseDeta
 }
 
 pub fn cases(db: State, people: [Participant], today: Date) -> List<Case> {
+  claim if every person in people { identical(person.profile, saved_profile(db, person.id)) } {
+    every row in result { (row.standing == :moved) == has_moved(db, row.id) }
+  }
+
   offered = catalog.offered(db)
   people.map(person => case_of(db, person, offered, today))
 }

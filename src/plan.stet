@@ -7,6 +7,7 @@ import ./assessment { Assessment }
 import ./catalog { Method }
 import ./deadlines { Timing }
 import ./matching { can_do }
+import ./moves { has_moved }
 import ./roles { Role }
 import ./state { Note, Profile, State, TimeRequest }
 
@@ -29,6 +30,11 @@ export query mine(user: User, now: Now, db: State) -> Plan? {
     if plan.assessment.standing == :moved or plan.assessment.move is not none {
       own.success is not none
     }
+  }
+
+  // They've moved just while their method is a way in, and they've tried all of it.
+  claim if succeeds and result is some(plan) {
+    (plan.assessment.standing == :moved) == has_moved(db, user.id)
   }
 
   // They're told that they've moved by the same rule as the team is, and to the same method.

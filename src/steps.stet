@@ -3,6 +3,7 @@
 import calls { Edit, Seen }
 import unicode
 import server/backend { Staff, Tx }
+import ./moves { keeps_moves }
 import ./state { State, Step, Title }
 
 pub data StepDetails { text: Title, demands: List<Text> }
@@ -28,6 +29,11 @@ export mutation update(
   id: Text,
   change: Edit<StepDetails>,
 ) -> StepDetails {
+  // An edit that adds no demand costs nobody their move. Each step is saved under its own id.
+  claim if succeeds and (old db).steps.row(id) is some(was) and was.id == id {
+    if every demand in result.demands { was.demands.has(demand) } { keeps_moves(old db, db) }
+  }
+
   saved = db.steps.get(id) else fail calls.not_found("That step has been deleted.")
   details = change.over(details_of(saved))
   db.steps.put(id, checked_step(db, id, details))

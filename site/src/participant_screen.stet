@@ -56,8 +56,9 @@ view WhyNotMoved(lapse: Lapse) {
         for i, text in step_texts key i { <li>{text}</li> }
       </ul>
     }
-    :steps_unknown(method_name) =>
+    :steps_unknown(method_name) => {
       "“{method_name}” worked, but the report doesn't say which steps it had, so they need to try it again"
+    }
   }
 }
 

@@ -48,17 +48,21 @@ view MyPlan(mine: Plan) {
 view WhyNotMoved(lapse: Lapse) {
   <div class="alert warning lapse">
     match lapse {
-      :lost_method =>
-        <p>"The method that worked for you has been withdrawn, or may no longer suit you, so we don't count you as moved."</p>
+      :lost_method => <p>
+        "The method that worked for you has been withdrawn, or may no longer suit you, so we don't count you as moved."
+      </p>
       :changed(method_name, step_texts) => {
-        <p>"“{method_name}” has changed since it worked for you, so we don't count you as moved. These steps are new, or demand more:"</p>
+        <p>
+          "“{method_name}” has changed since it worked for you, so we don't count you as moved. These steps are new, or demand more:"
+        </p>
         <ul>
           for i, text in step_texts key i { <li>{text}</li> }
         </ul>
         <p>"Please try it again, and tell us how it went."</p>
       }
-      :steps_unknown(method_name) =>
-        <p>"You told us that “{method_name}” worked, but we didn't record which steps it had then, so we don't count you as moved. Please try it again, and tell us how it went."</p>
+      :steps_unknown(method_name) => <p>
+        "You told us that “{method_name}” worked, but we didn't record which steps it had then, so we don't count you as moved. Please try it again, and tell us how it went."
+      </p>
     }
   </div>
 }
