@@ -1,11 +1,12 @@
 import calls { Edit }
 import tasks
 import test_tabs { css }
-import server/scenarios { TestClient, becomes_true, kill, start, wait }
+import server/scenarios { Call, TestClient, becomes_true, kill, served_routes, start, wait }
+import ./account { signed_in }
 import ./main { play }
 import ./matching { Standing }
 import ./methods { add_method, seen_method, set_on_offer, set_steps }
-import ./participants
+import ./participants { case_named }
 import ./plan { headline, suggested }
 import ./portal { Portal, answer, joined_who_can, open_portal }
 import ./retirement { set_cutoff }
@@ -104,6 +105,26 @@ test "someone isn't counted as moved while their method is no way in for them" w
     expect standing_of(ann) == :moved
     answer(ann, [])
     expect standing_of(ann) == :stuck
+  })
+}
+
+test "no other route moves someone who sends it what “It worked” sends" {
+  play(() => {
+    portal = open_portal()
+    _ = joined_who_can("ann", ["See"])
+    report = Server.reports.worked(seen_method(portal.team, portal.email_link))
+    var movers = List<Text>()
+    for (method, path) in served_routes() {
+      // The last route may have signed her out, moved her or deleted her answers.
+      ann = signed_in("ann")
+      ann.send(Server.reports.stopped_working())
+      answer(ann, ["See"])
+
+      _ = Call { ..ann.new_call(report), method, path }.send()
+      if case_named(portal.team, "ann").standing == :moved { movers.push(path) }
+    }
+
+    expect movers == ["/_calls/reports/worked"]
   })
 }
 
