@@ -26,6 +26,8 @@ claim never uses private_rows.read_as except [access.own_profile, access.profile
 // Only “It worked” records a success. Whatever else saves a profile has to prove that it doesn't.
 claim never uses private_rows.Private.new except [access.save_own_profile, access.save_own_success]
 claim never uses access.save_own_success except [reports.worked]
+
+// This lets off every export of that file, which says how its own are covered.
 claim never uses reports.worked except [reports.add_routes]
 
 // The download finds an extension by its holder's account, and the portal by their address. So no

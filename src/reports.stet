@@ -1,5 +1,8 @@
 // What a participant reports after trying a method. No export here names a person, so each can only
 // report for themselves.
+//
+// Put a new export in another file. main.stet's claim can't keep those here from calling `worked`,
+// so each says so itself, and reports.tests fails if there's one more.
 import calls { Seen }
 import time
 import server/backend { Now, User }
@@ -29,6 +32,8 @@ export mutation worked(user: User, now: Now, edit db: State, seen: Seen<Method>)
 }
 
 export mutation stopped_working(user: User, edit db: State) {
+  claim never uses worked
+
   spec was = saved_profile(old db, user.id)
   claim if succeeds {
     identical(saved_profile(db, user.id), Profile { ..was, success: none })
@@ -46,6 +51,8 @@ export mutation got_stuck(
   step_id: Text,
   note: Note,
 ) {
+  claim never uses worked
+
   spec was = saved_profile(old db, user.id)
 
   // That step is ruled out for them, and so is whatever was before.
@@ -65,6 +72,8 @@ export mutation got_stuck(
 }
 
 export mutation try_again(user: User, edit db: State, step_id: Text) {
+  claim never uses worked
+
   spec was = saved_profile(old db, user.id)
   spec setbacks = was.setbacks.filter(setback => setback.step.id != step_id)
   spec was_stuck = any setback in was.setbacks { setback.step.id == step_id }

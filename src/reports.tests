@@ -108,6 +108,14 @@ test "someone isn't counted as moved while their method is no way in for them" w
   })
 }
 
+// If this fails, move the new export to another file, where main.stet's claim covers it.
+test "reports.stet has just “It worked”, and the exports that claim not to call it" {
+  play(() => {
+    names = served_routes().filter_map(it => it.1.strip_prefix("/_calls/reports/").map(Text))
+    expect names.sorted() == ["got_stuck", "stopped_working", "try_again", "worked"]
+  })
+}
+
 test "no other route moves someone who sends it what “It worked” sends" {
   play(() => {
     portal = open_portal()
