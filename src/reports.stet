@@ -14,7 +14,11 @@ import ./state { Note, Profile, Setback, State, Step, Success }
 // allow(mass-assignment): what was seen is only compared.
 export mutation worked(user: User, now: Now, edit db: State, seen: Seen<Method>) {
   spec was = saved_profile(old db, user.id)
-  spec success = Success { method_id: seen.value.id, day: time.date(now), tried: seen.value.steps }
+  spec success = Success {
+    method_id: seen.value.id,
+    day: time.date(now),
+    tried: Frozen.of(seen.value.steps),
+  }
 
   // It records the method as they saw it and nothing else, and only if that's a way in for them.
   claim if succeeds {
@@ -27,7 +31,7 @@ export mutation worked(user: User, now: Now, edit db: State, seen: Seen<Method>)
   }
 
   method = tried_method(db, access.own_profile(db, user), seen)
-  report = Success { method_id: method.id, day: time.date(now), tried: method.steps }
+  report = Success { method_id: method.id, day: time.date(now), tried: Frozen.of(method.steps) }
   access.save_own_success(edit db, user, report)
 }
 

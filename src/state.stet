@@ -40,8 +40,9 @@ pub data SavedMethod { name: Title, summary: Note, step_ids: List<Text>, is_offe
   where not is_offered or not step_ids.is_empty()
 
 // A participant's report that a method worked. `tried` has its steps as they were then, and is none
-// in a report from a release that didn't save them.
-pub data Success { method_id: Text, day: time.Date, tried: List<Step>? = none }
+// in a report from a release that didn't save them. It's frozen because the team's screens copy
+// every profile.
+pub data Success { method_id: Text, day: time.Date, tried: Frozen<List<Step>>? = none }
 
 // A participant's report that they got stuck. It keeps the step as it was then, so that they can be
 // told when it has changed.
