@@ -1,7 +1,7 @@
 # Notes
 
 ## Open questions
-None.
+1. **Should getting stuck clear a report, if that step is out of its method for the moment?** It doesn't, since a report is only cleared for a step that its method has at the time. Say that the team takes a step out of Ann's method, she gets stuck on it in another and chooses to try it again, and the team puts it back. She's then moved by her old report, though she hasn't got past that step since.
 
 ## Rules that must always hold
 Participants

@@ -19,7 +19,8 @@ Open http://127.0.0.1:8081 and sign in. The overview says what to do next, and M
 |-|-|-|
 | A suggested method never has a step that the person can't do | A participant's plan suggests every method on offer whose steps they can all do, and no other, by their own saved answers and setbacks. Each is judged by all its saved steps. Ticks are saved as given, and a step that they got stuck on is ruled out | The reasons that are given for the other methods |
 | Each blocked person counts once per step | The barriers that are sent to the team have each step on offer that blocks anyone once, the largest first. Its count is the number of participants whom it blocks, each by their own profile | The rank numbers, the other figures, and whom each method serves |
-| Nobody is marked as moved until they report success | Someone counts as moved only if their profile has a success with a method that's on offer and suits them. Only “It worked” records one, for the method that was named. Any other change keeps it as it was or clears it, and none can change anyone else's profile. Trying a step again never brings a success back. The page sends that report only after a yes in a dialog | Which button opens that dialog, and what it asks |
+| Nobody is marked as moved until they report success | Only “It worked” records a success, for the method that was named. Any other change keeps it as it was or clears it, and none can change anyone else's profile. Trying a step again never brings back a success whose method has that step. The page sends that report only after a yes in a dialog | Which button opens that dialog, and what it asks. That src/reports.stet has gained no export, since the proof would let a new one there record a success |
+| Someone is moved only to what they tried | A report saves the method's steps and demands as the person saw them. Their plan and the team's list call them moved just while that method is on offer, suits them, and has no step or demand that the report lacks. Saving a method with no step added, or a step with no demand added, costs nobody their move | How many each method shows as moved, the day that's given, what the plan and the team's page say has changed, and that data from an earlier release opens |
 | Participants learn nothing about one another | Anyone else's answers, reports, requests, extension and name make no difference to a participant's plan, questions or name, or to the replies to their own changes, refusals included. Nor can such a change copy them to where the participant could read them. Only two functions can open a profile: one for its owner, and one that takes a member of the team | That no other route gives anything away, and that drafts and addresses stay hidden |
 | Nobody at risk is overlooked | The team's list has each participant once, with their own standing and last day. It marks them as needing an extension just when they haven't moved and have 14 days or fewer left, an open request, or no method and no extension. The overview counts the same people | Which reason is given, and the five whom the overview names |
 | An extension is never shortened or taken away | No mutation shortens or removes one, removes its holder's account, or changes an address. A grant gives at least that long to everyone chosen, and changes nobody else's. The download gets a line for each account whose extension ends after the cutoff, with its address and that day, and for no other. A participant is told the same last day | How those lines are written as CSV, that the Extensions screen lists the same people, and the limits on dates |
@@ -27,22 +28,22 @@ Open http://127.0.0.1:8081 and sign in. The overview says what to do next, and M
 
 The proofs stop at these places:
 - **The page.** They end at what the server replies. Apart from the dialog above, what's drawn is only tested, by reading its figures back. It hasn't been tried with a real screen reader.
-- **Edited methods.** A success is with a method, and not with the steps that it had then. So someone can count as moved without having tried its present steps (NOTES.md, question 1).
 - **Refusals.** They say what a change does if it's accepted. That a fair one is accepted is only tested.
 - **Stet's libraries.** They trust the store, that sign-in finds the right person, and that the list of accounts has each one once. They say nothing of a call that panics.
-- **New exports.** The secrecy proofs cover those that src/secrecy.stet lists. One that's added to src/reports.stet could record a success by calling `worked` itself.
+- **New exports.** The secrecy proofs cover those that src/secrecy.stet lists.
 - **Timing.** They say nothing of how long a reply takes. An open page is only sent something when what it shows has changed.
 
 The rules in src/state.stet are also checked on every change. src/model.tests compares the server with a plain model on generated actions, and other tests cover stale screens, races, lost replies and crashes.
 
 ## Limits
 - The planner doesn't control the portal. Download the extensions, and give them to whoever does. In that file, an address that starts with a sign such as + or - has a ' in front.
-- It mails only invitations, codes and password links. Participants see an extension or a new method when they next open it.
+- It can't tell a reworded step from a different one. Rewording leaves people moved, so if they'll have to do something else, write a new step. And a step or an ability that's deleted and written again is a new one, so that doesn't undo an edit.
+- It mails only invitations, codes and password links. Participants see an extension, a new method or a request to report again when they next open it.
 - Each of the team's screens reads every participant, which suits thousands of them and not millions.
 - Deleted answers leave every screen at once, but may stay in the store's log and in backups.
 
 ## Reading the code
-Start at src/state.stet, which has the data and its rules. src/matching.stet, src/ranking.stet and src/deadlines.stet decide what suits, what blocks and who needs longer, and src/access.stet says who may see a profile. Most other files in src/ export what the screens in site/src/ call.
+Start at src/state.stet, which has the data and its rules. src/matching.stet, src/ranking.stet and src/deadlines.stet decide what suits, what blocks and who needs longer, src/moves.stet tells the claims who has moved, and src/access.stet says who may see a profile. Most other files in src/ export what the screens in site/src/ call.
 
 The page uses Stet's look, data tables, sortable list, combobox, menus, dialogs and toasts. It leaves out three parts that might have fitted:
 - Tabs, since Methods, Steps and Abilities are screens with their own addresses.
@@ -51,6 +52,8 @@ The page uses Stet's look, data tables, sortable list, combobox, menus, dialogs 
 
 ## Putting it online
 Stet's pages are experimental, and `stet doc KNOWN.pages` lists their known bugs.
+
+If you're upgrading from a release whose reports didn't save their steps, everyone who had moved has to report again, and isn't mailed about it. Take a backup first, since that release won't start once a new report has been saved.
 
 For a hosting service, run `stet release --verify --target x86_64-linux-gnu` and then `stet deploy docker`, which adds a Dockerfile and out/backup. Ship everything in out/, and give it these settings. `stet doc DEPLOY BACKUPS` has the rest.
 - HOST=0.0.0.0 serves other machines, and PORT is 8080 by default. HOSTS lists the names that people call it by, separated by commas, such as notes.example.com or a router's nas.lan or nas.fritz.box. The server refuses any other, apart from an address or a local name such as localhost.
