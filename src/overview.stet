@@ -66,6 +66,17 @@ fn summarize(db: State, people: [Participant], today: Date) -> Overview {
   claim result.top_barriers == first_few(barriers.find(db, people).ranked)
 
   cases = participants.cases(db, people, today)
+  spec offered = catalog.offered(db)
+  prove every standing: Standing {
+    cases.count(row => row.standing == standing)
+      == people.count(person => matching.standing(person.profile, offered) == standing)
+  }
+
+  prove if every person in people { identical(person.profile, saved_profile(db, person.id)) } {
+    cases.count(row => row.need is not none)
+      == people.count(person => needs_extension(db, offered, person.id, today))
+  }
+
   needing =
     cases.filter(row => row.need is not none).sorted_by(row => row.need.map(it => Int(it)) else 0)
   Overview {
