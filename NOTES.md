@@ -1,7 +1,7 @@
 # Notes
 
 ## Open questions
-1. **Should getting stuck clear a report, if that step is out of its method for the moment?** It doesn't, since a report is only cleared for a step that its method has at the time. Say that the team takes a step out of Ann's method, she gets stuck on it in another and chooses to try it again, and the team puts it back. She's then moved by her old report, though she hasn't got past that step since.
+1. **Should getting stuck on a step afresh make its next change news again?** It doesn't by itself, since the ticket counts each step and not each setback. Say that Cy is told that a step has changed, tries it again and gets stuck, and the team changes it again, all before the next round. No round has found the news untrue, so he isn't mailed about the second change, though his plan shows it.
 
 ## Rules that must always hold
 Participants
@@ -22,6 +22,12 @@ The team
 - An ability is never reworded, since that would change what people have answered.
 - A step that a method has can't be deleted, and nor can an ability that a step demands.
 
+Notices
+- While mail works, no round leaves a participant who hasn't moved with news untold. A crash may repeat a notice, but never loses one.
+- A notice goes to its own person's address alone, says nothing that depends on another participant, names no replacement, step or ability, and quotes no note or reason.
+- A round never changes anyone's answers, reports, standing or last day.
+- Only the team turns notices on or off, and no participant can start a round.
+
 ## Other rules
 - A participant is anyone whose account is enabled and isn't the team's, even if they're only invited. Someone who joins the team leaves the counts, and comes back with their answers if they leave it.
 - The team may see one person's answers, and the questions say so before anyone answers.
@@ -33,8 +39,10 @@ The team
 - A report that doesn't count is kept. It counts again, with its own day, if the edit is undone or the method is a way in for them again, unless it has been cleared meanwhile. Until then they're like anyone else who hasn't moved.
 - If a method has changed since someone's report, and is still suggested to them, their plan names the steps that are new or demand more, and asks them to try it again. So does the team's page for them.
 - A report from a release that didn't save what was tried never counts. If its method is suggested, the plan asks for a new one.
-- A step that someone got stuck on is one that they can't do, in every method, until they choose to try it again. If the method that worked for them has that step, even if it was added later, they have to report success afresh.
+- A plan that asks someone to try a method again, for either of those reasons, shows that method first.
+- A step that someone got stuck on is one that they can't do, in every method, until they choose to try it again. They have to report success afresh if that step is in their report, even while it's out of the method, or if the method has gained it since.
 - Barriers are the steps of the methods on offer. Steps that block equally many people share a rank. A step blocks whoever can't do it, even if they've moved to another method.
+- A barrier's legend parts those with no method from those who have or may have another, and leaves out a zero. The overview and the Barriers screen both say how many people a mend would free, if any.
 - Someone's last day is the cutoff or the end of their extension, whichever is later. Days are UTC's, and the old method works through the whole of the last one.
 - Someone needs an extension if they haven't moved and have an open request, or no method and no extension, or 14 days or fewer left. That includes people who never answered.
 - A request for more time is open while the person hasn't moved, and their last day is no later than when they asked. So it comes back, with its old reason, if they stop being moved or the cutoff moves back. They can withdraw it, and the team can't decline it.
@@ -42,4 +50,24 @@ The team
 - An extension can't be revoked, even for a mistyped address, so its holder's invitation can't be withdrawn. Disabling the account ends its link.
 - The download and the Extensions screen have every extension that ends after the cutoff, even if its holder has since joined the team or been disabled.
 - The download is for a person with a spreadsheet, so a name or an address that starts with =, +, - or @ gets a ' in front.
-- A participant can delete all that they've told the team. Their extension stays. Someone who has joined the team or been disabled can't, until they're a participant again.
+- A participant can delete all that they've told the team. Their extension stays, and so does the record of when they were last mailed, and of news about their last day. Every record of other news goes, even for a notice that's on its way. Someone who has joined the team or been disabled can't, until they're a participant again.
+
+Rounds
+- Notices start off, and can't be turned on until mail is set up. Turning them on starts no round. Turning them off stops the notices that are still waiting, and forgets nothing.
+- While they're on, a round runs daily at 09:00 UTC, on starting if the server was down then, and when the team presses “Send now”.
+- A round sends one notice to each participant who hasn't moved and has news, with all that's news when their turn comes.
+- A notice is told once the relay confirms it. Otherwise it has failed, and the next round tries again with what's true then. One failing address doesn't hold up the others.
+- If a round starts while another is going, anyone who is still waiting gets one turn for both. Anyone whose notice is on its way gets another turn after it.
+- The overview counts the notices that were begun since the last round started, and the people who are still waiting for their turn.
+- A notice links to the plan. If there's a cutoff, it gives the old method's name and the person's last day, even one that has passed.
+- Once the relay has taken a notice for someone who hasn't accepted their invitation, a new invitation follows in a mail of its own, and ends the old one.
+
+News
+1. Their last day hasn't passed, and isn't the one that their last notice gave.
+2. They have 14 days or fewer left, and again at 3 or fewer. Each is told once for each last day, even one that's changed and changed back, and never after it. One notice can tell both.
+3. Their report of success doesn't count.
+4. A method is suggested to them.
+5. They've answered before, even if only a question that has since been deleted, and have no suggested method, but an unanswered question might open one.
+6. A step on offer that they got stuck on has changed.
+
+Kinds 3 to 6 are told once, and again only after a round has found them untrue. Each report, method and step counts separately. A round finds that of people who have moved too, and their methods still count as suggested. It passes over anyone who is disabled or on the team.
