@@ -120,6 +120,26 @@ test "undoing an edit doesn't bring back a report that getting stuck has cleared
   })
 }
 
+test "getting stuck on a step that's in a report clears it, even while its method lacks the step" {
+  play(() => {
+    setup = ann_has_moved(cutoff: "2027-04-30")
+    (team, ann, id) = (setup.team, setup.ann, setup.email_link)
+    set_steps(team, id, [setup.link_step, setup.phrase_step])
+    ann.send(Server.reports.worked(seen_method(team, id)))
+    set_steps(team, id, [setup.link_step])
+    bo = joined_and_moved(team, "bo", id)  // His report never had the step.
+
+    voice_id = seen_method(team, offer(team, "Voice ID", [setup.phrase_step]))
+    ann.send(Server.reports.got_stuck(voice_id, setup.phrase_step, ""))
+    bo.send(Server.reports.got_stuck(voice_id, setup.phrase_step, ""))
+    expect standing_of(ann) == :ready and standing_of(bo) == :moved
+
+    ann.send(Server.reports.try_again(setup.phrase_step))
+    set_steps(team, id, [setup.link_step, setup.phrase_step])
+    expect standing_of(ann) == :ready
+  })
+}
+
 test "rewording and taking out leave people moved, and putting back only those who tried it" {
   play(() => {
     setup = ann_has_moved(cutoff: "2027-04-30")

@@ -180,6 +180,11 @@ fn Model.need(self, person: Person) -> Need? {
   if last_day <= @today + 14 { :running_out } else { none }
 }
 
+fn Model.undoes_report(self, told: Told, stuck_on: Task) -> Bool {
+  told.success is some(report)
+    and (report.parts.has(:doing(stuck_on)) or @tasks(report.way).has(stuck_on))
+}
+
 // Returns whether the server should accept the action.
 fn Model.act_as(edit self, who: Who, action: OwnAction) -> Bool {
   person = copy @people[Int(who)]
@@ -194,14 +199,11 @@ fn Model.act_as(edit self, who: Who, action: OwnAction) -> Bool {
     :take_back => told.success = none
     :get_stuck(way, task) => {
       if not (@suggested(person).has(way) and @tasks(way).has(task)) { return false }
-      if told.success is some(used) and @tasks(used.way).has(task) { told.success = none }
+      if @undoes_report(told, task) { told.success = none }
       told.stuck_on.push(task)
     }
     :try_again(task) => {
-      if told.stuck_on.has(task) and told.success is some(used) and @tasks(used.way).has(task) {
-        told.success = none
-      }
-
+      if told.stuck_on.has(task) and @undoes_report(told, task) { told.success = none }
       told.stuck_on.retain(it => it != task)
     }
     :ask => {

@@ -111,9 +111,9 @@ fn tried_method(db: State, profile: Profile, seen: Seen<Method>) -> Method {
   method
 }
 
-// Whether the method that they've reported success with has this step now.
+// Whether the method that they've reported success with had this step then, or has it now.
 fn success_has_step(db: State, profile: Profile, step_id: Str) -> Bool {
-  profile.success is some(success)
-    and db.methods.get(success.method_id) is some(method)
-    and method.step_ids.has(step_id)
+  success = profile.success else return false
+  (success.tried is some(tried) and tried.any(step => step.id == step_id))
+    or (db.methods.get(success.method_id) is some(method) and method.step_ids.has(step_id))
 }
