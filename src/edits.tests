@@ -251,6 +251,22 @@ test "just the steps that are new or demand more are named, while the method is 
   })
 }
 
+test "a plan that asks someone to try a changed method again shows it first" with test_tabs {
+  play(() => {
+    setup = ann_has_moved(cutoff: "2027-04-30")
+    team = setup.team
+    text_link = offer(team, "Text link", [setup.link_step])
+    _ = offer(team, "Voice ID", [setup.phrase_step])
+    bo = joined_and_moved(team, "bo", text_link)
+    set_steps(team, text_link, [setup.link_step, setup.phrase_step])
+    tab = bo.open_tab("/")
+    expect suggested(tab) == ["Text link", "Email link", "Voice ID"]
+
+    bo.send(Server.reports.stopped_working())
+    expect becomes_true(5s, () => suggested(tab) == ["Email link", "Text link", "Voice ID"])
+  })
+}
+
 test "both editors say which edits make people report again" with test_tabs {
   play(() => {
     setup = ann_has_moved(cutoff: "2027-04-30")

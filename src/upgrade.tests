@@ -5,7 +5,7 @@ import ./account { signed_in }
 import ./answers
 import ./main { play_on }
 import ./participants { case_named }
-import ./plan { headline }
+import ./plan { headline, suggested }
 import ./reports { standing_of }
 import ./retirement { day }
 
@@ -36,6 +36,7 @@ test "a report that doesn't say what was tried has to be made again, and all els
 
     tab = ann.open_tab("/")
     expect headline(tab) == "2 methods suit you"
+    expect suggested(tab) == ["Email link", "Text message"]
     expect tab.texts(css(".stuck-steps li")) == ["Answer a call It froze Try again"]
     expect tab.texts(css(".lapse")) == [
       "You told us that “Email link” worked, but we didn't record which steps it had then, so we don't count you as moved. Please try it again, and tell us how it went.",
