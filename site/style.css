@@ -101,6 +101,7 @@ dialog.roomy { width: 44rem }
 /* Barriers */
 .barriers { display: grid; gap: 1.25rem; margin: 0; padding: 0; list-style: none }
 .barriers > li { margin: 0 }
+.barriers > li > .payoff { margin-block: 0.375rem 0; margin-inline-start: 2.75rem }
 .barrier { display: grid; grid-template-columns: 2rem 1fr auto; gap: 0.375rem 0.75rem; align-items: baseline }
 .barrier > .rank { color: var(--muted-foreground); font-size: 1.375rem; font-weight: 700; line-height: 1 }
 .barrier > .count { white-space: nowrap }

@@ -25,7 +25,7 @@ test "each blocked person counts once per step, whatever their reasons" with tes
     expect tab.texts(css(".barrier strong")) == ["Answer a call", "Solve the puzzle"]
     expect tab.texts(css(".barrier .count")) == ["Blocks 3 of 4", "Blocks 2 of 4"]
     expect tab.texts(css(".key span"))
-      == ["2 with no method", "1 other", "2 with no method", "0 others"]
+      == ["2 with no method", "1 who has or may have another method", "2 with no method"]
     expect tab.attribute(css("li:first-child .bar .stuck"), "style") == "width: 50%;"
     expect tab.attribute(css("li:first-child .bar .blocked"), "style") == "width: 25%;"
     expect tab.texts(css(".facts dd")) == [
@@ -36,6 +36,36 @@ test "each blocked person counts once per step, whatever their reasons" with tes
       "di: “It froze”",
     ]
     expect tab.texts(css(".clear-steps li")) == ["Type the code"]
+  })
+}
+
+test "a legend leaves out a zero, and says who the others are" with test_tabs {
+  play(() => {
+    portal = open_portal()
+    _ = (joined_who_can("ann", ["See"]), joined_who_can("bo", ["See"]))
+    tab = portal.team.open_tab(each("/barriers", "/overview"))
+    expect tab.texts(css(".barrier .key span")) == ["2 who have or may have another method"]
+  })
+}
+
+test "the overview says how many people a mend would free, as the Barriers screen does"
+    with test_tabs {
+  play(() => {
+    portal = open_portal()
+    _ = (joined_who_can("ann", []), joined_who_can("bo", []))
+
+    // Mending the call wouldn't free Cy, and mending the code would free only her.
+    cy = joined_who_can("cy", ["Hear", "Speak"])
+    report_setback(portal, cy, portal.phone_call, portal.code_step)
+    tab = portal.team.open_tab(each("/barriers", "/overview"))
+    expect tab.texts(css(".barrier strong, .payoff")) == [
+      "Solve the puzzle",
+      "Mending just this gives 3 more people a way in.",
+      "Answer a call",
+      "Mending just this gives 2 more people a way in.",
+      "Type the code",
+      "Mending just this gives 1 more person a way in.",
+    ]
   })
 }
 

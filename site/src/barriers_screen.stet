@@ -45,6 +45,8 @@ pub view NoBarriers() {
 // The whole bar is all the participants.
 pub view BarrierBar(barrier: Barrier, total: Int) {
   live tally = barrier.tally
+  live others = @tally.blocked - @tally.stuck
+  live verb = if @others == 1 { "has" } else { "have" }
 
   <div class="barrier">
     <span class="rank"><span class="sr-only">"Rank "</span>"{barrier.rank}"</span>
@@ -52,18 +54,27 @@ pub view BarrierBar(barrier: Barrier, total: Int) {
     <span class="count">"Blocks " <b>"{@tally.blocked}"</b> " of {total}"</span>
     <Bar>
       <Segment class="stuck" count={@tally.stuck} total={total}/>
-      <Segment class="blocked" count={@tally.blocked - @tally.stuck} total={total}/>
+      <Segment class="blocked" count={@others} total={total}/>
     </Bar>
     <small class="key">
-      <span class="stuck">"{@tally.stuck} with no method"</span>
-      <span class="blocked">"{(@tally.blocked - @tally.stuck).with_noun("other", "others")}"</span>
+      if @tally.stuck > 0 { <span class="stuck">"{@tally.stuck} with no method"</span> }
+      if @others > 0 {
+        <span class="blocked">"{@others} who {@verb} or may have another method"</span>
+      }
     </small>
   </div>
 }
 
+pub view Payoff(freed: Int) {
+  if freed > 0 {
+    <p class="payoff">
+      "Mending just this gives {freed.with_noun("more person", "more people")} a way in."
+    </p>
+  }
+}
+
 view BarrierDetails(barrier: Barrier, known: List<Ability>) {
   live step = barrier.tally.step
-  live freed = barrier.tally.would_free
   var is_editing = false
 
   <div class="barrier-details">
@@ -85,11 +96,7 @@ view BarrierDetails(barrier: Barrier, known: List<Ability>) {
     <button class="small" aria-label="Edit {@step.text}" on.click={@is_editing = true}>
       "Edit step"
     </button>
-    if @freed > 0 {
-      <p class="payoff">
-        "Mending just this gives {@freed.with_noun("more person", "more people")} a way in."
-      </p>
-    }
+    <Payoff freed={barrier.tally.would_free}/>
   </div>
   if @is_editing {
     <EditStepDialog step={@step} known={known} on.close={@is_editing = false}/>

@@ -3,7 +3,7 @@ import icons { Icon }
 import locale
 import ../../src/overview { Overview }
 import ../../src/retirement
-import ./barriers_screen { BarrierBar, NoBarriers }
+import ./barriers_screen { BarrierBar, NoBarriers, Payoff }
 import ./bars { Bar, Segment }
 import ./case_views { NeedText, standing_label }
 import ./cutoff_dialog { CutoffDialog }
@@ -111,7 +111,10 @@ view TopBarriers(summary: Overview) {
     if summary.top_barriers.is_empty() { <NoBarriers/> }
     <ol class="barriers">
       for barrier in summary.top_barriers key barrier.tally.step.id {
-        <li><BarrierBar barrier={barrier} total={summary.participant_count}/></li>
+        <li>
+          <BarrierBar barrier={barrier} total={summary.participant_count}/>
+          <Payoff freed={barrier.tally.would_free}/>
+        </li>
       }
     </ol>
   </section>
