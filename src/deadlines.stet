@@ -6,7 +6,7 @@ import ./matching { Standing }
 import ./state { State, TimeRequest }
 
 // How long before their last day someone who hasn't moved is listed as needing an extension.
-const warning_days = 14
+pub const warning_days = 14
 
 pub data Deadline { cutoff: Date, extension: Date? }
 

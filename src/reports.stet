@@ -18,6 +18,7 @@ export mutation worked(user: User, now: Now, edit db: State, seen: Seen<Method>)
     method_id: seen.value.id,
     day: time.date(now),
     tried: Frozen.of(seen.value.steps),
+    made_at: now,
   }
 
   // It records the method as they saw it and nothing else, and only if that's a way in for them.
@@ -31,7 +32,7 @@ export mutation worked(user: User, now: Now, edit db: State, seen: Seen<Method>)
   }
 
   method = tried_method(db, access.own_profile(db, user), seen)
-  report = Success { method_id: method.id, day: time.date(now), tried: Frozen.of(method.steps) }
+  report = Success { method_id: method.id, day: time.date(now), tried: Frozen.of(method.steps), made_at: now }
   access.save_own_success(edit db, user, report)
 }
 

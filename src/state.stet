@@ -41,8 +41,13 @@ pub data SavedMethod { name: Title, summary: Note, step_ids: List<Text>, is_offe
 
 // A participant's report that a method worked. `tried` has its steps as they were then, and is none
 // in a report from a release that didn't save them. It's frozen because the team's screens copy
-// every profile.
-pub data Success { method_id: Text, day: time.Date, tried: Frozen<List<Step>>? = none }
+// every profile. `made_at` tells one report from the next, and is none in an older one too.
+pub data Success {
+  method_id: Text,
+  day: time.Date,
+  tried: Frozen<List<Step>>? = none,
+  made_at: Moment? = none,
+}
 
 // A participant's report that they got stuck. It keeps the step as it was then, so that they can be
 // told when it has changed.
@@ -62,6 +67,35 @@ pub data Profile {
 
 // The old method works through the whole of the cutoff day.
 pub data Retirement { old_method: Title, cutoff: time.Date }
+
+// One thing that a notice can tell someone.
+pub type News =
+  | last_day(day: time.Date)
+  | running_out(last_day: time.Date, within_days: Int)
+  | lapsed_report(made_at: Moment?)
+  | suggested_method(id: Text)
+  | open_question
+  | changed_step(id: Text)
+
+// A personal kind comes from what someone has told the team, and is deleted with that.
+pub table NewsKind | is_personal: Bool {
+  last_day         | false
+  running_out      | false
+  lapsed_report    | true
+  suggested_method | true
+  open_question    | true
+  changed_step     | true
+}
+
+// `last_day` is the one that it gave.
+pub data SentNotice { at: Moment, kinds: List<NewsKind>, last_day: time.Date? }
+
+// What one person has been mailed. `has_failed` is about the last try.
+pub data MailRecord {
+  told: List<News> = [],
+  last_notice: SentNotice? = none,
+  has_failed: Bool = false,
+}
 
 pub type State {
   pub retirement: Retirement? = none,
