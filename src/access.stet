@@ -1,10 +1,10 @@
-// Who may see a participant's profile. The other exports that are for the team take a `Staff`,
-// which the server only supplies to them.
+// Who may see a participant's profile, and the record of their mail. The other exports that are for
+// the team take a `Staff`, which the server only supplies to them.
 import calls
 import server/backend { Staff, User }
 import server/private_rows { Private }
 import ./roles { Role }
-import ./state { Profile, State, Success }
+import ./state { MailRecord, Profile, State, Success }
 
 pub fn is_participant(rank: Int) -> Bool { rank < Role.staff.rank() }
 
@@ -56,4 +56,21 @@ pub fn save_own_profile(edit db: State, user: User, take profile: Profile) {
 // This is the only way to set a success, and main.stet keeps it for “It worked”.
 pub fn save_own_success(edit db: State, user: User, success: Success) {
   db.profiles.put(user.id, Private(user.id, Profile { ..own_profile(db, user), success }))
+}
+
+// A round has no caller. main.stet keeps these two for the task that sends the notices.
+pub fn profile_for_round(db: State, person_id: Str) -> Profile {
+  opened(db.profiles.get(person_id), person_id) else Profile {}
+}
+
+pub fn mail_record_for_round(db: State, person_id: Str) -> MailRecord {
+  opened(db.mail_records.get(person_id), person_id) else MailRecord {}
+}
+
+pub fn save_mail_record(edit db: State, person_id: Str, take record: MailRecord) {
+  db.mail_records.put(person_id, Private(person_id, record))
+}
+
+fn opened<T: Copy + Owned>(stored: Private<T>?, owner: Str) -> T? {
+  (try stored).read(private_rows.read_as(owner)) else panic("a row is saved under its owner")
 }

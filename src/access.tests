@@ -113,8 +113,8 @@ fn send_hard_writes(team: TestClient, outsiders: [TestClient], person_id: Str) {
 
 const only_for_the_team = """
   /extensions.csv /_calls/abilities/* /_calls/barriers/* /_calls/common_methods/*
-  /_calls/extensions/* /_calls/methods/* /_calls/overview/* /_calls/participants/*
-  /_calls/people/* /_calls/reach/* /_calls/retirement/* /_calls/steps/*
+  /_calls/extensions/* /_calls/methods/* /_calls/notices/* /_calls/overview/*
+  /_calls/participants/* /_calls/people/* /_calls/reach/* /_calls/retirement/* /_calls/steps/*
   """
 
 // This lists what staff may use after `except`, so that a route that's added later is refused too.

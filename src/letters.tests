@@ -37,3 +37,8 @@ test "a notice gives the last day whatever its news, if there's a cutoff" {
   expect Letter { ..letter, timing: with_days_left(-1) }.text(site)
     .contains("was December 9, 2027.")
 }
+
+// Reads a notice's text back, for the scenes.
+pub fn kinds_in(text: Str) -> List<NewsKind> {
+  NewsKind.all.filter(kind => text.contains(wording(kind)))
+}

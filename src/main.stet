@@ -16,15 +16,30 @@ import server/saved_state
 import ./access
 import ./people
 import ./reports
+import ./rounds
 import ./routes
 import ./secrecy
 import ./state { database }
 
 // Nothing else can look inside what a participant has told the team.
-claim never uses private_rows.read_as except [access.own_profile, access.profile_for_team]
+claim never uses private_rows.read_as except [
+  access.own_profile,
+  access.profile_for_team,
+  access.profile_for_round,
+  access.mail_record_for_round,
+]
+
+// No export can use a round's ways in.
+claim never uses access.profile_for_round except [rounds.send_notices]
+claim never uses access.mail_record_for_round except [rounds.send_notices]
 
 // Only “It worked” records a success. Whatever else saves a profile has to prove that it doesn't.
-claim never uses private_rows.Private.new except [access.save_own_profile, access.save_own_success]
+claim never uses private_rows.Private.new except [
+  access.save_own_profile,
+  access.save_own_success,
+  access.save_mail_record,
+]
+
 claim never uses access.save_own_success except [reports.worked]
 
 // This lets off every export of that file, which says how its own are covered.

@@ -32,7 +32,13 @@ export mutation worked(user: User, now: Now, edit db: State, seen: Seen<Method>)
   }
 
   method = tried_method(db, access.own_profile(db, user), seen)
-  report = Success { method_id: method.id, day: time.date(now), tried: Frozen.of(method.steps), made_at: now }
+  report = Success {
+    method_id: method.id,
+    day: time.date(now),
+    tried: Frozen.of(method.steps),
+    made_at: now,
+  }
+
   access.save_own_success(edit db, user, report)
 }
 

@@ -9,6 +9,7 @@ import ./barriers
 import ./common_methods
 import ./extensions
 import ./methods
+import ./notices
 import ./overview
 import ./participants
 import ./people
@@ -17,6 +18,7 @@ import ./reach
 import ./reports
 import ./reset
 import ./retirement
+import ./rounds
 import ./state { database }
 import ./steps
 
@@ -36,6 +38,7 @@ pub fn add(edit router: backend.Router) {
   extensions.add_routes(edit router)
   extensions.add_download(edit router)
   methods.add_routes(edit router)
+  notices.add_routes(edit router)
   overview.add_routes(edit router)
   participants.add_routes(edit router)
   people.add_routes(edit router)
@@ -48,6 +51,7 @@ pub fn add(edit router: backend.Router) {
   backend.add_sign_out(edit router, database)
   router.background(() => account_mail.send_codes(database))
   router.background(() => account_mail.send_links(database))
+  router.background(() => rounds.send_notices())
 }
 
 // Says who sent each request.

@@ -97,14 +97,20 @@ pub data MailRecord {
   has_failed: Bool = false,
 }
 
+// `sent` and `failed` count the notices that were begun since it started.
+pub data Round { number: Int, started_at: Moment, sent: Int = 0, failed: Int = 0 }
+
 pub type State {
   pub retirement: Retirement? = none,
-  pub names: store.Table<Text, UserName> = store.Table(),             // by account id
-  pub abilities: store.Table<Text, Ability> = store.Table(),          // by id
-  pub steps: store.Table<Text, Step> = store.Table(),                 // by id
-  pub methods: store.Table<Text, SavedMethod> = store.Table(),        // by id
+  pub are_notices_on: Bool = false,
+  pub last_round: Round? = none,
+  pub names: store.Table<Text, UserName> = store.Table(),  // by account id
+  pub abilities: store.Table<Text, Ability> = store.Table(),  // by id
+  pub steps: store.Table<Text, Step> = store.Table(),  // by id
+  pub methods: store.Table<Text, SavedMethod> = store.Table(),  // by id
   pub profiles: store.Table<Text, Private<Profile>> = store.Table(),  // by account id
-  pub extensions: store.Table<Text, time.Date> = store.Table(),       // last days, by account id
+  pub extensions: store.Table<Text, time.Date> = store.Table(),  // last days, by account id
+  pub mail_records: store.Table<Text, Private<MailRecord>> = store.Table(),  // by account id
 }
 
 pub State is store.Tables
@@ -129,7 +135,19 @@ pub State is saved_state.Stored {
   // This runs after every change, and nothing is saved if a rule is broken. Each `proved require`
   // has `stet prove` show that no mutation can break that rule.
   fn rules(before: State, after: State, edit tx: saved_state.Tx) {
-    State { retirement, names, abilities, steps, methods, profiles, extensions } = after
+    State {
+      retirement,
+      are_notices_on,
+      last_round,
+      names,
+      abilities,
+      steps,
+      methods,
+      profiles,
+      extensions,
+      mail_records,
+    } = after
+
     is_team = tx.role >= Role.staff.rank()
 
     only_own_name = names.all_changes(before.names, (member_id, _, _) => member_id == tx.user_id)
@@ -177,6 +195,21 @@ pub State is saved_state.Stored {
 
     kept_extensions = tx.keeps_rule("an extension is never shortened", never_shortened)
     proved require kept_extensions
+
+    is_switch_unchanged = are_notices_on == before.are_notices_on
+    kept_switch =
+      tx.keeps_rule("only the team turns notices on or off", is_team or is_switch_unchanged)
+    proved require kept_switch
+
+    // A round's own changes have no user.
+    is_participant = tx.user_id != "" and not is_team
+    leaves_rounds = last_round == before.last_round
+      and mail_records.all_changes(before.mail_records, (id, _, _) => id == tx.user_id)
+    kept_rounds = tx.keeps_rule(
+      "no participant starts a round, or changes what another was told",
+      not is_participant or leaves_rounds,
+    )
+    proved require kept_rounds
   }
 
   // These are checked after every change too, and on all the rows when a new release starts.

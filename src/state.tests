@@ -93,3 +93,21 @@ test "an extension is never shortened" {
   expect not is_allowed("bo", team, db => db.extensions.put("ann", june(14)))
   expect not is_allowed("bo", team, db => db.extensions.remove("ann"))
 }
+
+test "only the team turns notices on or off" {
+  (user_id, role) = each(("ann", member), ("", member), ("bo", team))
+  expect is_allowed(user_id, role, db => { db.are_notices_on = true }) == (role == team)
+}
+
+test "no participant starts a round, or changes what another was told" {
+  round = Round { number: 1, started_at: Moment.epoch() }
+  expect not is_allowed("ann", member, db => { db.last_round = round })
+  expect is_allowed("bo", team, db => { db.last_round = round })
+
+  user_id = each("ann", "bo")
+  expect is_allowed(
+    user_id,
+    member,
+    db => db.mail_records.put("ann", Private("ann", MailRecord {})),
+  ) == (user_id == "ann")
+}

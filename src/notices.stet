@@ -1,0 +1,23 @@
+// The team's controls for notices.
+import calls
+import server/backend { After, Staff, Tx }
+import ./account_mail
+import ./rounds
+import ./state { State }
+
+// Checking the mail settings needs a port, so Switch's `save` is the transaction.
+export mutation set_on(_: Staff, is_on: Bool) -> After<Switch, ()> {
+  if is_on { account_mail.check_can_send() }
+  After(Switch { is_on })
+}
+
+data Switch { is_on: Bool }
+
+Switch is backend.Change {
+  fn save(self, _: Staff, edit db: State, edit _tx: Tx) { db.are_notices_on = @is_on }
+}
+
+export mutation send_now(_: Staff, edit db: State, edit tx: Tx) {
+  if not db.are_notices_on { fail calls.invalid("Notices are off. Turn them on first.") }
+  rounds.start(edit db, edit tx)
+}

@@ -1,0 +1,163 @@
+// Who is mailed which news. Each scene starts on March 1, just after that day's round would have
+// run.
+import server/scenarios { Checkpoint, OutgoingCall, TestClient, checkpoint, kill, start, wait }
+import ./abilities
+import ./extensions { extend }
+import ./letters { kinds_in }
+import ./main { play }
+import ./methods { add_method, add_step, set_on_offer, set_steps }
+import ./portal { Portal, answer, joined_who_can, open_portal }
+import ./reports { report_setback, report_success }
+import ./retirement { set_cutoff }
+import ./state { NewsKind, Title }
+import ./steps { set_step }
+
+with scenarios
+
+// Notices are on, and the cutoff is 60 days away.
+pub fn mailing_portal() -> Portal {
+  portal = open_portal()
+  set_cutoff(portal.team, "2027-04-30")
+  portal.team.send(Server.notices.set_on(true))
+  portal
+}
+
+// Presses “Send now” and lets the round finish. The result is from just before.
+pub fn run_round(team: TestClient) -> Checkpoint {
+  since = checkpoint()
+  team.send(Server.notices.send_now())
+  wait(5s)
+  since
+}
+
+pub fn notices_to(name: Str, since: Checkpoint) -> List<OutgoingCall> {
+  mails = since.outgoing_calls("MAIL {name}@example.com")
+  mails.filter(it => it.header("subject") == letters.subject)
+}
+
+// The kinds of news in each notice that they've had.
+pub fn told(name: Str, since: Checkpoint) -> List<List<NewsKind>> {
+  notices_to(name, since).map(it => kinds_in(it.body))
+}
+
+pub fn mail_count(since: Checkpoint) -> Int { since.outgoing_calls("MAIL").size }
+
+fn moved_ann(portal: Portal) -> TestClient {
+  ann = joined_who_can("ann", ["See"])
+  report_success(portal, ann, portal.email_link)
+  ann
+}
+
+fn lengthen_email_link(portal: Portal, text: Title) {
+  was = portal.team.send(Server.methods.details(portal.email_link)).step_ids
+  set_steps(portal.team, portal.email_link, was + [add_step(portal.team, text, [])])
+}
+
+test "once notices are on, everyone who hasn't moved is told their news once" {
+  play(() => {
+    portal = open_portal()
+    team = portal.team
+    set_cutoff(team, "2027-04-30")
+    (_, bo, _) = (moved_ann(portal), joined_who_can("bo", ["See"]), joined_who_can("cy", []))
+    while_off = checkpoint()
+    wait(24h)
+    expect team.send(Server.notices.send_now()) fails e and e.kind is :invalid
+    team.send(Server.notices.set_on(true))
+    expect bo.send(Server.notices.set_on(false)) fails e and e.kind is :forbidden
+    expect bo.send(Server.notices.send_now()) fails e and e.kind is :forbidden
+    wait(1m)
+    expect mail_count(while_off) == 0
+
+    first = run_round(team)
+    expect mail_count(first) == 2
+    expect told("bo", first) == [[:last_day, :suggested_method]]
+    expect told("cy", first) == [[:last_day]]
+    text = notices_to("cy", first)[0].body
+    expect text.contains("“Grid card” is April 30, 2027")
+    expect text.lines().has("https://app.example/")
+
+    second = run_round(team)
+    kill()
+    start([])
+    wait(24h)
+    expect mail_count(second) == 0
+  })
+}
+
+test "an extension is news, and so is each report that stops counting" {
+  play(() => {
+    portal = mailing_portal()
+    (ann, _, _) = (moved_ann(portal), joined_who_can("bo", ["See"]), joined_who_can("cy", []))
+    _ = run_round(portal.team)
+    lengthen_email_link(portal, "Count to ten")
+    extend(portal.team, "bo", "2027-05-31")
+    round = run_round(portal.team)
+    expect told("ann", round) == [[:last_day, :lapsed_report, :suggested_method]]
+    expect told("bo", round) == [[:last_day]] and told("cy", round) == []
+    expect round.places_reached("May 31, 2027") == [:mail("bo@example.com")]
+    for name in ["Email link", "Count to ten"] { expect round.places_reached(name) == [] }
+
+    report_success(portal, ann, portal.email_link)
+    lengthen_email_link(portal, "Count to twenty")
+    expect told("ann", run_round(portal.team)) == [[:lapsed_report]]
+  })
+}
+
+test "a second report counts separately, even if it says the same on the same day" {
+  play(() => {
+    portal = mailing_portal()
+    ann = moved_ann(portal)
+    set_on_offer(portal.team, portal.email_link, false)
+    _ = run_round(portal.team)
+    set_on_offer(portal.team, portal.email_link, true)
+    report_success(portal, ann, portal.email_link)
+    set_on_offer(portal.team, portal.email_link, false)
+    expect told("ann", run_round(portal.team)) == [[:lapsed_report]]
+  })
+}
+
+test "a method that's withdrawn and offered again between rounds is no news" {
+  play(() => {
+    portal = mailing_portal()
+    _ = moved_ann(portal)
+    since = checkpoint()
+    set_on_offer(portal.team, portal.email_link, false)
+    set_on_offer(portal.team, portal.email_link, true)
+    _ = run_round(portal.team)
+    expect mail_count(since) == 0
+  })
+}
+
+test "someone with no method hears of a question, then a method, then a changed step" {
+  play(() => {
+    portal = mailing_portal()
+    (team, cy) = (portal.team, joined_who_can("cy", []))
+    since = run_round(team)
+    whistle = team.send(Server.abilities.add(:hearing, "Whistle", ""))
+    tune_step = add_step(team, "Repeat the tune", [whistle])
+    jukebox = add_method(team, "Jukebox", [tune_step])
+    set_on_offer(team, jukebox, true)
+    expect told("cy", run_round(team)) == [[:open_question]]
+    answer(cy, ["Whistle"])
+    expect told("cy", run_round(team)) == [[:suggested_method]]
+    report_setback(portal, cy, jukebox, tune_step)
+    expect told("cy", run_round(team)) == []
+    set_step(team, tune_step, "Make any sound", [whistle])
+    expect told("cy", run_round(team)) == [[:changed_step]]
+    expect told("cy", run_round(team)) == []
+
+    for words in ["Whistle", "Jukebox", "Repeat the tune", "Make any sound", "It froze"] {
+      expect since.places_reached(words) == []
+    }
+  })
+}
+
+test "notices can't be turned on until mail is set up, but can be turned off" {
+  play(() => {
+    team = open_portal().team
+    start(["MAIL_FROM="])
+    expect team.send(Server.notices.set_on(true)) fails e
+      and e.message == "This site can't send email yet."
+    team.send(Server.notices.set_on(false))
+  })
+}

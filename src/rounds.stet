@@ -1,0 +1,84 @@
+// Rounds of notices. A round queues a job for each participant, which holds only their id. The job
+// looks for their news when its turn comes, and nothing is marked as told until the relay has it.
+import error
+import logging
+import smtp
+import time
+import server/jobs
+import server/mail
+import server/saved_state { Tx }
+import ./letters { Letter }
+import ./mail_settings
+import ./roster
+import ./state { database, Round, State }
+import ./turns { Delivery, Turn }
+
+data Turns {}
+
+Turns is jobs.Queue { name = "turns" }
+
+// How a job went. `turn` is none if notices were off by then, or the person wasn't a participant.
+data Outcome { round_number: Int, turn: Turn? = none, delivery: Delivery = :not_needed }
+
+pub fn start(edit db: State, edit tx: Tx) {
+  if not db.are_notices_on { return }
+  db.last_round = Round { number: round_number(db) + 1, started_at: tx.now }
+  for member in tx.members.list().items.filter(roster.takes_part) {
+    // Two jobs at once would both send the same news.
+    if Turns {}.count_for(tx, member.id) == 0 { Turns {}.add(edit tx, member.id, member.id) }
+  }
+}
+
+fn round_number(db: State) -> Int { db.last_round?.number else 0 }
+
+// Runs the jobs until the server stops.
+pub fn send_notices() {
+  options = jobs.Options { try_timeout: mail.try_timeout }
+  Turns {}.run(database, :one_peer, job => take_turn(job.value), finish_turn, options)
+}
+
+fn take_turn(person_id: Str) -> Outcome {
+  db = database.state()
+  skipped = Outcome { round_number: round_number(db.value) }
+  member = database.members().get(person_id) else return skipped
+  if not (db.are_notices_on and roster.takes_part(member)) { return skipped }
+
+  turn = turns.find(db.value, person_id, time.date(Clock.now()))
+  if turn.to_tell.is_empty() { return Outcome { ..skipped, turn } }
+
+  // The job itself doesn't fail, since it's the next round that tries again.
+  send(member.name, turn.letter()) catch e {
+    logging.warn("a notice wasn't sent: {e}")
+    return Outcome { ..skipped, turn, delivery: :failed }
+  }
+
+  Outcome { ..skipped, turn, delivery: :sent }
+}
+
+// Fails unless the relay confirms that it has the mail.
+fn send(email: Str, letter: Letter) {
+  mailer = mail_settings.mailer()
+  address = smtp.Address.parse_international(email) else fail error.other("mail: bad address")
+  message = smtp.Mail {
+    sender: smtp.Mailbox { name: "", address: mailer.sender },
+    to: [smtp.Mailbox { name: "", address }],
+    subject: letters.subject,
+    text: letter.text(mail_settings.site_url()),
+  }
+
+  jobs.require_sent(mail.try_send_smtp(mailer.relay, "", message))
+}
+
+fn finish_turn(edit db: State, edit tx: Tx, person_id: Text, outcome: Outcome) {
+  if outcome.turn is some(turn) {
+    turns.save(edit db, person_id, turn, outcome.delivery, tx.now)
+  }
+
+  if outcome.round_number != round_number(db) {
+    // A round has started since this job looked, and left the person to it.
+    Turns {}.add(edit tx, person_id, person_id)
+  } else if edit db.last_round is some(round) {
+    if outcome.delivery is :sent { round.sent += 1 }
+    if outcome.delivery is :failed { round.failed += 1 }
+  }
+}
