@@ -19,5 +19,5 @@ Switch is backend.Change {
 
 export mutation send_now(_: Staff, edit db: State, edit tx: Tx) {
   if not db.are_notices_on { fail calls.invalid("Notices are off. Turn them on first.") }
-  rounds.start(edit db, edit tx)
+  rounds.begin(edit db, edit tx)
 }

@@ -4,6 +4,7 @@ import error
 import logging
 import smtp
 import time
+import zone
 import server/jobs
 import server/mail
 import server/saved_state { Tx }
@@ -20,13 +21,18 @@ Turns is jobs.Queue { name = "turns" }
 // How a job went. `turn` is none if notices were off by then, or the person wasn't a participant.
 data Outcome { round_number: Int, turn: Turn? = none, delivery: Delivery = :not_needed }
 
-pub fn start(edit db: State, edit tx: Tx) {
+pub fn begin(edit db: State, edit tx: Tx) {
   if not db.are_notices_on { return }
   db.last_round = Round { number: round_number(db) + 1, started_at: tx.now }
   for member in tx.members.list().items.filter(roster.takes_part) {
     // Two jobs at once would both send the same news.
     if Turns {}.count_for(tx, member.id) == 0 { Turns {}.add(edit tx, member.id, member.id) }
   }
+}
+
+// This goes on until the server stops. If it was down at 09:00, it starts a round at once.
+pub fn begin_daily() {
+  jobs.daily(database, "rounds", zone.Zone.new_utc(), begin, hour: 9)
 }
 
 fn round_number(db: State) -> Int { db.last_round?.number else 0 }
