@@ -3,7 +3,25 @@ import calls
 import server/backend { After, Staff, Tx }
 import ./account_mail
 import ./rounds
-import ./state { State }
+import ./state { database, State }
+
+// `waiting` is how many people have yet to finish their turn.
+pub data RoundSummary { started_at: Moment, sent: Int, failed: Int, waiting: Int }
+
+pub data NoticeStatus { is_on: Bool, last_round: RoundSummary? }
+
+export query status(_: Staff) -> NoticeStatus {
+  (db, waiting) = (database.state(), rounds.waiting_count())
+  NoticeStatus {
+    is_on: db.are_notices_on,
+    last_round: db.last_round.map(round => RoundSummary {
+      started_at: round.started_at,
+      sent: round.sent,
+      failed: round.failed,
+      waiting,
+    }),
+  }
+}
 
 // Checking the mail settings needs a port, so Switch's `save` is the transaction.
 export mutation set_on(_: Staff, is_on: Bool) -> After<Switch, ()> {

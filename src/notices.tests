@@ -1,6 +1,9 @@
 // Who is mailed which news. Each scene starts on March 1, just after that day's round would have
 // run.
-import server/scenarios { Checkpoint, OutgoingCall, TestClient, checkpoint, kill, start, wait }
+import test_tabs { css }
+import server/scenarios {
+  becomes_true, set_peer, Checkpoint, OutgoingCall, TestClient, checkpoint, kill, start, wait,
+}
 import ./abilities
 import ./extensions { extend }
 import ./letters { kinds_in }
@@ -159,5 +162,32 @@ test "notices can't be turned on until mail is set up, but can be turned off" {
     expect team.send(Server.notices.set_on(true)) fails e
       and e.message == "This site can't send email yet."
     team.send(Server.notices.set_on(false))
+  })
+}
+
+test "the team turns notices on and off on the overview, and sees how a round went" with test_tabs {
+  play(() => {
+    portal = open_portal()
+    set_cutoff(portal.team, "2027-04-30")
+    _ = (moved_ann(portal), joined_who_can("bo", ["See"]), joined_who_can("cy", []))
+    tab = portal.team.open_tab("/")
+    expect tab.is_visible("Notices are off") and not tab.is_visible("Send now")
+    expect tab.texts(css(".last-round")) == ["No round has run yet."]
+
+    tab.click("Turn notices on")
+    set_peer("smtp", :slow(10s))
+    tab.click("Send now")
+    expect becomes_true(5s, () => tab.is_visible("Still going, with 2 people left."))
+    wait(15s)
+    expect tab.texts(css(".last-round"))
+      == ["Last round: Mar 1, 2027, 9:00 AM. 2 notices sent, 0 failed."]
+    expect not tab.screen().contains("Still going")
+
+    tab.click("Turn notices off")
+    set_cutoff(portal.team, "2027-05-31")
+    since = checkpoint()
+    tab.close()
+    wait(24h)
+    expect mail_count(since) == 0
   })
 }

@@ -35,6 +35,8 @@ pub fn begin_daily() {
   jobs.daily(database, "rounds", zone.Zone.new_utc(), begin, hour: 9)
 }
 
+pub fn waiting_count() -> Int { database.jobs().count(Turns {}) }
+
 fn round_number(db: State) -> Int { db.last_round?.number else 0 }
 
 // Runs the jobs until the server stops.

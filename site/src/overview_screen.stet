@@ -1,6 +1,7 @@
 // The team's first screen.
 import icons { Icon }
 import locale
+import ../../src/notices
 import ../../src/overview { Overview }
 import ../../src/retirement
 import ./barriers_screen { BarrierBar, NoBarriers, Payoff }
@@ -9,10 +10,12 @@ import ./case_views { NeedText, standing_label }
 import ./cutoff_dialog { CutoffDialog }
 import ./deadline_views { countdown }
 import ./layout { Empty, Shell }
+import ./notice_views { NoticeControls }
 
 view OverviewScreen() at "/overview" in Shell {
   live retiring = await Server.retirement.details()
   live summary = await Server.overview.summary()
+  live mailing = await Server.notices.status()
   var is_editing = false
 
   <title>"Overview"</title>
@@ -44,6 +47,7 @@ view OverviewScreen() at "/overview" in Shell {
       <MostUrgent summary={@summary}/>
     </div>
   }
+  <NoticeControls status={@mailing}/>
   if @is_editing {
     <CutoffDialog saved={@retiring} on.close={@is_editing = false}/>
   }
