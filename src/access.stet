@@ -38,6 +38,10 @@ pub fn profile_for_team(db: State, _: Staff, person_id: Str) -> Profile {
   stored.read(private_rows.read_as(person_id)) else panic("a profile is saved under its owner")
 }
 
+pub fn mail_record_for_team(db: State, _: Staff, person_id: Str) -> MailRecord {
+  opened(db.mail_records.get(person_id), person_id) else MailRecord {}
+}
+
 pub fn save_own_profile(edit db: State, user: User, take profile: Profile) {
   // Every caller has to prove that it leaves the success as it was, or clears it.
   proved require profile.success is none or profile.success == saved_profile(db, user.id).success

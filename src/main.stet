@@ -25,6 +25,7 @@ import ./state { database }
 claim never uses private_rows.read_as except [
   access.own_profile,
   access.profile_for_team,
+  access.mail_record_for_team,
   access.profile_for_round,
   access.mail_record_for_round,
 ]

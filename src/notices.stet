@@ -1,9 +1,10 @@
 // The team's controls for notices.
 import calls
 import server/backend { After, Staff, Tx }
+import ./access
 import ./account_mail
 import ./rounds
-import ./state { database, State }
+import ./state { database, NewsKind, State }
 
 // `waiting` is how many people have yet to finish their turn.
 pub data RoundSummary { started_at: Moment, sent: Int, failed: Int, waiting: Int }
@@ -20,6 +21,18 @@ export query status(_: Staff) -> NoticeStatus {
       failed: round.failed,
       waiting,
     }),
+  }
+}
+
+// `kinds` is what the last notice told. `has_failed` is about the last try, which may be a later one.
+pub data LastMailed { at: Moment?, kinds: List<NewsKind>, has_failed: Bool }
+
+export query last_mailed(staff: Staff, db: State, id: Text) -> LastMailed {
+  record = access.mail_record_for_team(db, staff, id)
+  LastMailed {
+    at: record.last_notice?.at,
+    kinds: record.last_notice?.kinds else [],
+    has_failed: record.has_failed,
   }
 }
 

@@ -9,6 +9,7 @@ import ./extensions { extend }
 import ./letters { kinds_in }
 import ./main { play }
 import ./methods { add_method, add_step, set_on_offer, set_steps }
+import ./participants { case_named }
 import ./portal { Portal, answer, joined_who_can, open_portal }
 import ./reports { report_setback, report_success }
 import ./retirement { set_cutoff }
@@ -44,6 +45,14 @@ pub fn told(name: Str, since: Checkpoint) -> List<List<NewsKind>> {
 }
 
 pub fn mail_count(since: Checkpoint) -> Int { since.outgoing_calls("MAIL").size }
+
+// What the team's page for them says of their notices.
+pub fn shown_notices(team: TestClient, name: Str) -> List<Text> {
+  tab = team.open_tab("/participants/{case_named(team, name).id}")
+  lines = tab.texts(css(".mailed p, .mailed li"))
+  tab.close()
+  lines
+}
 
 fn moved_ann(portal: Portal) -> TestClient {
   ann = joined_who_can("ann", ["See"])

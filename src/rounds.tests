@@ -1,10 +1,14 @@
 // When rounds run, and what happens when things go wrong in one.
-import server/scenarios { checkpoint, kill, start, wait }
-import ./account { signed_in }
+import test_tabs { css }
+import server/scenarios {
+  Behavior, TestClient, checkpoint, kill, set_peer, set_peer_behavior, start, wait,
+}
+import ./account { joined, signed_in }
 import ./extensions { extend }
 import ./main { play }
-import ./notices { mail_count, mailing_portal, run_round, told }
+import ./notices { mail_count, mailing_portal, run_round, shown_notices, told }
 import ./portal { joined_who_can }
+import ./reports { report_success }
 import ./retirement { set_cutoff }
 import ./state { NewsKind }
 
@@ -28,6 +32,10 @@ fn bo_is_up_to_date() {
   set_cutoff(team, "2027-03-16")
   _ = joined_who_can("bo", ["See"])
   expect told("bo", run_round(team)) == [[:last_day, :suggested_method]]
+}
+
+fn sent_and_failed(team: TestClient) -> (Int, Int)? {
+  team.send(Server.notices.status()).last_round.map(round => (round.sent, round.failed))
 }
 
 test "a round runs at 09:00 UTC" {
@@ -66,5 +74,55 @@ test "an extension brings its own warnings" {
     expect bos_notices(2, 14).size == 2
     extend(signed_in("admin"), "bo", "2027-03-24")
     expect bos_notices(15, 28) == [(15, [:last_day, :running_out]), (21, [:running_out])]
+  })
+}
+
+test "a notice that the relay doesn't take is tried again, with what's true then" with test_tabs {
+  play(() => {
+    portal = mailing_portal()
+    (team, ann, _) = (portal.team, joined_who_can("ann", ["See"]), joined_who_can("bo", ["See"]))
+    set_peer("smtp", each(:down, :status(451), :status(550)))
+    since = run_round(team)
+    expect team.open_tab("/").screen().contains("0 notices sent, 2 failed.")
+    failure: List<Text> = ["The last try to mail them failed.", "They haven't had a notice."]
+    for name in ["ann", "bo"] { expect shown_notices(team, name) == failure }
+
+    report_success(portal, ann, portal.email_link)
+    set_peer("smtp", :ok)
+    _ = run_round(team)
+    expect told("bo", since) == [[:last_day, :suggested_method]] and told("ann", since) == []
+    expect sent_and_failed(team) == (1, 0)
+    expect shown_notices(team, "bo")
+      == ["Last mailed: Mar 1, 2027, 9:00 AM.", "Their last day", "A method suits them"]
+  })
+}
+
+test "one failing address doesn't hold up the others" {
+  play(() => {
+    team = mailing_portal().team
+    for number in 1..=10 { _ = joined("person{number}") }
+    set_peer_behavior("smtp", Behavior {
+      response: :status(each(451, 550)),
+      path: "person1@example.com",
+    })
+
+    round = run_round(team)
+    for number in 2..=10 { expect told("person{number}", round) == [[:last_day]] }
+    expect sent_and_failed(team) == (9, 1)
+
+    set_peer("smtp", :ok)
+    next = run_round(team)
+    expect told("person1", next) == [[:last_day]] and mail_count(next) == 1
+  })
+}
+
+test "a notice fails, and isn't lost, while the mail settings are missing" {
+  play(() => {
+    (team, _) = (mailing_portal().team, joined("bo"))
+    start(["MAIL_FROM="])
+    _ = run_round(team)
+    expect sent_and_failed(team) == (0, 1)
+    start(["MAIL_FROM=app@example.com"])
+    expect told("bo", run_round(team)) == [[:last_day]]
   })
 }

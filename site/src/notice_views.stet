@@ -1,7 +1,8 @@
 // What the team sees of the notices that are mailed.
 import icons { Icon }
 import locale
-import ../../src/notices { NoticeStatus, RoundSummary }
+import ../../src/notices { LastMailed, NoticeStatus, RoundSummary }
+import ../../src/state { NewsKind }
 
 pub view NoticeControls(status: NoticeStatus) {
   live now = if status.is_on { "on" } else { "off" }
@@ -41,4 +42,30 @@ view LastRound(round: RoundSummary?) {
   if round is some(last) and last.waiting > 0 {
     <p>"Still going, with {last.waiting.with_noun("person", "people")} left."</p>
   }
+}
+
+table kind_label(kind: NewsKind) -> Str {
+  :last_day         => "Their last day"
+  :running_out      => "Time is nearly up"
+  :lapsed_report    => "Their report doesn't count"
+  :suggested_method => "A method suits them"
+  :open_question    => "There's a question to answer"
+  :changed_step     => "A step that they got stuck on has changed"
+}
+
+pub view TheirNotices(mailed: LastMailed) {
+  <section class="mailed">
+    <h2>"Notices"</h2>
+    if mailed.has_failed { <p class="alert danger">"The last try to mail them failed."</p> }
+    if mailed.at is some(at) {
+      <p>"Last mailed: {locale.date_time(at)}."</p>
+    } else {
+      <p>"They haven't had a notice."</p>
+    }
+    if not mailed.kinds.is_empty() {
+      <ul aria-label="Its news">
+        for kind in mailed.kinds key kind { <li>{kind_label(kind)}</li> }
+      </ul>
+    }
+  </section>
 }

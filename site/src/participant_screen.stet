@@ -1,14 +1,17 @@
 // What the team sees of one participant.
 import locale
 import ../../src/assessment { Assessment, Lapse }
+import ../../src/notices
 import ../../src/participants
 import ./case_views { LastDay, NeedText, StandingBadge }
 import ./extensions_screen { GrantDialog }
 import ./layout { Shell }
+import ./notice_views { TheirNotices }
 import ./ruled_out { RuledOutList }
 
 view ParticipantScreen(id: Text) at "/participants/{id}" in Shell {
   live person = await Server.participants.one(id)
+  live mailed = await Server.notices.last_mailed(id)
   live row = @person.row
   live found = @person.assessment
   var is_granting = false
@@ -45,6 +48,7 @@ view ParticipantScreen(id: Text) at "/participants/{id}" in Shell {
     <GrantDialog people={[@row]} on.close={@is_granting = false}/>
   }
   <TheirMethods found={@found}/>
+  <TheirNotices mailed={@mailed}/>
 }
 
 view WhyNotMoved(lapse: Lapse) {
