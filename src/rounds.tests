@@ -1,4 +1,5 @@
 // When rounds run, and what happens when things go wrong in one.
+import tasks
 import test_tabs { css }
 import server/scenarios {
   Behavior, TestClient, checkpoint, kill, set_peer, set_peer_behavior, start, wait,
@@ -7,7 +8,7 @@ import ./account { joined, signed_in }
 import ./extensions { extend }
 import ./main { play }
 import ./notices { mail_count, mailing_portal, run_round, shown_notices, told }
-import ./portal { joined_who_can }
+import ./portal { answer, joined_who_can }
 import ./reports { report_success }
 import ./retirement { set_cutoff }
 import ./state { NewsKind }
@@ -124,5 +125,93 @@ test "a notice fails, and isn't lost, while the mail settings are missing" {
     expect sent_and_failed(team) == (0, 1)
     start(["MAIL_FROM=app@example.com"])
     expect told("bo", run_round(team)) == [[:last_day]]
+  })
+}
+
+test "a mail that hangs holds up nobody else, and a round that began meanwhile tries it again" {
+  play(() => {
+    (team, _) = (mailing_portal().team, joined("ann"))
+    set_peer("smtp", :stall)
+    _ = run_round(team)
+    set_peer("smtp", :ok)
+    _ = joined("bo")
+    round = run_round(team)
+    expect told("bo", round) == [[:last_day]] and told("ann", round) == []
+    wait(11m)
+    expect told("ann", round) == [[:last_day]] and sent_and_failed(team) == (2, 0)
+  })
+}
+
+test "a round that begins while a notice is on its way tells just what that one lacks" {
+  play(() => {
+    (team, bo) = (mailing_portal().team, joined("bo"))
+    set_peer("smtp", :slow(30s))
+    since = run_round(team)
+    answer(bo, ["See"])
+    _ = (run_round(team), run_round(team))
+    wait(2m)
+    expect told("bo", since) == [[:last_day], [:suggested_method]]
+  })
+}
+
+test "turning notices off stops those that are waiting, and loses none" {
+  play(() => {
+    team = mailing_portal().team
+    for number in 1..=10 { _ = joined("person{number}") }
+    set_peer("smtp", :slow(30s))
+    since = run_round(team)
+    team.send(Server.notices.set_on(false))
+    wait(2m)
+    expect mail_count(since) == 8  // That's how many are sent at a time.
+
+    team.send(Server.notices.set_on(true))
+    _ = run_round(team)
+    wait(2m)
+    for number in 1..=10 { expect told("person{number}", since) == [[:last_day]] }
+  })
+}
+
+test "when several people press “Send now” at once, everyone gets one notice" {
+  play(() => {
+    (team, _, _) = (mailing_portal().team, joined("ann"), joined("bo"))
+    since = checkpoint()
+    simulate(only: [], () => {
+      _ = tasks.map_index(3, _ => team.post_call(Server.notices.send_now()))
+      wait(1s)
+    })
+
+    wait(1m)
+    expect told("ann", since) == [[:last_day]] and told("bo", since) == [[:last_day]]
+  })
+}
+
+test "a round that a crash cuts short goes on after the restart" {
+  play(() => {
+    (team, _) = (mailing_portal().team, joined("bo"))
+    set_peer("smtp", :stall)
+    _ = run_round(team)
+    kill()
+    set_peer("smtp", :ok)
+    since = checkpoint()
+    start([])
+    wait(1m)
+    expect told("bo", since) == [[:last_day]] and sent_and_failed(team) == (1, 0)
+  })
+}
+
+test "whatever fails, a notice may be repeated but is never lost" {
+  play(() => {
+    (team, _) = (mailing_portal().team, joined_who_can("bo", ["See"]))
+    since = checkpoint()
+    simulate(() => {
+      _ = team.post_call(Server.notices.send_now())
+      wait(1s)
+    })
+
+    _ = run_round(team)
+    wait(20m)
+    got = told("bo", since)
+    expect not got.is_empty() and got.all(kinds => kinds == [:last_day, :suggested_method])
+    expect mail_count(run_round(team)) == 0
   })
 }
