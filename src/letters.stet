@@ -5,14 +5,18 @@ import ./state { NewsKind }
 
 // All that a notice is written from. Other people may read someone's mail, so the only text here is
 // the old method's name.
-pub data Letter { kinds: List<NewsKind>, timing: Timing? }
+pub data Letter { kinds: List<NewsKind>, timing: Timing?, is_invited: Bool = false }
 
 pub const subject = "News about how you sign in"
+
+const invitation_line =
+  "You haven't chosen a password yet, so we're sending you a new invitation in another email."
 
 pub fn Letter.text(self, site_url: Href) -> Text {
   var paragraphs: List<Text> = ["The way you sign in to our portal is changing."]
   if @timing is some(timing) { paragraphs.push(last_day_line(timing)) }
   paragraphs += @kinds.map(kind => Text(wording(kind)))
+  if @is_invited { paragraphs.push(invitation_line) }
   plan: Href = "{site_url}/"
   paragraphs.push("See your plan:\n{plan}\n")
   paragraphs.join("\n\n")

@@ -7,6 +7,7 @@ import time
 import zone
 import server/jobs
 import server/mail
+import server/password_reset
 import server/saved_state { Tx }
 import ./letters { Letter }
 import ./mail_settings
@@ -55,7 +56,7 @@ fn take_turn(person_id: Str) -> Outcome {
   if turn.to_tell.is_empty() { return Outcome { ..skipped, turn } }
 
   // The job itself doesn't fail, since it's the next round that tries again.
-  send(member.name, turn.letter()) catch e {
+  send(member.name, turn.letter(member.invited)) catch e {
     logging.warn("a notice wasn't sent: {e}")
     return Outcome { ..skipped, turn, delivery: :failed }
   }
@@ -78,8 +79,14 @@ fn send(email: Str, letter: Letter) {
 }
 
 fn finish_turn(edit db: State, edit tx: Tx, person_id: Text, outcome: Outcome) {
-  if outcome.turn is some(turn) {
+  member = tx.members.get(person_id)
+  if member is not none and outcome.turn is some(turn) {
     turns.save(edit db, person_id, turn, outcome.delivery, tx.now)
+  }
+
+  // This ends their old invitation, so it waits until mail is known to reach the relay.
+  if outcome.delivery is :sent and member is some(it) and it.invited and roster.takes_part(it) {
+    password_reset.queue_code(edit tx, person_id, database)
   }
 
   if outcome.round_number != round_number(db) {

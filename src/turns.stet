@@ -23,7 +23,9 @@ pub fn find(db: State, person_id: Str, today: Date) -> Turn {
   Turn { to_tell: if is_moved { [] } else { news.untold(record, facts) }, facts, timing }
 }
 
-pub fn Turn.letter(self) -> Letter { Letter { kinds: news.kinds_of(@to_tell), timing: @timing } }
+pub fn Turn.letter(self, is_invited: Bool) -> Letter {
+  Letter { kinds: news.kinds_of(@to_tell), timing: @timing, is_invited }
+}
 
 pub fn save(edit db: State, person_id: Str, turn: Turn, delivery: Delivery, now: Moment) {
   was = access.mail_record_for_round(db, person_id)

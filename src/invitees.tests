@@ -1,0 +1,81 @@
+// Notices for people who haven't accepted their invitations.
+import server/scenarios {
+  Checkpoint, TestClient, anonymous, checkpoint, set_peer, stored_rows, wait,
+}
+import ./account { mailed_code, signed_in }
+import ./main { play }
+import ./notices { mail_count, mailing_portal, notices_to, run_round, told }
+import ./participants { case_named }
+import ./people { invited }
+import ./reset
+
+with scenarios
+
+// Returns the code in their invitation.
+fn invite(team: TestClient, name: Str) -> Text {
+  since = checkpoint()
+  team.send(Server.people.invite(name, "{name}@example.com", :member))
+  mailed_code(name, since)
+}
+
+fn accept(code: Str) {
+  anonymous().send(Server.reset.set_password(code, "a-password"))
+}
+
+test "an invitee gets a new invitation too, and those who aren't participants get nothing" {
+  play(() => {
+    team = mailing_portal().team
+    team.send(Server.notices.set_on(false))
+    old_code = invite(team, "flo")
+    team.send(Server.people.set_disabled(invited("gus").1, true))
+    team.send(Server.people.set_role(invited("hal").1, :staff))
+    wait(24h * 8)
+    expect accept(old_code) fails _
+
+    team.send(Server.notices.set_on(true))
+    round = run_round(team)
+    expect told("flo", round) == [[:last_day]] and mail_count(round) == 2
+    expect notices_to("flo", round)[0].body.contains("a new invitation")
+
+    // With no news, she gets no third invitation, which would end the second.
+    code = mailed_code("flo", round)
+    expect mail_count(run_round(team)) == 0
+    accept(code)
+    expect signed_in("flo").send(Server.account.my_name()) == "flo"
+  })
+}
+
+test "a notice that fails leaves the old invitation working" {
+  play(() => {
+    team = mailing_portal().team
+    code = invite(team, "flo")
+    set_peer("smtp", :down)
+    _ = run_round(team)
+    accept(code)
+    expect signed_in("flo").send(Server.account.my_name()) == "flo"
+  })
+}
+
+test "someone who accepts while their notice is on its way gets no other link" {
+  play(() => {
+    team = mailing_portal().team
+    code = invite(team, "flo")
+    set_peer("smtp", :slow(30s))
+    round = run_round(team)
+    accept(code)
+    wait(2m)
+    expect told("flo", round) == [[:last_day]] and mail_count(round) == 1
+  })
+}
+
+test "withdrawing an invitation leaves no record of its notices, even one that's on its way" {
+  play(() => {
+    team = mailing_portal().team
+    _ = invite(team, "flo")
+    set_peer("smtp", each(:ok, :slow(30s)))
+    round = run_round(team)
+    team.send(Server.people.withdraw(case_named(team, "flo").id))
+    wait(2m)
+    expect told("flo", round) == [[:last_day]] and stored_rows("mail_records").is_empty()
+  })
+}
