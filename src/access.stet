@@ -30,6 +30,10 @@ pub fn own_profile(db: State, user: User) -> Profile {
   stored.read(private_rows.read_as(user.id)) else panic("a profile is saved under its owner")
 }
 
+pub fn own_mail_record(db: State, user: User) -> MailRecord? {
+  opened(db.mail_records.get(user.id), user.id)
+}
+
 // Taking a `Staff` means that only one of the team's exports can call this.
 pub fn profile_for_team(db: State, _: Staff, person_id: Str) -> Profile {
   claim identical(result, saved_profile(db, person_id))

@@ -2,6 +2,7 @@
 import calls { Edit }
 import server/backend { User }
 import ./access { saved_profile }
+import ./news
 import ./state { Ability, Profile, State }
 
 // `ticked` and `unasked` have the ids of abilities. `has_profile` says that there's something to
@@ -58,12 +59,18 @@ export mutation save(
   ticked_by(db, profile)
 }
 
-// Removes their reports and their request too, since those also say what they can't do.
+// Removes their reports, their request and their personal news too, since those also say what they
+// can't do.
 export mutation delete_all(user: User, edit db: State) {
   claim if succeeds { not db.profiles.has(user.id) }
 
   access.check_participant(user)
   db.profiles.remove(user.id)
+
+  var record = access.own_mail_record(db, user) else return
+  news.forget_personal(edit record)
+  record.deletions += 1
+  access.save_mail_record(edit db, user.id, record)
 }
 
 fn record(edit answers: Map<Text, Bool>, asked: [Text], ticked: [Text]) {

@@ -24,6 +24,7 @@ import ./state { database }
 // Nothing else can look inside what a participant has told the team.
 claim never uses private_rows.read_as except [
   access.own_profile,
+  access.own_mail_record,
   access.profile_for_team,
   access.mail_record_for_team,
   access.profile_for_round,

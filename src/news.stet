@@ -71,3 +71,8 @@ pub fn mark_told(edit record: MailRecord, items: [News], last_day: Date?, at: Mo
   record.last_notice = SentNotice { at, kinds: kinds_of(items), last_day }
   record.has_failed = false
 }
+
+pub fn forget_personal(edit record: MailRecord) {
+  record.told.retain(item => not kind_of(item).is_personal)
+  if edit record.last_notice is some(notice) { notice.kinds.retain(kind => not kind.is_personal) }
+}

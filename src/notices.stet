@@ -24,7 +24,8 @@ export query status(_: Staff) -> NoticeStatus {
   }
 }
 
-// `kinds` is what the last notice told. `has_failed` is about the last try, which may be a later one.
+// `kinds` is what the last notice told. `has_failed` is about the last try, which may be a later
+// one.
 pub data LastMailed { at: Moment?, kinds: List<NewsKind>, has_failed: Bool }
 
 export query last_mailed(staff: Staff, db: State, id: Text) -> LastMailed {

@@ -2,9 +2,11 @@
 // run.
 import test_tabs { css }
 import server/scenarios {
-  becomes_true, set_peer, Checkpoint, OutgoingCall, TestClient, checkpoint, kill, start, wait,
+  becomes_true, set_peer, Checkpoint, OutgoingCall, TestClient, checkpoint, kill, start,
+  stored_rows, wait,
 }
 import ./abilities
+import ./answers
 import ./extensions { extend }
 import ./letters { kinds_in }
 import ./main { play }
@@ -198,5 +200,34 @@ test "the team turns notices on and off on the overview, and sees how a round we
     tab.close()
     wait(24h)
     expect mail_count(since) == 0
+  })
+}
+
+test "deleting answers deletes every record of personal news, even in a notice that's on its way"
+    with test_tabs {
+  play(() => {
+    portal = mailing_portal()
+    (team, ann) = (portal.team, moved_ann(portal))
+    set_cutoff(team, "2027-03-10")
+    answer(ann, ["See", "Hear", "Speak"])
+    report_setback(portal, ann, portal.phone_call, portal.call_step)
+    set_step(team, portal.call_step, "Pick up the phone", [portal.hear])
+    set_on_offer(team, portal.email_link, false)
+    set_peer("smtp", each(:ok, :slow(30s)))
+    round = run_round(team)
+    ann.send(Server.answers.delete_all())
+    wait(1m)
+
+    personal: List<NewsKind> = [:lapsed_report, :suggested_method, :changed_step]
+    expect told("ann", round) == [[NewsKind.last_day, :running_out] + personal]
+    [stored] = stored_rows("mail_records") else panic("she has one record")
+    expect stored.value.contains("running_out")
+    expect not personal.any(kind => stored.value.contains(kind.name))
+    expect shown_notices(team, "ann")
+      == ["Last mailed: Mar 1, 2027, 9:00 AM.", "Their last day", "Time is nearly up"]
+
+    set_peer("smtp", :ok)
+    answer(ann, ["See"])
+    expect told("ann", run_round(team)) == [[:suggested_method]]
   })
 }

@@ -9,10 +9,11 @@ import server/jobs
 import server/mail
 import server/password_reset
 import server/saved_state { Tx }
+import ./access
 import ./letters { Letter }
 import ./mail_settings
 import ./roster
-import ./state { database, Round, State }
+import ./state { database, MailRecord, Round, State }
 import ./turns { Delivery, Turn }
 
 data Turns {}
@@ -26,6 +27,11 @@ pub fn begin(edit db: State, edit tx: Tx) {
   if not db.are_notices_on { return }
   db.last_round = Round { number: round_number(db) + 1, started_at: tx.now }
   for member in tx.members.list().items.filter(roster.takes_part) {
+    // If they delete their answers during their first notice, this is where that's counted.
+    if not db.mail_records.has(member.id) {
+      access.save_mail_record(edit db, member.id, MailRecord {})
+    }
+
     // Two jobs at once would both send the same news.
     if Turns {}.count_for(tx, member.id) == 0 { Turns {}.add(edit tx, member.id, member.id) }
   }

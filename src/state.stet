@@ -90,11 +90,13 @@ pub table NewsKind | is_personal: Bool {
 // `last_day` is the one that it gave.
 pub data SentNotice { at: Moment, kinds: List<NewsKind>, last_day: time.Date? }
 
-// What one person has been mailed. `has_failed` is about the last try.
+// What one person has been mailed. `has_failed` is about the last try. `deletions` counts the times
+// that they've deleted their answers, so that a notice that was on its way can tell.
 pub data MailRecord {
   told: List<News> = [],
   last_notice: SentNotice? = none,
   has_failed: Bool = false,
+  deletions: Int = 0,
 }
 
 // `sent` and `failed` count the notices that were begun since it started.

@@ -8,8 +8,8 @@ import ./matching
 import ./news
 import ./state { News, State }
 
-// `to_tell` is empty if they're to get no notice.
-pub data Turn { facts: List<News>, to_tell: List<News>, timing: Timing? }
+// `to_tell` is empty if they're to get no notice. `deletions` is what their record had at the time.
+pub data Turn { facts: List<News>, to_tell: List<News>, timing: Timing?, deletions: Int }
 
 pub type Delivery = not_needed | sent | failed
 
@@ -20,7 +20,12 @@ pub fn find(db: State, person_id: Str, today: Date) -> Turn {
   timing = deadlines.timing_for(db, person_id, today)
   facts = news.facts(profile, offered, timing?.last_day, today)
   is_moved = matching.moved_to(profile, offered) is not none
-  Turn { to_tell: if is_moved { [] } else { news.untold(record, facts) }, facts, timing }
+  Turn {
+    to_tell: if is_moved { [] } else { news.untold(record, facts) },
+    facts,
+    timing,
+    deletions: record.deletions,
+  }
 }
 
 pub fn Turn.letter(self, is_invited: Bool) -> Letter {
@@ -37,5 +42,6 @@ pub fn save(edit db: State, person_id: Str, turn: Turn, delivery: Delivery, now:
     :failed => record.has_failed = true
   }
 
+  if record.deletions != turn.deletions { news.forget_personal(edit record) }
   if record != was { access.save_mail_record(edit db, person_id, record) }
 }

@@ -56,7 +56,9 @@ table kind_label(kind: NewsKind) -> Str {
 pub view TheirNotices(mailed: LastMailed) {
   <section class="mailed">
     <h2>"Notices"</h2>
-    if mailed.has_failed { <p class="alert danger">"The last try to mail them failed."</p> }
+    if mailed.has_failed {
+      <p class="alert danger">"The last try to mail them failed."</p>
+    }
     if mailed.at is some(at) {
       <p>"Last mailed: {locale.date_time(at)}."</p>
     } else {
