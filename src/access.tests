@@ -5,6 +5,7 @@ import server/two_worlds
 import ./account { joined, signed_in }
 import ./main { play }
 import ./methods { MethodDetails, add_step, seen_method }
+import ./notices
 import ./people { invited }
 import ./portal { answer, open_portal }
 import ./retirement { day, set_cutoff }
@@ -108,6 +109,7 @@ fn send_hard_writes(team: TestClient, outsiders: [TestClient], person_id: Str) {
     _ = outsider.post_call(Server.reports.worked(method))
     _ = outsider.post_call(Server.reports.got_stuck(method, method.value.steps[0].id, ""))
     _ = outsider.post_call(Server.common_methods.add())
+    _ = outsider.post_call(Server.notices.send_now())
   }
 }
 

@@ -3,7 +3,7 @@
 import calls { Edit }
 import csv
 import time { Date }
-import server/scenarios { TestClient, kill, start, wait }
+import server/scenarios { TestClient, checkpoint, kill, set_peer, start, wait }
 import ./account { joined }
 import ./answers
 import ./assessment { Lapse }
@@ -13,6 +13,7 @@ import ./extensions
 import ./main { play }
 import ./matching { Standing }
 import ./methods { MethodDetails, set_on_offer, set_steps }
+import ./notices
 import ./overview
 import ./participants { case_named }
 import ./people
@@ -21,6 +22,7 @@ import ./portal { Portal, answer, open_portal }
 import ./reach
 import ./reports { report_setback, report_success }
 import ./retirement { day, set_cutoff }
+import ./state { NewsKind }
 import ./steps { saved_step, set_step }
 
 with scenarios
@@ -82,17 +84,36 @@ type Action =
   | invite_zed
   | withdraw_zed
   | disable_zed(Bool)
+  | turn_notices(is_on: Bool)
+  | send_now
+  | set_relay(is_up: Bool)
   | pass_day
   | crash
 
 // One thing that a way asks of someone: to do a task at all, or to use a skill in it.
 type Part = doing(Task) | using(Task, Skill)
 
-data Report { way: Way, day: Int, parts: List<Part> }
+data Report { number: Int, way: Way, day: Int, parts: List<Part> }
+
+// A task as it was when someone got stuck on it.
+data Snag { task: Task, text: Text, demands: List<Skill> }
+
+// News of kinds 3, 4 and 6. Here nobody answers only some questions, so there's none of kind 5.
+type Item = report(Int) | way(Way) | task(Task)
+
+// `warnings` has last days with 14 or 3, and `notices` has the kinds of each that they've had.
+data Mailed {
+  last_day: Int? = none,
+  warnings: List<(Int, Int)> = [],
+  items: List<Item> = [],
+  notices: List<List<NewsKind>> = [],
+  kinds_on_record: List<NewsKind> = [],
+  has_failed: Bool = false,
+}
 
 data Told {
   ticked: List<Skill>? = none,
-  stuck_on: List<Task> = [],
+  stuck_on: List<Snag> = [],
   success: Report? = none,
   asked_past: Int? = none,
 }
@@ -103,6 +124,7 @@ data Person {
   is_aside: Bool = false,  // on the team, or disabled
   extension: Int? = none,
   told: Told = Told {},
+  mailed: Mailed = Mailed {},
 }
 
 data Model {
@@ -114,6 +136,10 @@ data Model {
   texts: List<Text>,                // by Task
   cutoff: Int,
   today: Int = 0,
+  report_count: Int = 0,
+  are_notices_on: Bool = false,
+  is_relay_up: Bool = true,
+  sent_and_failed: (Int, Int)? = none,
 }
 
 fn date(number: Int) -> Date {
@@ -121,6 +147,8 @@ fn date(number: Int) -> Date {
 }
 
 fn Person.is_counted(self) -> Bool { @has_account and not @is_aside }
+
+fn Told.is_stuck_on(self, task: Task) -> Bool { @stuck_on.any(snag => snag.task == task) }
 
 fn Model.tasks(self, way: Way) -> [Task] { @task_lists[Int(way)] }
 
@@ -132,11 +160,11 @@ fn Model.parts(self, way: Way) -> List<Part> {
 }
 
 fn Model.can(self, told: Told, task: Task) -> Bool {
-  not told.stuck_on.has(task) and @demands(task).all(it => told.ticked?.has(it) == true)
+  not told.is_stuck_on(task) and @demands(task).all(it => told.ticked?.has(it) == true)
 }
 
 fn Model.cannot(self, told: Told, task: Task) -> Bool {
-  told.stuck_on.has(task) or @demands(task).any(it => told.ticked?.has(it) == false)
+  told.is_stuck_on(task) or @demands(task).any(it => told.ticked?.has(it) == false)
 }
 
 fn Model.suggested(self, person: Person) -> List<Way> {
@@ -194,24 +222,30 @@ fn Model.act_as(edit self, who: Who, action: OwnAction) -> Bool {
     :tick(see, hear, speak) => told.ticked = skills(see, hear, speak)
     :succeed(way) => {
       if not @suggested(person).has(way) { return false }
-      told.success = Report { way, day: @today, parts: @parts(way) }
+      @report_count += 1
+      told.success = Report { number: @report_count, way, day: @today, parts: @parts(way) }
     }
     :take_back => told.success = none
     :get_stuck(way, task) => {
       if not (@suggested(person).has(way) and @tasks(way).has(task)) { return false }
       if @undoes_report(told, task) { told.success = none }
-      told.stuck_on.push(task)
+      told.stuck_on.push(Snag { task, text: @texts[Int(task)], demands: @demands(task) })
     }
     :try_again(task) => {
-      if told.stuck_on.has(task) and @undoes_report(told, task) { told.success = none }
-      told.stuck_on.retain(it => it != task)
+      if told.is_stuck_on(task) and @undoes_report(told, task) { told.success = none }
+      told.stuck_on.retain(it => it.task != task)
     }
     :ask => {
       if @standing(person) == :moved { return false }
       told.asked_past = @last_day(person)
     }
     :stop_asking => told.asked_past = none
-    :delete_all => told = Told {}
+    :delete_all => {
+      told = Told {}
+      edit mailed = @people[Int(who)].mailed
+      mailed.items.clear()
+      mailed.kinds_on_record.retain(kind => kind is :last_day | :running_out)
+    }
   }
 
   @people[Int(who)].told = told
@@ -232,6 +266,57 @@ fn Model.revise(edit self, revision: Revision) -> Bool {
   }
 
   true
+}
+
+fn Model.true_items(self, person: Person) -> List<Item> {
+  var items = @suggested(person).map(way => Item.way(way))
+  if person.told.success is some(report) and @move(person) is none {
+    items.push(:report(report.number))
+  }
+
+  for snag in person.told.stuck_on {
+    is_same = snag.text == @texts[Int(snag.task)] and snag.demands == @demands(snag.task)
+    if not is_same and @offered.any(way => @tasks(way).has(snag.task)) {
+      items.push(:task(snag.task))
+    }
+  }
+
+  items
+}
+
+fn Model.run_round(edit self) {
+  var sent = 0, failed = 0
+  for person in @people.filter(it => it.is_counted()) {
+    (items, last_day) = (@true_items(person), @last_day(person))
+    is_moved = @standing(person) == :moved
+    warnings = [14, 3].filter(it => 0 <= last_day - @today <= it).map(it => (last_day, it))
+    edit mailed = @people[Int(person.who)].mailed
+    mailed.items.retain(item => items.has(item))
+
+    fresh = items.filter(item => not mailed.items.has(item))
+    var kinds = List<NewsKind>()
+    if last_day >= @today and mailed.last_day != last_day { kinds.push(:last_day) }
+    if warnings.any(it => not mailed.warnings.has(it)) { kinds.push(:running_out) }
+    if fresh.any(it => it is :report(_)) { kinds.push(:lapsed_report) }
+    if fresh.any(it => it is :way(_)) { kinds.push(:suggested_method) }
+    if fresh.any(it => it is :task(_)) { kinds.push(:changed_step) }
+    if is_moved or kinds.is_empty() { continue }
+
+    mailed.has_failed = not @is_relay_up
+    if mailed.has_failed {
+      failed += 1
+      continue
+    }
+
+    sent += 1
+    mailed.last_day = last_day
+    mailed.warnings += warnings
+    mailed.items = items
+    mailed.notices.push(kinds)
+    mailed.kinds_on_record = kinds
+  }
+
+  @sent_and_failed = (sent, failed)
 }
 
 fn Model.act(edit self, action: Action) -> Bool {
@@ -262,13 +347,26 @@ fn Model.act(edit self, action: Action) -> Bool {
     }
     :withdraw_zed => {
       if not zed.has_account or zed.extension is not none { return false }
-      @people[Int(Who.zed)] = Person { ..zed, has_account: false, is_aside: false }
+      @people[Int(Who.zed)] = Person {
+        who: :zed,
+        has_account: false,
+        mailed: Mailed { notices: zed.mailed.notices },
+      }
     }
     :disable_zed(is_disabled) => {
       if not zed.has_account { return false }
       @people[Int(Who.zed)].is_aside = is_disabled
     }
-    :pass_day => @today += 1
+    :turn_notices(is_on) => @are_notices_on = is_on
+    :send_now => {
+      if not @are_notices_on { return false }
+      @run_round()
+    }
+    :set_relay(is_up) => @is_relay_up = is_up
+    :pass_day => {
+      @today += 1
+      if @are_notices_on { @run_round() }
+    }
     :crash => {}
   }
 
@@ -365,7 +463,10 @@ fn send(portal: Portal, clients: [TestClient], edit ids: List<Text>, action: Act
     }
     :withdraw_zed => team.send(Server.people.withdraw(ids[2]))
     :disable_zed(is_disabled) => team.send(Server.people.set_disabled(ids[2], is_disabled))
-    :pass_day => wait(24h)
+    :turn_notices(is_on) => team.send(Server.notices.set_on(is_on))
+    :send_now => _ = notices.run_round(team)
+    :set_relay(is_up) => set_peer("smtp", if is_up { :ok } else { :down }, optional: true)
+    :pass_day => wait(24h + 5s)
     :crash => {
       kill()
       start([])
@@ -395,6 +496,9 @@ fn Model.compare_team(self, team: TestClient) {
 
   expect team.send(Server.reach.of_methods()).map(it => it.moved)
     == Way.all.map(way => Int(counted.count(person => @move(person)?.way == way)))
+
+  expect team.send(Server.notices.status()).last_round.map(it => (it.sent, it.failed))
+    == @sent_and_failed
 
   // An extension has to be here whatever has become of its holder's account.
   extended = @people.filter(person => @last_day(person) > @cutoff)
@@ -433,6 +537,8 @@ fn run_both(actions: [Action]) {
       cutoff: Day.fortnight.number,
     }
 
+    since = checkpoint()
+
     // Ann starts with every method, or most of her generated reports would be refused.
     for action in [Action.by_ann(:tick(true, true, true))] + actions {
       if model.act(action) {
@@ -444,6 +550,12 @@ fn run_both(actions: [Action]) {
 
       model.compare_team(portal.team)
       for i, client in clients { model.compare_plan(model.people[i], client) }
+      for i, person in model.people {
+        expect notices.told(person.who.name, since) == person.mailed.notices
+        shown = portal.team.send(Server.notices.last_mailed(ids[i]))
+        expect shown.kinds == person.mailed.kinds_on_record
+        expect shown.has_failed == person.mailed.has_failed
+      }
     }
   })
 }
@@ -465,6 +577,26 @@ test "a report counts just while its method asks for nothing that wasn't tried" 
     actions.push(:by_bo(:succeed(way)))
     actions.extend(revisions.map(revision => Action.revise(revision)))
     actions.push(:by_ann(own))
+  }
+
+  run_both(actions)
+}
+
+// Among all the actions, a round is rare too. So here one follows every few, and Ann starts with a
+// report and a setback.
+test "each round tells everyone just their news" (
+  rounds: [(OwnAction, Revision, Action, Bool); 5],
+) {
+  set_time_limit(5m)
+  var actions: List<Action> = [
+    :turn_notices(true),
+    :by_ann(:get_stuck(:phone_call, :call)),
+    :by_ann(:succeed(:email_link)),
+  ]
+
+  for (own, revision, other, is_daily) in rounds {
+    actions.extend([:by_ann(own), :revise(revision), other])
+    actions.push(if is_daily { :pass_day } else { :send_now })
   }
 
   run_both(actions)
