@@ -21,6 +21,11 @@ pub spec fn saved_profile(db: State, person_id: Str) -> Profile {
   stored.read(private_rows.read_as(person_id)) else Profile {}
 }
 
+pub spec fn saved_mail_record(db: State, person_id: Str) -> MailRecord {
+  stored = db.mail_records.row(person_id) else return MailRecord {}
+  stored.read(private_rows.read_as(person_id)) else MailRecord {}
+}
+
 pub fn own_profile(db: State, user: User) -> Profile {
   claim before private_rows.read_as(owner) { owner == user.id }
   claim if succeeds { identical(result, saved_profile(db, user.id)) }

@@ -2,7 +2,7 @@
 import time { Date }
 import ./catalog { Method }
 import ./deadlines { warning_days }
-import ./matching
+import ./matching { can_do, cannot_do }
 import ./state { MailRecord, News, NewsKind, Profile, SentNotice, Setback }
 
 const final_warning_days = 3
@@ -20,8 +20,55 @@ pub fn kinds_of(items: [News]) -> List<NewsKind> {
   NewsKind.all.filter(kind => items.any(item => kind_of(item) == kind))
 }
 
+// The six kinds of news. The claims use this, and the code doesn't.
+pub spec fn is_true(
+  item: News,
+  profile: Profile,
+  offered: [Method],
+  last_day: Date?,
+  today: Date,
+) -> Bool {
+  match item {
+    :last_day(day) => last_day == day and day.day_number() >= today.day_number()
+    :running_out(day, within_days) => last_day == day
+      and (within_days == 14 or within_days == 3)
+      and 0 <= day.day_number() - today.day_number() <= within_days
+    :lapsed_report(made_at) => profile.success is some(report)
+      and report.made_at == made_at
+      and matching.moved_to(profile, offered) is none
+    :suggested_method(id) => is_suggested(id, profile, offered)
+    :open_question => profile.answers.size > 0
+      and (every method in offered {
+        any step in method.steps { not can_do(profile, step) }
+      })
+      and (any method in offered {
+        every step in method.steps { not cannot_do(profile, step) }
+      })
+    :changed_step(id) => is_changed_step(id, profile, offered)
+  }
+}
+
+spec fn is_suggested(id: Str, profile: Profile, offered: [Method]) -> Bool {
+  any method in offered {
+    method.id == id and (every step in method.steps { can_do(profile, step) })
+  }
+}
+
+spec fn is_changed_step(id: Str, profile: Profile, offered: [Method]) -> Bool {
+  any setback in profile.setbacks {
+    setback.step.id == id
+      and (any method in offered {
+        any step in method.steps { step.id == id and step != setback.step }
+      })
+  }
+}
+
 // All that's true of someone today, whether or not they've been told it.
 pub fn facts(profile: Profile, offered: [Method], last_day: Date?, today: Date) -> List<News> {
+  claim every item: News {
+    result.has(item) == is_true(item, profile, offered, last_day, today)
+  }
+
   about_time(last_day, today) + about_plan(profile, offered)
 }
 
@@ -37,16 +84,29 @@ fn about_time(last_day: Date?, today: Date) -> List<News> {
 
 fn about_plan(profile: Profile, offered: [Method]) -> List<News> {
   standing = matching.standing(profile, offered)
-  suited = offered.filter(method => matching.suits(profile, method))
-  changed = profile.setbacks.filter(setback => has_changed(setback, offered))
-  var found = suited.map(method => News.suggested_method(method.id))
-    + changed.map(setback => News.changed_step(setback.step.id))
+  var found = about_methods(profile, offered) + about_setbacks(profile, offered)
   if standing != :moved and profile.success is some(report) {
     found.push(:lapsed_report(report.made_at))
   }
 
   if standing == :unanswered and not profile.answers.is_empty() { found.push(:open_question) }
   found
+}
+
+fn about_methods(profile: Profile, offered: [Method]) -> List<News> {
+  claim every item: News {
+    result.has(item) == (item is :suggested_method(id) and is_suggested(id, profile, offered))
+  }
+
+  offered.filter(it => matching.suits(profile, it)).map(it => News.suggested_method(it.id))
+}
+
+fn about_setbacks(profile: Profile, offered: [Method]) -> List<News> {
+  claim every item: News {
+    result.has(item) == (item is :changed_step(id) and is_changed_step(id, profile, offered))
+  }
+
+  profile.setbacks.filter(it => has_changed(it, offered)).map(it => News.changed_step(it.step.id))
 }
 
 fn has_changed(setback: Setback, offered: [Method]) -> Bool {
