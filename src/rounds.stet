@@ -12,6 +12,7 @@ import server/saved_state { Tx }
 import ./access
 import ./letters { Letter }
 import ./mail_settings
+import ./roles { Role }
 import ./roster
 import ./state { database, MailRecord, Round, State }
 import ./turns { Delivery, Turn }
@@ -23,7 +24,18 @@ Turns is jobs.Queue { name = "turns" }
 // How a job went. `turn` is none if notices were off by then, or the person wasn't a participant.
 data Outcome { round_number: Int, turn: Turn? = none, delivery: Delivery = :not_needed }
 
+// So nobody's answers, reports, standing or last day have changed.
+spec fn changes_only_mail(before: State, after: State) -> Bool {
+  identical(after, State {
+    ..before,
+    last_round: after.last_round,
+    mail_records: after.mail_records,
+  })
+}
+
 pub fn begin(edit db: State, edit tx: Tx) {
+  claim changes_only_mail(old db, db)
+
   if not db.are_notices_on { return }
   db.last_round = Round { number: round_number(db) + 1, started_at: tx.now }
   for member in tx.members.list().items.filter(roster.takes_part) {
@@ -53,6 +65,30 @@ pub fn send_notices() {
 }
 
 fn take_turn(person_id: Str) -> Outcome {
+  // A notice goes to this participant's own address, and is written from their own turn.
+  claim before send(email, _) {
+    any saved_state.Database<State>.members(_) returned accounts {
+      accounts.get(person_id) is some(own)
+        and own.name == email
+        and own.role < Role.staff.rank()
+        and not own.disabled
+    }
+  }
+
+  claim before send(_, letter) {
+    any turns.find(saved, id, _) returned found {
+      saved.are_notices_on and id == person_id and letter == found.letter(letter.is_invited)
+    }
+  }
+
+  // Any news is sent in one notice, which counts only if that succeeds.
+  claim send.calls.size <= 1
+  claim every turns.find(_, _, _) returned found {
+    result.turn == found and (send called) == (not found.to_tell.is_empty())
+  }
+
+  claim (result.delivery == :sent) == (send returned _)
+
   db = database.state()
   skipped = Outcome { round_number: round_number(db.value) }
   member = database.members().get(person_id) else return skipped
@@ -72,6 +108,22 @@ fn take_turn(person_id: Str) -> Outcome {
 
 // Fails unless the relay confirms that it has the mail.
 fn send(email: Str, letter: Letter) {
+  claim before mail.try_send_smtp(_, _, sent, _, _) {
+    sent.to.size == 1
+      and sent.to[0].address.as_str() == email
+      and sent.cc.is_empty()
+      and sent.bcc.is_empty()
+  }
+
+  claim before mail.try_send_smtp(_, _, sent, _, _) {
+    sent.subject == letters.subject
+      and sent.html is none
+      and sent.attachments.is_empty()
+      and (any mail_settings.site_url() returned url { sent.text == letter.text(url) })
+  }
+
+  claim if succeeds { mail.try_send_smtp returned :done(_) }
+
   mailer = mail_settings.mailer()
   address = smtp.Address.parse_international(email) else fail error.other("mail: bad address")
   message = smtp.Mail {
@@ -85,6 +137,11 @@ fn send(email: Str, letter: Letter) {
 }
 
 fn finish_turn(edit db: State, edit tx: Tx, person_id: Text, outcome: Outcome) {
+  claim changes_only_mail(old db, db)
+  claim before turns.save(_, id, saved, delivery, _) {
+    id == person_id and outcome.turn == saved and delivery == outcome.delivery
+  }
+
   member = tx.members.get(person_id)
   if member is not none and outcome.turn is some(turn) {
     turns.save(edit db, person_id, turn, outcome.delivery, tx.now)

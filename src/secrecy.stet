@@ -1,6 +1,7 @@
 // Proofs that a participant learns nothing about another. Each makes the same call on two States,
 // which may differ in anything that isn't public or the caller's own. Nothing calls this code.
 import calls { Edit, Seen }
+import time
 import server/backend { Now, User }
 import ./account
 import ./answers
@@ -8,6 +9,7 @@ import ./catalog { Method }
 import ./plan
 import ./reports
 import ./state { Note, State }
+import ./turns
 
 // This lists all that a participant may know, so a table that's added later is a secret.
 spec fn look_alike(one: State, other: State, user_id: Str) -> Bool {
@@ -44,6 +46,22 @@ pub fn questions_hide_others(one: State, other: State, user: User) -> ProofOnly<
 
   first = outcome(() => (answers.questions(user, one), account.my_name(user, one)))
   second = outcome(() => (answers.questions(user, other), account.my_name(user, other)))
+  proof_only(identical(first, second))
+}
+
+// A notice is written from a turn, which also goes by what its own person has been told.
+pub fn notices_hide_others(
+  one: State,
+  other: State,
+  person_id: Str,
+  today: time.Date,
+) -> ProofOnly<Bool> fails nothing {
+  proved require look_alike(one, other, person_id)
+  proved require identical(one.mail_records.row(person_id), other.mail_records.row(person_id))
+  claim result
+
+  first = turns.find(one, person_id, today)
+  second = turns.find(other, person_id, today)
   proof_only(identical(first, second))
 }
 
