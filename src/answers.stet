@@ -63,6 +63,9 @@ export mutation save(
 // can't do.
 export mutation delete_all(user: User, edit db: State) {
   claim if succeeds { not db.profiles.has(user.id) }
+  claim if succeeds {
+    news.is_only_about_time(access.saved_mail_record(db, user.id))
+  }
 
   access.check_participant(user)
   db.profiles.remove(user.id)

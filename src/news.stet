@@ -132,6 +132,16 @@ pub fn mark_told(edit record: MailRecord, items: [News], last_day: Date?, at: Mo
   record.has_failed = false
 }
 
+// Says that a record has nothing of kinds 3 to 6. The claims use this, and the code doesn't.
+pub spec fn is_only_about_time(record: MailRecord) -> Bool {
+  (every item in record.told { item is :last_day(_) | :running_out(_, _) })
+    and (if record.last_notice is some(notice) {
+      every kind in notice.kinds { kind is :last_day | :running_out }
+    } else {
+      true
+    })
+}
+
 pub fn forget_personal(edit record: MailRecord) {
   record.told.retain(item => not kind_of(item).is_personal)
   if edit record.last_notice is some(notice) { notice.kinds.retain(kind => not kind.is_personal) }

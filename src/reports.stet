@@ -73,6 +73,13 @@ export mutation got_stuck(
     }
   }
 
+  // No report that's left says that they got past it, whatever its method has for now.
+  claim if succeeds and saved_profile(db, user.id).success is some(kept) {
+    every step: Step {
+      if matching.was_tried(kept, step) { step.id != step_id }
+    }
+  }
+
   var profile = access.own_profile(db, user)
   step = tried_method(db, profile, seen).steps.first_where(it => it.id == step_id)
     else fail calls.invalid("Choose one of this method's steps.", field: "step_id")

@@ -14,7 +14,7 @@ pub data Turn { facts: List<News>, to_tell: List<News>, timing: Timing?, deletio
 
 pub type Delivery = not_needed | sent | failed
 
-pub spec fn was_told(item: News, db: State, person_id: Str) -> Bool {
+spec fn was_told(item: News, db: State, person_id: Str) -> Bool {
   record = saved_mail_record(db, person_id)
   if item is :last_day(day) { record.last_notice?.last_day == day } else { record.told.has(item) }
 }
@@ -69,6 +69,11 @@ pub fn save(edit db: State, person_id: Str, turn: Turn, delivery: Delivery, now:
       delivery == :sent
         and (turn.to_tell.has(item) or (item is :last_day(day) and turn.timing?.last_day == day))
     }
+  }
+
+  // A notice that was on its way brings back nothing that they've deleted.
+  claim if saved_mail_record(old db, person_id).deletions != turn.deletions {
+    news.is_only_about_time(saved_mail_record(db, person_id))
   }
 
   was = access.mail_record_for_round(db, person_id)
