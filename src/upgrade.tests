@@ -1,9 +1,10 @@
 // Starts the server on the files that an earlier release saved.
 import test_tabs { css }
-import server/scenarios { kill, start }
+import server/scenarios { checkpoint, kill, start, wait }
 import ./account { signed_in }
 import ./answers
 import ./main { play_on }
+import ./notices { mail_count, run_round, told }
 import ./participants { case_named }
 import ./plan { headline, suggested }
 import ./reports { standing_of }
@@ -18,13 +19,17 @@ const state_0: [u8] = embed "../test/old_data/state.0"
 const state_1: [u8] = embed "../test/old_data/state.1"
 const state_end: [u8] = embed "../test/old_data/state.end"
 
-test "a report that doesn't say what was tried has to be made again, and all else is kept" {
+fn play_on_old_data(scene: fn()) {
   files: [(Str, [u8])] = [
     ("data/state.0", state_0),
     ("data/state.1", state_1),
     ("data/state.end", state_end),
   ]
-  play_on(files, () => {
+  play_on(files, scene)
+}
+
+test "a report that doesn't say what was tried has to be made again, and all else is kept" {
+  play_on_old_data(() => {
     (team, ann) = (signed_in("admin"), signed_in("ann"))
     asked = ann.send(Server.answers.questions())
     expect asked.ticked.size == 3 and asked.ticked == asked.abilities.map(it => it.id)
@@ -47,5 +52,20 @@ test "a report that doesn't say what was tried has to be made again, and all els
     kill()
     start([])
     expect standing_of(ann) == :moved
+  })
+}
+
+test "notices start off, and then tell of an old report once" {
+  play_on_old_data(() => {
+    // This also outlasts the idempotency keys in those files, which a scene would use again.
+    since = checkpoint()
+    wait(48h)
+    expect mail_count(since) == 0
+
+    team = signed_in("admin")
+    team.send(Server.notices.set_on(true))
+    expect told("ann", run_round(team))
+      == [[:last_day, :running_out, :lapsed_report, :suggested_method]]
+    expect told("ann", run_round(team)) == []
   })
 }
