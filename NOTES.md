@@ -40,7 +40,7 @@ Notices
 - If a method has changed since someone's report, and is still suggested to them, their plan names the steps that are new or demand more, and asks them to try it again. So does the team's page for them.
 - A report from a release that didn't save what was tried never counts. If its method is suggested, the plan asks for a new one.
 - A plan that asks someone to try a method again, for either of those reasons, shows that method first.
-- A step that someone got stuck on is one that they can't do, in every method, until they choose to try it again. They have to report success afresh if that step is in their report, even while it's out of the method, or if the method has gained it since.
+- A step that someone got stuck on is one that they can't do, in every method, until they choose to try it again. They have to report success afresh if that step is in their report, even while it's out of the method, or if the method has gained it since. If an earlier release left such a report standing, it's cleared when they choose to try the step again.
 - Barriers are the steps of the methods on offer. Steps that block equally many people share a rank. A step blocks whoever can't do it, even if they've moved to another method.
 - A barrier's legend parts those with no method from those who have or may have another, and leaves out a zero. The overview and the Barriers screen both say how many people a mend would free, if any.
 - Someone's last day is the cutoff or the end of their extension, whichever is later. Days are UTC's, and the old method works through the whole of the last one.
