@@ -1,14 +1,15 @@
 # Notes
 
 ## Open questions
-1. **Should getting stuck on a step afresh make its next change news again?** It doesn't by itself, since the ticket counts each step and not each setback. Say that Cy is told that a step has changed, tries it again and gets stuck, and the team changes it again, all before the next round. No round has found the news untrue, so he isn't mailed about the second change, though his plan shows it.
+1. **Should someone stay moved if the kept step demands more than the one that they did?** The ticket says that people who had moved needn't report again. But nobody may count as moved to a method with a demand that it didn't have when they reported, and that rule wins. So they have to report again, and the dialog warns the team first.
+2. **Should someone stay moved if they got stuck on one of the two steps, and got in with the other?** They don't, whichever came first. It's now one step, they got stuck on it, and a suggested method never has a step that the person can't do. They have to choose “Try again” and report afresh. The dialog says so.
 
 ## Rules that must always hold
 Participants
 - A suggested method never includes a step that the person can't do, or hasn't said that they can do.
 - Every method on offer whose steps they can all do is suggested.
 - Nobody is marked as moved until they report success themselves. Only “It worked” records a success, or changes its method.
-- Nobody counts as moved to a method that has a step or a demand that it didn't have when they reported success with it.
+- Nobody counts as moved to a method that has a step or a demand that it didn't have when they reported success with it. Steps that have been merged are one step.
 - Only a participant can change their own answers, reports and request for more time.
 - Participants never see one another's answers, or anything else about one another.
 
@@ -19,6 +20,8 @@ The team
 - Nobody who hasn't moved gets within 14 days of their last day without being listed as needing an extension.
 - An extension is never shortened or taken away, in what's saved or in the download.
 - An edit in the method editor or the step editor that adds no step and no demand never costs anyone their move.
+- After a merge, each method that had either step has the kept one exactly once, and its other steps in the same order. No other method changes.
+- Only the team can merge steps, and a merge that's refused changes nothing.
 - An ability is never reworded, since that would change what people have answered.
 - A step that a method has can't be deleted, and nor can an ability that a step demands.
 
@@ -52,6 +55,13 @@ Notices
 - The download is for a person with a spreadsheet, so a name or an address that starts with =, +, - or @ gets a ' in front.
 - A participant can delete all that they've told the team. Their extension stays, and so does the record of when they were last mailed, and of news about their last day. Every record of other news goes, even for a notice that's on its way. Someone who has joined the team or been disabled can't, until they're a participant again.
 
+Merging steps
+- A merge puts the kept step in the duplicate's place in every method, draft or on offer, or in the earlier place if a method had both. The kept step stays as it is, and the duplicate leaves the list. It can't be undone, and the kept step can be merged in its turn.
+- A step can't be merged into itself. A merge is refused, with the reason, if either step has been deleted or merged away, or is no longer as the dialog showed it. The methods that the dialog names follow other people's edits, which don't stop it.
+- Having done either step counts as having done the kept one, with the demands that were tried. So people stay moved, with the day of their report, apart from those in the open questions. A report that lapsed because the two were swapped by hand counts again.
+- Having got stuck on either counts as having got stuck on the kept one. Someone who got stuck on both sees one step with both notes, and one “Try again” clears both.
+- A merge isn't itself a change to a step that someone got stuck on, even if the demands differ. An edit to that step before the merge still is, and so is one to the kept step afterward. What has been told isn't told again.
+
 Rounds
 - Notices start off, and can't be turned on until mail is set up. Turning them on starts no round. Turning them off stops the notices that are still waiting, and forgets nothing.
 - While they're on, a round runs daily at 09:00 UTC, on starting if the server was down then, and when the team presses “Send now”.
@@ -70,4 +80,4 @@ News
 5. They've answered before, even if only a question that has since been deleted, and have no suggested method, but an unanswered question might open one.
 6. A step on offer that they got stuck on has changed.
 
-Kinds 3 to 6 are told once, and again only after a round has found them untrue. Each report, method and step counts separately. A round finds that of people who have moved too, and their methods still count as suggested. It passes over anyone who is disabled or on the team.
+Kinds 3 to 6 are told once, and again only after a round has found them untrue. Each report, method and setback counts separately, so if someone gets stuck on a step afresh, its next change is news again. What an earlier release told isn't told again. A round finds that of people who have moved too, and their methods still count as suggested. It passes over anyone who is disabled or on the team.
