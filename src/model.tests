@@ -96,10 +96,10 @@ type Part = doing(Task) | using(Task, Skill)
 data Report { number: Int, way: Way, day: Int, parts: List<Part> }
 
 // A task as it was when someone got stuck on it.
-data Snag { task: Task, text: Text, demands: List<Skill> }
+data Snag { number: Int, task: Task, text: Text, demands: List<Skill> }
 
 // News of kinds 3, 4 and 6. Here nobody answers only some questions, so there's none of kind 5.
-type Item = report(Int) | way(Way) | task(Task)
+type Item = report(Int) | way(Way) | snag(Int)
 
 // `warnings` has last days with 14 or 3, and `notices` has the kinds of each that they've had.
 data Mailed {
@@ -229,7 +229,13 @@ fn Model.act_as(edit self, who: Who, action: OwnAction) -> Bool {
     :get_stuck(way, task) => {
       if not (@suggested(person).has(way) and @tasks(way).has(task)) { return false }
       if @undoes_report(told, task) { told.success = none }
-      told.stuck_on.push(Snag { task, text: @texts[Int(task)], demands: @demands(task) })
+      @report_count += 1
+      told.stuck_on.push(Snag {
+        number: @report_count,
+        task,
+        text: @texts[Int(task)],
+        demands: @demands(task),
+      })
     }
     :try_again(task) => {
       if told.is_stuck_on(task) and @undoes_report(told, task) { told.success = none }
@@ -277,7 +283,7 @@ fn Model.true_items(self, person: Person) -> List<Item> {
   for snag in person.told.stuck_on {
     is_same = snag.text == @texts[Int(snag.task)] and snag.demands == @demands(snag.task)
     if not is_same and @offered.any(way => @tasks(way).has(snag.task)) {
-      items.push(:task(snag.task))
+      items.push(:snag(snag.number))
     }
   }
 
@@ -299,7 +305,7 @@ fn Model.run_round(edit self) {
     if warnings.any(it => not mailed.warnings.has(it)) { kinds.push(:running_out) }
     if fresh.any(it => it is :report(_)) { kinds.push(:lapsed_report) }
     if fresh.any(it => it is :way(_)) { kinds.push(:suggested_method) }
-    if fresh.any(it => it is :task(_)) { kinds.push(:changed_step) }
+    if fresh.any(it => it is :snag(_)) { kinds.push(:changed_step) }
     if is_moved or kinds.is_empty() { continue }
 
     mailed.has_failed = not @is_relay_up
@@ -600,6 +606,17 @@ test "each round tells everyone just their news" (
   }
 
   run_both(actions)
+}
+
+test "each setback is news of its own" {
+  setback_and_edit: List<Action> = [
+    :by_ann(:try_again(:code)),
+    :by_ann(:get_stuck(:text_message, :code)),
+    :revise(:reword(:code)),
+    :send_now,
+  ]
+
+  run_both([Action.turn_notices(true)] + setback_and_edit + setback_and_edit + [Action.send_now])
 }
 
 test "nothing but “It worked” sets a success, or changes its method" {

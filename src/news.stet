@@ -56,9 +56,9 @@ spec fn is_suggested(id: Str, profile: Profile, offered: [Method]) -> Bool {
 
 spec fn is_changed_step(id: Str, profile: Profile, offered: [Method]) -> Bool {
   any setback in profile.setbacks {
-    setback.step.id == id
+    (setback.id else setback.step.id) == id
       and (any method in offered {
-        any step in method.steps { step.id == id and step != setback.step }
+        any step in method.steps { step.id == setback.step.id and step != setback.step }
       })
   }
 }
@@ -106,7 +106,7 @@ fn about_setbacks(profile: Profile, offered: [Method]) -> List<News> {
     result.has(item) == (item is :changed_step(id) and is_changed_step(id, profile, offered))
   }
 
-  profile.setbacks.filter(it => has_changed(it, offered)).map(it => News.changed_step(it.step.id))
+  profile.setbacks.filter(it => has_changed(it, offered)).map(it => News.changed_step(it.news_id()))
 }
 
 fn has_changed(setback: Setback, offered: [Method]) -> Bool {

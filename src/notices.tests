@@ -166,6 +166,27 @@ test "someone with no method hears of a question, then a method, then a changed 
   })
 }
 
+test "getting stuck on a step afresh makes its next change news again" {
+  play(() => {
+    portal = mailing_portal()
+    (team, di) = (portal.team, joined_who_can("di", ["See"]))
+    _ = run_round(team)
+    report_setback(portal, di, portal.text_message, portal.code_step)
+    set_step(team, portal.code_step, "Paste the code", [])
+    expect told("di", run_round(team)) == [[:changed_step]]
+
+    di.send(Server.reports.try_again(portal.code_step))
+    report_setback(portal, di, portal.text_message, portal.code_step)
+    set_step(team, portal.code_step, "Copy the code", [])
+    expect told("di", run_round(team)) == [[:changed_step]]
+    expect mail_count(run_round(team)) == 0
+
+    // It's still the same setback.
+    set_step(team, portal.code_step, "Enter the code", [])
+    expect mail_count(run_round(team)) == 0
+  })
+}
+
 test "notices can't be turned on until mail is set up, but can be turned off" {
   play(() => {
     team = open_portal().team

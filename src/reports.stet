@@ -57,6 +57,7 @@ export mutation stopped_working(user: User, edit db: State) {
 // allow(mass-assignment): what was seen is only compared.
 export mutation got_stuck(
   user: User,
+  now: Now,
   edit db: State,
   seen: Seen<Method>,
   step_id: Text,
@@ -85,7 +86,7 @@ export mutation got_stuck(
     else fail calls.invalid("Choose one of this method's steps.", field: "step_id")
 
   if success_has_step(db, profile, step_id) { profile.success = none }
-  profile.setbacks.push(Setback { step, note })
+  profile.setbacks.push(Setback { step, note, id: "{step_id} at {now.ms()}" })
   access.save_own_profile(edit db, user, profile)
 }
 

@@ -83,7 +83,7 @@ fn make(change: Change, user: User, now: Now, edit db: State) -> List<Text> {
     :delete_answers => answers.delete_all(user, edit db)
     :worked(seen) => reports.worked(user, now, edit db, seen)
     :stopped_working => reports.stopped_working(user, edit db)
-    :got_stuck(seen, step_id, note) => reports.got_stuck(user, edit db, seen, step_id, note)
+    :got_stuck(seen, step_id, note) => reports.got_stuck(user, now, edit db, seen, step_id, note)
     :try_again(step_id) => reports.try_again(user, edit db, step_id)
     :ask_for_time(reason) => plan.ask_for_time(user, edit db, reason)
     :withdraw_request => plan.withdraw_request(user, edit db)

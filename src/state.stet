@@ -50,8 +50,11 @@ pub data Success {
 }
 
 // A participant's report that they got stuck. It keeps the step as it was then, so that they can be
-// told when it has changed.
-pub data Setback { step: Step, note: Note }
+// told when it has changed. `id` is none if it's from a release that didn't tell setbacks apart.
+pub data Setback { step: Step, note: Note, id: Text? = none }
+
+// What news of it goes by. Those releases used the step's id, so what they told stays told.
+pub fn Setback.news_id(self) -> Text { @id else @step.id }
 
 // A participant's request to use the old method after `past`, which was their last day.
 pub data TimeRequest { past: time.Date, reason: Note }
@@ -68,7 +71,7 @@ pub data Profile {
 // The old method works through the whole of the cutoff day.
 pub data Retirement { old_method: Title, cutoff: time.Date }
 
-// One thing that a notice can tell someone.
+// One thing that a notice can tell someone. The id in `changed_step` is a setback's `news_id`.
 pub type News =
   | last_day(day: time.Date)
   | running_out(last_day: time.Date, within_days: Int)

@@ -7,8 +7,10 @@ import ./main { play_on }
 import ./notices { mail_count, run_round, told }
 import ./participants { case_named }
 import ./plan { headline, suggested }
+import ./methods { seen_method }
 import ./reports { standing_of }
 import ./retirement { day }
+import ./steps { set_step }
 
 with scenarios, test_tabs
 
@@ -67,5 +69,33 @@ test "notices start off, and then tell of an old report once" {
     expect told("ann", run_round(team))
       == [[:last_day, :running_out, :lapsed_report, :suggested_method]]
     expect told("ann", run_round(team)) == []
+  })
+}
+
+// A scene wrote these with the layout in saved/0003, whose setbacks have no ids. It opened the
+// portal with notices on. Di got stuck on the code, which was reworded, and a round told her so.
+const told_0: [u8] = embed "../test/old_notices/state.0"
+const told_1: [u8] = embed "../test/old_notices/state.1"
+const told_end: [u8] = embed "../test/old_notices/state.end"
+
+test "a changed step that an earlier release told isn't told again, until a fresh setback" {
+  files: [(Str, [u8])] = [
+    ("data/state.0", told_0),
+    ("data/state.1", told_1),
+    ("data/state.end", told_end),
+  ]
+  play_on(files, () => {
+    since = checkpoint()
+    wait(48h)
+    (team, di) = (signed_in("admin"), signed_in("di"))
+    stuck = di.send(Server.plan.mine())?.assessment.stuck_steps.first() else panic("she got stuck")
+    _ = run_round(team)
+    expect stuck.has_changed and mail_count(since) == 0
+
+    text_message = team.send(Server.methods.list())[1].method.id
+    di.send(Server.reports.try_again(stuck.id))
+    di.send(Server.reports.got_stuck(seen_method(team, text_message), stuck.id, ""))
+    set_step(team, stuck.id, "Copy the code", [])
+    expect told("di", run_round(team)) == [[:changed_step]]
   })
 }

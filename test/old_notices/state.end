@@ -1,0 +1,2 @@
+
+200317929 17961 31 2 5833
