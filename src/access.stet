@@ -3,6 +3,7 @@
 import calls
 import server/backend { Staff, User }
 import server/private_rows { Private }
+import ./merges { kept_id }
 import ./roles { Role }
 import ./state { MailRecord, Profile, State, Success }
 
@@ -21,11 +22,17 @@ pub spec fn saved_profile(db: State, person_id: Str) -> Profile {
   stored.read(private_rows.read_as(person_id)) else Profile {}
 }
 
+// What they're judged by, which counts steps that have been merged as one.
+pub spec fn judged_profile(db: State, person_id: Str) -> Profile {
+  merges.applied(db, saved_profile(db, person_id))
+}
+
 pub spec fn saved_mail_record(db: State, person_id: Str) -> MailRecord {
   stored = db.mail_records.row(person_id) else return MailRecord {}
   stored.read(private_rows.read_as(person_id)) else MailRecord {}
 }
 
+// This is the profile to change and save. Compare only the next with steps or methods.
 pub fn own_profile(db: State, user: User) -> Profile {
   claim before private_rows.read_as(owner) { owner == user.id }
   claim if succeeds { identical(result, saved_profile(db, user.id)) }
@@ -35,16 +42,19 @@ pub fn own_profile(db: State, user: User) -> Profile {
   stored.read(private_rows.read_as(user.id)) else panic("a profile is saved under its owner")
 }
 
+pub fn own_judged_profile(db: State, user: User) -> Profile {
+  merges.applied(db, own_profile(db, user))
+}
+
 pub fn own_mail_record(db: State, user: User) -> MailRecord? {
   opened(db.mail_records.get(user.id), user.id)
 }
 
 // Taking a `Staff` means that only one of the team's exports can call this.
 pub fn profile_for_team(db: State, _: Staff, person_id: Str) -> Profile {
-  claim identical(result, saved_profile(db, person_id))
+  claim identical(result, judged_profile(db, person_id))
 
-  stored = db.profiles.get(person_id) else return Profile {}
-  stored.read(private_rows.read_as(person_id)) else panic("a profile is saved under its owner")
+  merges.applied(db, opened(db.profiles.get(person_id), person_id) else Profile {})
 }
 
 pub fn mail_record_for_team(db: State, _: Staff, person_id: Str) -> MailRecord {
@@ -59,7 +69,7 @@ pub fn save_own_profile(edit db: State, user: User, take profile: Profile) {
   // is kept, so is every setback on its method.
   proved require if profile.success is some(kept) and db.methods.row(kept.method_id) is some(used) {
     every setback in saved_profile(db, user.id).setbacks {
-      if used.step_ids.has(setback.step.id) { profile.setbacks.has(setback) }
+      if used.step_ids.has(kept_id(db, setback.step.id)) { profile.setbacks.has(setback) }
     }
   }
 
@@ -73,7 +83,7 @@ pub fn save_own_success(edit db: State, user: User, success: Success) {
 
 // A round has no caller. main.stet keeps these two for the task that sends the notices.
 pub fn profile_for_round(db: State, person_id: Str) -> Profile {
-  opened(db.profiles.get(person_id), person_id) else Profile {}
+  merges.applied(db, opened(db.profiles.get(person_id), person_id) else Profile {})
 }
 
 pub fn mail_record_for_round(db: State, person_id: Str) -> MailRecord {

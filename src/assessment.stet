@@ -2,7 +2,7 @@
 import time
 import ./catalog { Method }
 import ./matching { Standing, can_do }
-import ./state { Ability, Profile, Setback, Step }
+import ./state { Ability, Profile, Step }
 
 // A step that rules a method out. `lacking` and `unasked` have the wordings of its demands.
 pub data Obstacle { step_text: Text, lacking: List<Text>, unasked: List<Text>, got_stuck: Bool }
@@ -42,13 +42,14 @@ pub fn assess(profile: Profile, offered: [Method], abilities: [Ability]) -> Asse
   unsuitable = offered.filter(method => not matching.suits(profile, method))
   answered_count = abilities.count(ability => profile.answers.has(ability.id))
   suggested = matching.suggestions(profile, offered)
+  stuck_ids = Set.of(profile.setbacks.map(setback => setback.step.id)).into_list()
   Assessment {
     standing: matching.standing(profile, offered),
     move: move_of(profile, offered),
     lapse: lapse_of(profile, suggested),
     suggested,
     ruled_out: unsuitable.map(method => rule_out(profile, method, abilities)),
-    stuck_steps: profile.setbacks.filter_map(setback => stuck_step(setback, offered)),
+    stuck_steps: stuck_ids.filter_map(id => stuck_step(profile, id, offered)),
     answered_count,
     unasked_count: abilities.size - answered_count,
   }
@@ -68,10 +69,17 @@ fn lapse_of(profile: Profile, suggested: [Method]) -> Lapse? {
 }
 
 // This is none once no method on offer has the step.
-fn stuck_step(setback: Setback, offered: [Method]) -> StuckStep? {
+fn stuck_step(profile: Profile, id: Str, offered: [Method]) -> StuckStep? {
   steps = offered.flat_map(method => method.steps)
-  step = try steps.first_where(it => it.id == setback.step.id)
-  StuckStep { id: step.id, text: step.text, note: setback.note, has_changed: step != setback.step }
+  step = try steps.first_where(it => it.id == id)
+  has_changed = profile.setbacks.any(setback => setback.step.id == id and setback.step != step)
+  StuckStep { id, text: step.text, note: notes_on(profile, step), has_changed }
+}
+
+// There's more than one if they got stuck on steps that have since been merged.
+pub fn notes_on(profile: Profile, step: Step) -> Text {
+  setbacks = profile.setbacks.filter(it => it.step.id == step.id and not it.note.is_blank())
+  setbacks.map(it => Text(it.note)).join(" / ")
 }
 
 fn rule_out(profile: Profile, method: Method, abilities: [Ability]) -> RuledOut {

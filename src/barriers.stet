@@ -1,6 +1,7 @@
 // The steps that block the most people, and what the team needs to know to mend each.
 import server/backend { Staff }
 import server/http { Request }
+import ./assessment
 import ./catalog { Method }
 import ./matching { cannot_do }
 import ./ranking { Tally }
@@ -124,6 +125,6 @@ fn causes_of(db: State, step: Step, people: [Participant]) -> List<Cause> {
 }
 
 fn story_of(person: Participant, step: Step) -> Story? {
-  setback = try person.profile.setbacks.first_where(it => it.step.id == step.id)
-  Story { person_id: person.id, name: person.name, note: setback.note }
+  if not matching.got_stuck_on(person.profile, step) { return none }
+  Story { person_id: person.id, name: person.name, note: assessment.notes_on(person.profile, step) }
 }

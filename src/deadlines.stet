@@ -1,6 +1,6 @@
 // How long someone has, and whether they need longer.
 import time { Date }
-import ./access { saved_profile }
+import ./access { judged_profile }
 import ./catalog { Method }
 import ./matching { Standing }
 import ./state { State, TimeRequest }
@@ -44,7 +44,7 @@ pub fn open_request(request: TimeRequest?, deadline: Deadline?) -> TimeRequest? 
 
 // Who needs an extension, by their own saved profile and extension. This is for the claims too.
 pub spec fn needs_extension(db: State, offered: [Method], person_id: Str, today: Date) -> Bool {
-  profile = saved_profile(db, person_id)
+  profile = judged_profile(db, person_id)
   standing = matching.standing(profile, offered)
   last_day = last_day_of(db, person_id) else return standing == :stuck
   has_asked = profile.request is some(request) and request.past >= last_day

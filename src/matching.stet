@@ -14,11 +14,13 @@ pub spec fn cannot_do(profile: Profile, step: Step) -> Bool {
     or (any setback in profile.setbacks { setback.step.id == step.id })
 }
 
-// Says that the report was about this step, and about all that it demands now.
+// Says that the report was about this step, and about all that it demands now. A report has a step
+// twice if two of its steps have since been merged.
 pub spec fn was_tried(success: Success, step: Step) -> Bool {
   success.tried is some(tried)
-    and (any it in tried {
-      it.id == step.id and (every id in step.demands { it.demands.has(id) })
+    and (any it in tried { it.id == step.id })
+    and (every id in step.demands {
+      any it in tried { it.id == step.id and it.demands.has(id) }
     })
 }
 
@@ -65,7 +67,8 @@ pub fn has_tried(success: Success, step: Step) -> Bool {
   claim result == was_tried(success, step)
 
   success.tried is some(tried)
-    and tried.any(it => it.id == step.id and step.demands.all(id => it.demands.has(id)))
+    and tried.any(it => it.id == step.id)
+    and step.demands.all(id => tried.any(it => it.id == step.id and it.demands.has(id)))
 }
 
 // Returns the method that they've reported success with, as long as it's still a way in for them,

@@ -1,10 +1,10 @@
 // Who has moved, going by what's saved. The claims use this, and the code doesn't.
-import ./access { saved_profile }
+import ./access { judged_profile }
 import ./matching { can_do, was_tried }
 import ./state { State }
 
 pub spec fn has_moved(db: State, person_id: Str) -> Bool {
-  profile = saved_profile(db, person_id)
+  profile = judged_profile(db, person_id)
   profile.success is some(success)
     and db.methods.row(success.method_id) is some(method)
     and method.is_offered

@@ -3,7 +3,7 @@ import time { Date }
 import server/backend { Now, Staff }
 import server/http { Request }
 import ./barriers { Barrier }
-import ./access { saved_profile }
+import ./access { judged_profile }
 import ./catalog { Method }
 import ./deadlines { needs_extension }
 import ./matching { Standing }
@@ -59,7 +59,7 @@ export query summary(staff: Staff, now: Now, request: Request) -> Overview {
 }
 
 fn summarize(db: State, people: [Participant], today: Date) -> Overview {
-  claim if every person in people { identical(person.profile, saved_profile(db, person.id)) } {
+  claim if every person in people { identical(person.profile, judged_profile(db, person.id)) } {
     counts_people(result, db, catalog.offered(db), people, today)
   }
 
@@ -72,7 +72,7 @@ fn summarize(db: State, people: [Participant], today: Date) -> Overview {
       == people.count(person => matching.standing(person.profile, offered) == standing)
   }
 
-  prove if every person in people { identical(person.profile, saved_profile(db, person.id)) } {
+  prove if every person in people { identical(person.profile, judged_profile(db, person.id)) } {
     cases.count(row => row.need is not none)
       == people.count(person => needs_extension(db, offered, person.id, today))
   }

@@ -4,7 +4,7 @@ import fields
 import time { Date }
 import server/backend { Now, Staff }
 import server/http { Request }
-import ./access { saved_profile }
+import ./access { judged_profile }
 import ./assessment { Assessment }
 import ./catalog { Method }
 import ./deadlines { Need, last_day_of, needs_extension }
@@ -40,7 +40,7 @@ pub spec fn is_case_of(
   today: Date,
 ) -> Bool {
   row.id == person_id
-    and row.standing == matching.standing(saved_profile(db, person_id), offered)
+    and row.standing == matching.standing(judged_profile(db, person_id), offered)
     and row.last_day == last_day_of(db, person_id)
     and row.is_extended == (row.last_day != db.retirement?.cutoff)
     and (row.need is not none) == needs_extension(db, offered, person_id, today)
@@ -97,7 +97,7 @@ export query one(staff: Staff, now: Now, request: Request, id: Text) -> CaseDeta
 }
 
 pub fn cases(db: State, people: [Participant], today: Date) -> List<Case> {
-  claim if every person in people { identical(person.profile, saved_profile(db, person.id)) } {
+  claim if every person in people { identical(person.profile, judged_profile(db, person.id)) } {
     every row in result { (row.standing == :moved) == has_moved(db, row.id) }
   }
 
@@ -106,7 +106,7 @@ pub fn cases(db: State, people: [Participant], today: Date) -> List<Case> {
 }
 
 fn case_of(db: State, person: Participant, offered: [Method], today: Date) -> Case {
-  claim if identical(person.profile, saved_profile(db, person.id)) {
+  claim if identical(person.profile, judged_profile(db, person.id)) {
     is_case_of(result, db, offered, person.id, today)
   }
 

@@ -2,7 +2,7 @@
 import calls
 import time
 import server/backend { Now, User }
-import ./access { saved_profile }
+import ./access { judged_profile, saved_profile }
 import ./assessment { Assessment }
 import ./catalog { Method }
 import ./deadlines { Timing }
@@ -15,7 +15,7 @@ pub data Plan { assessment: Assessment, timing: Timing?, has_asked: Bool }
 
 // This is none for the team, whose first screen is another.
 export query mine(user: User, now: Now, db: State) -> Plan? {
-  spec own = saved_profile(db, user.id)
+  spec own = judged_profile(db, user.id)
   claim succeeds and (result is none) == (user.role >= Role.staff.rank())
 
   // They're suggested just the methods on offer that they can do, going by their own saved profile.
@@ -49,7 +49,7 @@ export query mine(user: User, now: Now, db: State) -> Plan? {
   }
 
   if not access.is_participant(user.role) { return none }
-  profile = access.own_profile(db, user)
+  profile = access.own_judged_profile(db, user)
   deadline = deadlines.deadline_for(db, user.id)
   Plan {
     assessment: assessment.assess(profile, catalog.offered(db), db.abilities.all().values()),
@@ -71,7 +71,7 @@ export mutation ask_for_time(user: User, edit db: State, reason: Note) {
   profile = access.own_profile(db, user)
   deadline = deadlines.deadline_for(db, user.id)
     else fail calls.invalid("There's no cutoff yet, so you don't need to ask.")
-  if matching.moved_to(profile, catalog.offered(db)) is not none {
+  if matching.moved_to(access.own_judged_profile(db, user), catalog.offered(db)) is not none {
     fail calls.invalid("You've told us that you've moved. If that no longer works, say so first.")
   }
 

@@ -3,7 +3,7 @@ import server/backend { Staff }
 import server/http { Request }
 import server/members { Member }
 import server/saved_state
-import ./access { saved_profile }
+import ./access { judged_profile }
 import ./account
 import ./roles { Role }
 import ./state { database, Profile, State }
@@ -21,7 +21,7 @@ pub spec fn is_everyone(people: [Participant], db: State, accounts: [Member]) ->
     and (every i, member in counted(accounts) {
       people[i].id == member.id
         and people[i].email == member.name
-        and identical(people[i].profile, saved_profile(db, member.id))
+        and identical(people[i].profile, judged_profile(db, member.id))
     })
 }
 

@@ -16,6 +16,7 @@ spec fn look_alike(one: State, other: State, user_id: Str) -> Bool {
   identical(one.retirement, other.retirement)
     and identical(one.abilities, other.abilities)
     and identical(one.steps, other.steps)
+    and identical(one.merges, other.merges)
     and identical(one.methods, other.methods)
     and identical(one.names.row(user_id), other.names.row(user_id))
     and identical(one.profiles.row(user_id), other.profiles.row(user_id))

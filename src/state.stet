@@ -35,6 +35,10 @@ pub data Step { key id: Text, text: Title, demands: List<Text> }
 
 pub Step is Json  // Whoever is shown a step may see all of it.
 
+// A step that was merged away, and the one that stands for it, each as it was at the time. If that
+// one is merged in its turn, `kept` follows it, so there's never a chain to walk.
+pub data Merge { duplicate: Step, kept: Step }
+
 // A replacement for the old sign-in. Participants only see one that's on offer.
 pub data SavedMethod { name: Title, summary: Note, step_ids: List<Text>, is_offered: Bool = false }
   where not is_offered or not step_ids.is_empty()
@@ -112,6 +116,7 @@ pub type State {
   pub names: store.Table<Text, UserName> = store.Table(),  // by account id
   pub abilities: store.Table<Text, Ability> = store.Table(),  // by id
   pub steps: store.Table<Text, Step> = store.Table(),  // by id
+  pub merges: store.Table<Text, Merge> = store.Table(),  // by the duplicate's id
   pub methods: store.Table<Text, SavedMethod> = store.Table(),  // by id
   pub profiles: store.Table<Text, Private<Profile>> = store.Table(),  // by account id
   pub extensions: store.Table<Text, time.Date> = store.Table(),  // last days, by account id
@@ -147,6 +152,7 @@ pub State is saved_state.Stored {
       names,
       abilities,
       steps,
+      merges,
       methods,
       profiles,
       extensions,
@@ -169,6 +175,7 @@ pub State is saved_state.Stored {
 
     is_catalog_unchanged = abilities.all_changes(before.abilities, (_, _, _) => false)
       and steps.all_changes(before.steps, (_, _, _) => false)
+      and merges.all_changes(before.merges, (_, _, _) => false)
       and methods.all_changes(before.methods, (_, _, _) => false)
     kept_catalog =
       tx.keeps_rule("only the team changes the catalog", is_team or is_catalog_unchanged)

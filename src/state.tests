@@ -45,6 +45,8 @@ test "only the team changes the catalog" {
     == (role == team)
   expect is_allowed("bo", role, db => db.steps.put("peer", step("peer", "see"))) == (role == team)
   expect is_allowed("bo", role, db => db.methods.put("other", method("look"))) == (role == team)
+  merge = Merge { duplicate: step("peer", "see"), kept: step("look", "see") }
+  expect is_allowed("bo", role, db => db.merges.put("peer", merge)) == (role == team)
 }
 
 test "an ability is never reworded" {

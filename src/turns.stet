@@ -1,6 +1,6 @@
 // One person's turn in a round: what it finds, and what's saved of it afterward.
 import time { Date }
-import ./access { saved_mail_record, saved_profile }
+import ./access { saved_mail_record, judged_profile }
 import ./catalog { Method }
 import ./deadlines { Timing, last_day_of }
 import ./letters { Letter }
@@ -20,7 +20,7 @@ spec fn was_told(item: News, db: State, person_id: Str) -> Bool {
 }
 
 pub fn find(db: State, person_id: Str, today: Date) -> Turn {
-  spec own = saved_profile(db, person_id)
+  spec own = judged_profile(db, person_id)
   claim every item: News {
     result.facts.has(item)
       == news.is_true(item, own, catalog.offered(db), last_day_of(db, person_id), today)
