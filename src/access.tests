@@ -101,10 +101,12 @@ test "only staff can tell what a member's email address is" with scenarios {
 // A two-worlds test can't find arguments for these by itself.
 fn send_hard_writes(team: TestClient, outsiders: [TestClient], person_id: Str) {
   step = team.send(Server.steps.list())[0].step
+  other_step = team.send(Server.steps.list())[1].step
   method = Seen.of(team.send(Server.methods.list())[0].method)
   details = StepDetails { text: step.text, demands: step.demands }
   for outsider in outsiders {
     _ = outsider.post_call(Server.steps.update(step.id, Edit.of(details, details)))
+    _ = outsider.post_call(Server.steps.merge(Seen.of(step), Seen.of(other_step)))
     _ = outsider.post_call(Server.extensions.grant([person_id], day("2027-07-31")))
     _ = outsider.post_call(Server.reports.worked(method))
     _ = outsider.post_call(Server.reports.got_stuck(method, method.value.steps[0].id, ""))

@@ -3,8 +3,9 @@
 import calls { Edit, Seen }
 import unicode
 import server/backend { Staff, Tx }
+import ./merges
 import ./moves { keeps_moves }
-import ./state { State, Step, Title }
+import ./state { Merge, SavedMethod, State, Step, Title }
 
 pub data StepDetails { text: Title, demands: List<Text> }
 
@@ -48,6 +49,41 @@ export mutation delete(_: Staff, edit db: State, id: Text, seen: Seen<StepDetail
   }
 
   db.steps.remove(id)
+}
+
+// allow(mass-assignment): what was seen is only compared.
+export mutation merge(_: Staff, edit db: State, seen_duplicate: Seen<Step>, seen_kept: Seen<Step>) {
+  (duplicate, kept) = (unchanged_step(db, seen_duplicate), unchanged_step(db, seen_kept))
+  if duplicate.id == kept.id { fail calls.invalid("A step can't be merged into itself.") }
+
+  for (id, method) in db.methods.all().to_list() {
+    if method.step_ids.has(duplicate.id) {
+      step_ids = merged_ids(method.step_ids, duplicate.id, kept.id)
+      db.methods.put(id, SavedMethod { ..method, step_ids })
+    }
+  }
+
+  db.steps.remove(duplicate.id)
+  merges.record(edit db, Merge { duplicate, kept })
+}
+
+fn unchanged_step(db: State, seen: Seen<Step>) -> Step {
+  Step { id, text, .. } = seen.value
+  if db.merges.has(id) {
+    fail calls.not_found("“{text}” has been merged into another step.")
+  }
+
+  saved = db.steps.get(id) else fail calls.not_found("“{text}” has been deleted.")
+  seen.check_unchanged(saved, message: "“{text}” has been edited since it was shown here.")
+  saved
+}
+
+// The kept step takes the earliest place that either had.
+fn merged_ids(ids: [Text], duplicate_id: Str, kept_id: Str) -> List<Text> {
+  place = ids.find_where(id => id == duplicate_id or id == kept_id) else return ids
+  var merged = ids.filter(id => id != duplicate_id and id != kept_id)
+  merged.insert(place, kept_id)
+  merged
 }
 
 fn details_of(step: Step) -> StepDetails { StepDetails { text: step.text, demands: step.demands } }

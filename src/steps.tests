@@ -15,6 +15,11 @@ pub fn set_step(team: TestClient, id: Str, text: Title, demands: List<Text>) {
   _ = team.send(Server.steps.update(id, Edit.of(was, StepDetails { text, demands })))
 }
 
+pub fn merge_steps(team: TestClient, duplicate_id: Str, kept_id: Str) {
+  (duplicate, kept) = (saved_step(team, duplicate_id), saved_step(team, kept_id))
+  team.send(Server.steps.merge(Seen.of(duplicate), Seen.of(kept)))
+}
+
 test "the team writes a step, changes what it demands, and deletes it" with test_tabs {
   play(() => {
     team = signed_in("admin")
