@@ -53,6 +53,10 @@ dialog.roomy { width: 44rem }
 .demand-choices legend { font-weight: 600 }
 .demand-choices > fieldset { margin-bottom: 1rem; break-inside: avoid }
 
+/* Merging two steps */
+.merge > p { margin: 0 }
+.merge dd:not(:last-child) { margin-bottom: 0.75rem }
+
 /* Methods */
 .method { display: flex; flex-direction: column; gap: 1rem }
 .method > * { margin: 0 }
@@ -129,6 +133,8 @@ dialog.roomy { width: 44rem }
 
 @media (max-width: 40rem) {
   .barrier-details { margin-inline-start: 0 }
+  .step-list > li { flex-wrap: wrap }
+  .step-list > li > div { flex-basis: 100% }
   .facts { grid-template-columns: 1fr }
   .facts > dd { grid-column: 1 }
 }

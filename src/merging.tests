@@ -1,13 +1,14 @@
 // What merging two steps does to the methods, and to the people who use them.
 import calls { Seen }
 import tasks
+import test_tabs { BrowserTab, css }
 import server/scenarios { StoredRow, TestClient, kill, start, stored_rows, wait }
 import ./abilities
 import ./account { signed_in }
 import ./assessment { Assessment }
 import ./barriers
 import ./main { play }
-import ./methods { add_method, add_step, set_on_offer, seen_method }
+import ./methods { add_method, add_step, seen_method, set_on_offer, set_steps }
 import ./notices { mail_count, run_round, told }
 import ./participants { case_named }
 import ./plan
@@ -161,7 +162,7 @@ test "a merge is refused if either step is no longer as it was shown, and change
     message = match reason {
       "deleted" => "“Wait” has been deleted."
       "merged" => "“Wait” has been merged into another step."
-      else => "“Wait” has been edited since it was shown here."
+      else => "“Wait” has been edited since you chose it. Cancel, and start again."
     }
 
     before = saved_data()
@@ -253,5 +254,86 @@ test "when two people merge the same steps each way at once, just one merge is m
     [kept] = setup.steps_of(setup.email_link) else panic("it has one step")
     expect setup.steps_of(setup.text_message) == [kept, setup.code] and setup.is_ann_still_moved()
     expect (standing_of(setup.di) == :moved) == (replies[2].status() < 300)
+  })
+}
+
+// Goes as far as the dialog that asks for a yes.
+fn Setup.begin_merge(self, duplicate_text: Str, typed: Str) -> BrowserTab {
+  tab = @team.open_tab("/steps")
+  tab.click("Merge {duplicate_text}")
+  tab.type("The step to keep", typed)
+  tab.press("enter")
+  tab
+}
+
+test "the dialog shows both steps and the methods that will change, and merges after a yes"
+    with test_tabs {
+  play(() => {
+    setup = written_twice(is_captcha_hurried: true)
+    tab = setup.team.open_tab("/steps")
+    tab.click("Merge Complete the CAPTCHA")
+    expect tab.texts(css("[role=option]")) == ["Solve the puzzle", "Type the code"]
+    tab.press("enter")
+    tab.press("enter")
+    expect tab.texts(css("dialog dd"))
+      == ["Complete the CAPTCHA See Hurry", "Solve the puzzle See", "Text message"]
+    expect tab.is_visible("This can't be undone.") and tab.count(css("dialog .warning")) == 0
+    tab.click("Cancel")
+    expect setup.steps_of(setup.text_message) == [setup.captcha, setup.code]
+    expect tab.is_focused("Merge Complete the CAPTCHA")
+
+    tab.click("Merge Complete the CAPTCHA")
+    tab.click(css("[role=option]", text: "Solve the puzzle"))
+    tab.set_network(each(:ok, :lost_reply(1)))
+    tab.click("Yes, merge them")
+    wait(45s)
+    expect tab.count(css("dialog")) == 0
+    expect tab.texts(css(".list strong, .list small"))
+      == ["Solve the puzzle", "In Email link, Text message", "Type the code", "In Text message"]
+  })
+}
+
+test "the dialog warns of a new demand, and follows which methods have the duplicate"
+    with test_tabs {
+  play(() => {
+    setup = written_twice(is_captcha_hurried: true)
+    tab = setup.begin_merge("Solve the puzzle", "captcha")
+    expect tab.has_text(css("dialog .warning"), "will have to report again")
+    _ = add_method(setup.team, "A draft", [setup.puzzle])
+    wait(5s)
+    expect tab.texts(css("dialog dd")).last() == "Email link, A draft"
+
+    set_steps(setup.team, setup.email_link, [setup.code])
+    wait(5s)
+    expect tab.texts(css("dialog dd")).last() == "A draft"
+  })
+}
+
+test "a yes is refused, with the reason, if a colleague changes a step while the dialog is open"
+    with test_tabs {
+  play(() => {
+    setup = written_twice()
+    tab = setup.begin_merge("Complete the CAPTCHA", "puzzle")
+    is_reworded = each(true, false)
+    if is_reworded {
+      set_step(setup.team, setup.puzzle, "Do the puzzle", [setup.see])
+    } else {
+      merge_steps(setup.team, setup.captcha, setup.code)
+    }
+
+    wait(5s)
+    before = saved_data()
+    reason = if is_reworded {
+      "“Solve the puzzle” has been edited since you chose it. Cancel, and start again."
+    } else {
+      "“Complete the CAPTCHA” has been merged into another step."
+    }
+
+    for _ in 0..2 {
+      tab.click("Yes, merge them")
+      expect tab.has_text(css("dialog"), reason) and saved_data() == before
+    }
+
+    expect setup.steps_of(setup.text_message).has(setup.captcha) == is_reworded
   })
 }

@@ -74,7 +74,7 @@ fn unchanged_step(db: State, seen: Seen<Step>) -> Step {
   }
 
   saved = db.steps.get(id) else fail calls.not_found("“{text}” has been deleted.")
-  seen.check_unchanged(saved, message: "“{text}” has been edited since it was shown here.")
+  seen.check_unchanged(saved, message: "“{text}” has been edited since you chose it. Cancel, and start again.")
   saved
 }
 

@@ -6,12 +6,14 @@ import ../../src/abilities
 import ../../src/state { Ability }
 import ../../src/steps { ListedStep, StepDetails }
 import ./layout { CatalogLinks, Empty, Shell }
+import ./merge_dialog { MergeDialog }
 import ./step_views { Demands, EditStepDialog, NewStepDialog }
 
 view StepsScreen() at "/steps" in Shell {
   live all = await Server.steps.list()
   live known = await Server.abilities.list()
   var is_adding = false
+  var merging: ListedStep? = none  // This is here so that the dialog outlasts its step's row.
 
   <title>"Steps"</title>
   <header>
@@ -28,15 +30,20 @@ view StepsScreen() at "/steps" in Shell {
   if @all.is_empty() {
     <Empty title="No steps yet">"Add one, such as “Answer an automated call”."</Empty>
   }
-  <ul class="list">
-    for listed in @all key listed.step.id { <StepRow listed={listed} known={@known}/> }
+  <ul class="list step-list">
+    for listed in @all key listed.step.id {
+      <StepRow listed={listed} known={@known} on.merge={@merging = listed}/>
+    }
   </ul>
   if @is_adding {
     <NewStepDialog known={@known} on.close={@is_adding = false}/>
   }
+  if @merging is some(duplicate) {
+    <MergeDialog duplicate={duplicate} all={@all} known={@known} on.close={@merging = none}/>
+  }
 }
 
-view StepRow(listed: ListedStep, known: List<Ability>) {
+view StepRow(listed: ListedStep, known: List<Ability>, on.merge) {
   live step = listed.step
   live decision = calls.deciding_on(StepDetails { text: @step.text, demands: @step.demands })
   var is_editing = false
@@ -56,6 +63,7 @@ view StepRow(listed: ListedStep, known: List<Ability>) {
     <button class="ghost small" aria-label="Edit {@step.text}" on.click={@is_editing = true}>
       "Edit"
     </button>
+    <button class="ghost small" aria-label="Merge {@step.text}" on.click={on.merge()}>"Merge"</button>
     <button
       class="ghost small"
       aria-label="Delete {@step.text}"
