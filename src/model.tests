@@ -12,7 +12,7 @@ import ./deadlines { Need }
 import ./extensions
 import ./main { play }
 import ./matching { Standing }
-import ./methods { MethodDetails, set_on_offer, set_steps }
+import ./methods { MethodDetails, add_step, set_on_offer, set_steps }
 import ./notices
 import ./overview
 import ./participants { case_named }
@@ -23,7 +23,7 @@ import ./reach
 import ./reports { report_setback, report_success }
 import ./retirement { day, set_cutoff }
 import ./state { NewsKind }
-import ./steps { saved_step, set_step }
+import ./steps { merge_steps, saved_step, set_step }
 
 with scenarios
 
@@ -66,12 +66,14 @@ type OwnAction =
   | stop_asking
   | delete_all
 
-// Giving a task or a demand that's already there moves it to the end.
+// Giving a task or a demand that's already there moves it to the end. After a merge, the team
+// writes the duplicate again as a new step that's in no method, so there are always three.
 type Revision =
   | give_task(Way, Task, Bool)
   | give_demand(Task, Skill, Bool)
   | rename(Way)
   | reword(Task)
+  | merge(duplicate: Task, kept: Task)
 
 type Action =
   | by_ann(OwnAction)
@@ -269,9 +271,44 @@ fn Model.revise(edit self, revision: Revision) -> Bool {
       @demand_lists[Int(task)] = given(@demands(task), skill, is_given)
     :rename(way) => @titles[Int(way)].add("!")
     :reword(task) => @texts[Int(task)].add("!")
+    :merge(duplicate, kept) => {
+      if duplicate == kept { return false }
+      @merge(duplicate, kept)
+    }
   }
 
   true
+}
+
+// They were one task all along, so this rewrites history.
+fn Model.merge(edit self, duplicate: Task, kept: Task) {
+  for edit tasks in @task_lists {
+    var merged = List<Task>()
+    for task in tasks.map(it => if it == duplicate { kept } else { it }) {
+      if not merged.has(task) { merged.push(task) }
+    }
+
+    tasks = merged
+  }
+
+  for edit person in @people {
+    if edit person.told.success is some(report) {
+      report.parts = report.parts.map(part => match part {
+        :doing(task) if task == duplicate => Part.doing(kept)
+        :using(task, skill) if task == duplicate => Part.using(kept, skill)
+        else => part
+      })
+    }
+
+    for edit snag in person.told.stuck_on {
+      if snag.task != duplicate { continue }
+      snag.task = kept
+      if snag.text == @texts[Int(duplicate)] and snag.demands == @demand_lists[Int(duplicate)] {
+        snag.text = @texts[Int(kept)]
+        snag.demands = @demand_lists[Int(kept)]
+      }
+    }
+  }
 }
 
 fn Model.true_items(self, person: Person) -> List<Item> {
@@ -426,7 +463,7 @@ fn send_own(portal: Portal, client: TestClient, action: OwnAction) {
   }
 }
 
-fn send_revision(portal: Portal, revision: Revision) {
+fn send_revision(edit portal: Portal, revision: Revision) {
   team = portal.team
   match revision {
     :give_task(way, task, is_given) => {
@@ -446,11 +483,21 @@ fn send_revision(portal: Portal, revision: Revision) {
       was = saved_step(team, task.id(portal))
       set_step(team, was.id, "{was.text}!", was.demands)
     }
+    :merge(duplicate, kept) => {
+      was = saved_step(team, duplicate.id(portal))
+      merge_steps(team, was.id, kept.id(portal))
+      id = add_step(team, was.text, was.demands)
+      match duplicate {
+        :puzzle => portal.puzzle_step = id
+        :call => portal.call_step = id
+        :code => portal.code_step = id
+      }
+    }
   }
 }
 
 // `ids` has each person's account, which for Zed changes when he's invited afresh.
-fn send(portal: Portal, clients: [TestClient], edit ids: List<Text>, action: Action) {
+fn send(edit portal: Portal, clients: [TestClient], edit ids: List<Text>, action: Action) {
   team = portal.team
   match action {
     :by_ann(own) => send_own(portal, clients[0], own)
@@ -460,7 +507,7 @@ fn send(portal: Portal, clients: [TestClient], edit ids: List<Text>, action: Act
     }
     :move_cutoff(to) => set_cutoff(team, "{date(to.number)}")
     :offer(way, is_offered) => set_on_offer(team, way.id(portal), is_offered)
-    :revise(revision) => send_revision(portal, revision)
+    :revise(revision) => send_revision(edit portal, revision)
     :put_bo_on_team(is_on) =>
       team.send(Server.people.set_role(ids[1], if is_on { :staff } else { :member }))
     :invite_zed => {
@@ -485,6 +532,9 @@ fn Model.compare_team(self, team: TestClient) {
   expect team.send(Server.participants.list())
       .map(row => (copy row.name, row.standing, row.last_day, row.need))
     == counted.map(it => (Text(it.who.name), @standing(it), some(date(@last_day(it))), @need(it)))
+
+  expect team.send(Server.methods.list()).map(it => it.method.steps.map(step => Text(step.text)))
+    == Way.all.map(way => @tasks(way).map(task => copy @texts[Int(task)]))
 
   blocking = Task.all
     .filter(task => @offered.any(way => @tasks(way).has(task)))
@@ -528,7 +578,7 @@ fn Model.compare_plan(self, person: Person, client: TestClient) {
 
 fn run_both(actions: [Action]) {
   play(() => {
-    portal = open_portal()
+    var portal = open_portal()
     clients = [joined("ann"), joined("bo")]
     portal.team.send(Server.people.invite("zed", "zed@example.com", :member))
     set_cutoff(portal.team, "{date(Day.fortnight.number)}")
@@ -548,9 +598,9 @@ fn run_both(actions: [Action]) {
     // Ann starts with every method, or most of her generated reports would be refused.
     for action in [Action.by_ann(:tick(true, true, true))] + actions {
       if model.act(action) {
-        send(portal, clients, edit ids, action)
+        send(edit portal, clients, edit ids, action)
       } else {
-        expect send(portal, clients, edit ids, action) fails e
+        expect send(edit portal, clients, edit ids, action) fails e
           and e.kind is :invalid | :forbidden | :not_found
       }
 
@@ -606,6 +656,42 @@ test "each round tells everyone just their news" (
   }
 
   run_both(actions)
+}
+
+// Merges seldom meet a report or a setback either. Here Ann starts with a report, and Bo with two
+// setbacks that he may have been told about.
+test "merged steps were one step all along" (
+  first: Way,
+  rounds: [(Revision, Task, Task, OwnAction); 3],
+) {
+  set_time_limit(5m)
+  var actions: List<Action> = [
+    :turn_notices(true),
+    :by_ann(:succeed(first)),
+    :by_bo(:tick(true, true, true)),
+    :by_bo(:get_stuck(:phone_call, :call)),
+    :by_bo(:get_stuck(:email_link, :puzzle)),
+  ]
+
+  for (revision, duplicate, kept, own) in rounds {
+    actions.extend([:revise(revision), :send_now, :revise(:merge(duplicate, kept)), :send_now])
+    actions.extend([:by_ann(own), :by_bo(own)])
+  }
+
+  run_both(actions)
+}
+
+test "a merge mends a report that lapsed when one step was swapped for the other by hand" {
+  run_both([
+    :revise(:give_demand(:code, :see, true)),
+    :by_ann(:succeed(:email_link)),
+    :revise(:give_task(:email_link, :code, true)),
+    :revise(:give_task(:email_link, :puzzle, false)),
+    :pass_day,
+    :revise(:merge(:puzzle, :code)),
+    :by_ann(:get_stuck(:phone_call, :code)),
+    :by_ann(:try_again(:code)),
+  ])
 }
 
 test "each setback is news of its own" {
