@@ -6,6 +6,12 @@ import ./state { Merge, Profile, Setback, State, Step, Success }
 pub fn kept_id(db: State, step_id: Str) -> Text { db.merges.get(step_id)?.kept.id else step_id }
 
 pub fn record(edit db: State, merge: Merge) {
+  // What the duplicate stood for passes to the kept step, and nothing else moves.
+  claim every id: Text {
+    was = kept_id(old db, id)
+    kept_id(db, id) == if was == merge.duplicate.id { merge.kept.id } else { was }
+  }
+
   for (id, earlier) in db.merges.all().to_list() {
     if earlier.kept.id == merge.duplicate.id {
       db.merges.put(id, Merge { ..earlier, kept: carried(earlier.kept, merge) })
@@ -17,6 +23,20 @@ pub fn record(edit db: State, merge: Merge) {
 
 // The profile as if each pair of merged steps had been one all along. It's never saved.
 pub fn applied(db: State, take profile: Profile) -> Profile {
+  // No answer, request or report is gained or lost, and a report keeps its method and its day.
+  claim identical(result.answers, profile.answers) and result.request == profile.request
+  claim result.success.map(it => Success { ..it, tried: none })
+    == profile.success.map(it => Success { ..it, tried: none })
+
+  // Each setback, and each step that was tried, is about the step that stands for it now.
+  claim result.setbacks.map(it => it.step.id) == profile.setbacks.map(it => kept_id(db, it.step.id))
+  claim result.setbacks.map(it => it.news_id()) == profile.setbacks.map(it => it.news_id())
+  claim (result.success?.tried is none) == (profile.success?.tried is none)
+  claim if result.success?.tried is some(now) and profile.success?.tried is some(was) {
+    now.size == was.size
+      and (every i, step in was { now[i] == Step { ..step, id: kept_id(db, step.id) } })
+  }
+
   Profile {
     ..profile,
     setbacks: profile.setbacks.map(setback => merged_setback(db, setback)),

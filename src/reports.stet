@@ -85,6 +85,7 @@ export mutation got_stuck(
   var profile = access.own_profile(db, user)
   step = tried_method(db, user, seen).steps.first_where(it => it.id == step_id)
     else fail calls.invalid("Choose one of this method's steps.", field: "step_id")
+  if db.merges.has(step_id) { panic("no method has a step that was merged away") }
 
   if success_has_step(db, profile, step_id) { profile.success = none }
   profile.setbacks.push(Setback { step, note, id: "{step_id} at {now.ms()}" })

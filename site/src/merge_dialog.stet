@@ -8,8 +8,8 @@ import ../../src/state { Ability, Step }
 import ../../src/steps { ListedStep }
 import ./step_views { Demands }
 
-// Both steps stay as they were when they were chosen, so the server refuses the merge, and says why,
-// if either has changed by the time of the yes.
+// Both steps stay as they were when they were chosen, so the server refuses the merge, and says
+// why, if either has changed by the time of the yes.
 pub view MergeDialog(duplicate: ListedStep, all: List<ListedStep>, known: List<Ability>, on.close) {
   var kept: Step? = none
   live latest = all.first_where(it => it.step.id == duplicate.step.id) else duplicate
@@ -67,6 +67,7 @@ view ConfirmMerge(
     <form
       class="merge"
       on.submit={
+        // allow(unchecked-edit): both are copies from when they were chosen, which no refresh changes.
         await Server.steps.merge(Seen.of(duplicate), Seen.of(kept))
         toasts.show("Merged into “{kept.text}”.", kind: :success)
         on.close()
@@ -80,7 +81,9 @@ view ConfirmMerge(
         <dt>"Step to keep"</dt>
         <dd><strong>{kept.text}</strong> <Demands step={kept} known={known}/></dd>
         <dt>"Methods that will change"</dt>
-        <dd>{if method_names.is_empty() { "None" } else { method_names.join(", ") }}</dd>
+        <dd>
+          {if method_names.is_empty() { "None" } else { method_names.join(", ") }}
+        </dd>
       </dl>
       if not kept.demands.all(id => duplicate.demands.has(id)) {
         <p class="alert warning">

@@ -63,7 +63,9 @@ view StepRow(listed: ListedStep, known: List<Ability>, on.merge) {
     <button class="ghost small" aria-label="Edit {@step.text}" on.click={@is_editing = true}>
       "Edit"
     </button>
-    <button class="ghost small" aria-label="Merge {@step.text}" on.click={on.merge()}>"Merge"</button>
+    <button class="ghost small" aria-label="Merge {@step.text}" on.click={on.merge()}>
+      "Merge"
+    </button>
     <button
       class="ghost small"
       aria-label="Delete {@step.text}"
