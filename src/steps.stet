@@ -168,7 +168,6 @@ fn merge_in_methods(edit db: State, duplicate_id: Str, kept_id: Str) {
 
   rows = db.methods.all().to_list()
   for at, (id, method) in rows {
-    invariant identical(db, State { ..old db, methods: db.methods })
     invariant every other: Text {
       if any row in rows[..at] { row.0 == other } {
         is_merged_method((old db).methods.row(other), db.methods.row(other), duplicate_id, kept_id)
