@@ -2,7 +2,7 @@
 
 A planner for retiring a sign-in method without shutting anyone out.
 
-- **The accessibility team** describes each replacement as a list of steps, and says what each step demands. It sees which steps block the most people, how many more would get in if one were mended or a draft were offered, and who needs an extension past the cutoff.
+- **The accessibility team** describes each replacement as a list of steps, and says what each step demands. It sees which steps block the most people, how many more would get in if one were mended or a draft were offered, and who needs an extension past the cutoff. It can merge a step that was written twice.
 - **Participants** tick what they can do, and see only the methods that suit them. They report that one worked or where they got stuck, and can ask for more time.
 - **Notices** mail anyone who hasn't moved when their plan has news, such as a near last day, an extension or a new method. The team turns them on in the overview.
 
@@ -21,14 +21,15 @@ Open http://127.0.0.1:8081 and sign in. The overview says what to do next, and M
 | A suggested method never has a step that the person can't do | A participant's plan suggests every method on offer whose steps they can all do, and no other, by their own saved answers and setbacks. Each is judged by all its saved steps. Ticks are saved as given, and a step that they got stuck on is ruled out | The reasons that are given for the other methods |
 | Each blocked person counts once per step | The barriers that are sent to the team have each step on offer that blocks anyone once, the largest first. Its count is the number of participants whom it blocks, each by their own profile | The rank numbers, the other figures, and whom each method serves |
 | Nobody is marked as moved until they report success | Only “It worked” records a success, for the method that was named. Any other change keeps it as it was or clears it, and none can change anyone else's profile. Getting stuck on a step clears a report that has it, and trying a step again never brings back a success whose method has it. The page sends that report only after a yes in a dialog | Which button opens that dialog, and what it asks. That src/reports.stet has gained no export, since the proof would let a new one there record a success |
-| Someone is moved only to what they tried | A report saves the method's steps and demands as the person saw them. Their plan and the team's list call them moved just while that method is on offer, suits them, and has no step or demand that the report lacks. Saving a method with no step added, or a step with no demand added, costs nobody their move | How many each method shows as moved, the day that's given, what the plan and the team's page say has changed, and that data from an earlier release opens |
+| Someone is moved only to what they tried | A report saves the method's steps and demands as the person saw them. Their plan and the team's list call them moved just while that method is on offer, suits them, and has no step or demand that the report lacks, counting merged steps as one. Saving a method with no step added, or a step with no demand added, costs nobody their move | How many each method shows as moved, the day that's given, what the plan and the team's page say has changed, and that data from an earlier release opens |
+| A merge makes two steps one | It's made just when they're two steps, each as the page sent it, and a refusal changes nothing. Each method that had either then has the kept step once, in the earlier place, and its other steps in the same order. The duplicate goes, and no other method or step changes, nor any saved profile. Whoever was stuck on either is stuck on the kept step. Everyone else stays moved, if the kept step demands nothing that the duplicate didn't | What the dialog shows and sends, and the reason for a refusal. That a merge isn't news of a changed step, and who stays moved when the kept step demands more |
 | Participants learn nothing about one another | Anyone else's answers, reports, requests, extension and name make no difference to a participant's plan, questions or name, or to the replies to their own changes, refusals included. Nor can such a change copy them to where the participant could read them. A profile or a record of mail can only be opened for its owner, for a member of the team, or by the task that sends notices | That no other route gives anything away, and that drafts and addresses stay hidden |
 | Nobody at risk is overlooked | The team's list has each participant once, with their own standing and last day. It marks them as needing an extension just when they haven't moved and have 14 days or fewer left, an open request, or no method and no extension. The overview counts the same people | Which reason is given, and the five whom the overview names |
 | An extension is never shortened or taken away | No mutation shortens or removes one, removes its holder's account, or changes an address. A grant gives at least that long to everyone chosen, and changes nobody else's. The download gets a line for each account whose extension ends after the cutoff, with its address and that day, and for no other. A participant is told the same last day | How those lines are written as CSV, that the Extensions screen lists the same people, and the limits on dates |
-| While mail works, no round leaves news untold | When a participant's turn comes, it finds just the news that's true of them and untold, and none if they've moved. If there's any, it tries to send one notice with each kind of it. Nothing comes to count as told unless the relay confirmed that notice | When rounds run, and that each gives every participant a turn, through overlaps, crashes and failing addresses. That news isn't told twice, and is told again after being found untrue. The wording, the new invitation, and the figures that the team sees |
+| While mail works, no round leaves news untold | When a participant's turn comes, it finds just the news that's true of them and untold, and none if they've moved. If there's any, it tries to send one notice with each kind of it. Nothing comes to count as told unless the relay confirmed that notice | When rounds run, and that each gives every participant a turn, through overlaps, crashes and failing addresses. That news isn't told twice, and is told again after being found untrue or after a fresh setback. The wording, the new invitation, and the figures that the team sees |
 | A notice gives nothing away | It goes to its own participant's address alone, and nothing about another participant makes a difference to it. It's written from just the kinds of news, the old method's name, dates, whether they're invited and the site's address, so it can't quote a replacement, step, ability, note or reason. Deleting answers leaves no news of kinds 3 to 6 in the person's record | That the fixed wording names nothing, and that a deletion also covers a notice that's on its way |
 | A round changes nobody's answers, reports, standing or last day | Starting a round and saving a turn change none of the planner's data but the last round and the records of mail | That it does nothing to an account but renew an invitation |
-| The team is in charge | No mutation lets a participant change an ability, a step, a method, a date or someone else's name, turn notices on or off, or start a round. None rewords an ability, or deletes a method that's on offer or a step or an ability that's in use | That the team's screens and download are refused to everyone else |
+| The team is in charge | No mutation lets a participant change an ability, a step, a method, a date or someone else's name, merge steps, turn notices on or off, or start a round. None rewords an ability, or deletes a method that's on offer or a step or an ability that's in use | That the team's screens and download are refused to everyone else |
 
 The proofs stop at these places:
 - **The page.** They end at what the server replies. Apart from the dialog above, what's drawn is only tested, by reading its figures back. It hasn't been tried with a real screen reader.
@@ -42,13 +43,14 @@ The rules in src/state.stet are also checked on every change. src/model.tests co
 ## Limits
 - The planner doesn't control the portal. Download the extensions, and give them to whoever does. In that file, an address that starts with a sign such as + or - has a ' in front.
 - It can't tell a reworded step from a different one. Rewording leaves people moved, so if they'll have to do something else, write a new step. And a step or an ability that's deleted and written again is a new one, so that doesn't undo an edit.
+- A merge can't be undone, and the planner takes the team's word that the two steps are the same. It makes some people report again, as the open questions in NOTES.md say.
 - A notice counts as sent once the relay takes it, so a later bounce isn't seen. One that fails waits for the next round, and one that the relay never confirms may arrive twice. Participants can't opt out.
 - An invitee's new invitation is a second mail, which is retried for three days as any invitation is. The team isn't shown if that one fails.
 - Each of the team's screens reads every participant, which suits thousands of them and not millions.
 - Deleted answers leave every screen at once, but may stay in the store's log and in backups.
 
 ## Reading the code
-Start at src/state.stet, which has the data and its rules. src/matching.stet, src/ranking.stet and src/deadlines.stet decide what suits, what blocks and who needs longer, src/moves.stet tells the claims who has moved, and src/access.stet says who may see a profile. src/news.stet, src/turns.stet, src/letters.stet and src/rounds.stet find, word and send the notices. Most other files in src/ export what the screens in site/src/ call.
+Start at src/state.stet, which has the data and its rules. src/matching.stet, src/ranking.stet and src/deadlines.stet decide what suits, what blocks and who needs longer, src/moves.stet tells the claims who has moved, src/merges.stet counts merged steps as one in a profile, and src/access.stet says who may see a profile. src/news.stet, src/turns.stet, src/letters.stet and src/rounds.stet find, word and send the notices. Most other files in src/ export what the screens in site/src/ call.
 
 The page uses Stet's look, data tables, sortable list, combobox, menus, dialogs and toasts. It leaves out three parts that might have fitted:
 - Tabs, since Methods, Steps and Abilities are screens with their own addresses.
@@ -58,7 +60,7 @@ The page uses Stet's look, data tables, sortable list, combobox, menus, dialogs 
 ## Putting it online
 Stet's pages are experimental, and `stet doc KNOWN.pages` lists their known bugs.
 
-If you're upgrading from a release whose reports didn't save their steps, everyone who had moved has to report again, and is only mailed about it once notices are on. They start off, and the first round mails everyone who hasn't moved their last day. Take a backup before any upgrade, since an earlier release won't start once a new report has been saved or notices have been used.
+If you're upgrading from a release whose reports didn't save their steps, everyone who had moved has to report again, and is only mailed about it once notices are on. They start off, and the first round mails everyone who hasn't moved their last day. Take a backup before any upgrade, since an earlier release won't start once a new report, a setback or a merge has been saved, or notices have been used.
 
 For a hosting service, run `stet release --verify --target x86_64-linux-gnu` and then `stet deploy docker`, which adds a Dockerfile and out/backup. Ship everything in out/, and give it these settings. `stet doc DEPLOY BACKUPS` has the rest.
 - HOST=0.0.0.0 serves other machines, and PORT is 8080 by default. HOSTS lists the names that people call it by, separated by commas, such as notes.example.com or a router's nas.lan or nas.fritz.box. The server refuses any other, apart from an address or a local name such as localhost.
