@@ -14,28 +14,28 @@ NOTES.md has the rules, and the questions that the brief leaves open.
 Open http://127.0.0.1:8081 and sign in. The overview says what to do next, and Methods offers five common ones to start from. Anyone else who creates an account is a participant, and `stet run` prints the code that it would mail them. To allow only invitations, see share/joining.stet. Admins add people to the team under Accounts, and can demote or disable each other. The tests and `stet run` need Node 22.15 or later.
 
 ## What's proved and what's tested
-`stet prove` checks the middle column, and `stet test --scripts` the last.
+`stet prove` checks the middle column, and `stet test --scripts` the last. A *profile* is all that one participant has told the team. A *round* sends the notices, and gives each participant a *turn*.
 
 | Rule | Proved | Only tested |
 |-|-|-|
-| A suggested method never has a step that the person can't do | A participant's plan suggests every method on offer whose steps they can all do, and no other, by their own saved answers and setbacks. Each is judged by all its saved steps. Ticks are saved as given, and a step that they got stuck on is ruled out | The reasons that are given for the other methods |
-| Each blocked person counts once per step | The barriers that are sent to the team have each step on offer that blocks anyone once, the largest first. Its count is the number of participants whom it blocks, each by their own profile | The rank numbers, the other figures, and whom each method serves |
-| Nobody is marked as moved until they report success | Only “It worked” records a success, for the method that was named. Any other change keeps it as it was or clears it, and none can change anyone else's profile. Getting stuck on a step clears a report that has it, and trying a step again never brings back a success whose method has it. The page sends that report only after a yes in a dialog | Which button opens that dialog, and what it asks. That src/reports.stet has gained no export, since the proof would let a new one there record a success |
-| Someone is moved only to what they tried | A report saves the method's steps and demands as the person saw them. Their plan and the team's list call them moved just while that method is on offer, suits them, and has no step or demand that the report lacks, counting merged steps as one. Saving a method with no step added, or a step with no demand added, costs nobody their move | How many each method shows as moved, the day that's given, what the plan and the team's page say has changed, and that data from an earlier release opens |
-| A merge makes two steps one | It's made just when they're two steps, each as the page sent it, and a refusal changes nothing. Each method that had either then has the kept step once, in the earlier place, and its other steps in the same order. The duplicate goes, and no other method or step changes, nor any saved profile. Whoever was stuck on either is stuck on the kept step. Everyone else stays moved, if the kept step demands nothing that the duplicate didn't | What the dialog shows and sends, and the reason for a refusal. That a merge isn't news of a changed step, and who stays moved when the kept step demands more |
-| Participants learn nothing about one another | Anyone else's answers, reports, requests, extension and name make no difference to a participant's plan, questions or name, or to the replies to their own changes, refusals included. Nor can such a change copy them to where the participant could read them. A profile or a record of mail can only be opened for its owner, for a member of the team, or by the task that sends notices | That no other route gives anything away, and that drafts and addresses stay hidden |
-| Nobody at risk is overlooked | The team's list has each participant once, with their own standing and last day. It marks them as needing an extension just when they haven't moved and have 14 days or fewer left, an open request, or no method and no extension. The overview counts the same people | Which reason is given, and the five whom the overview names |
-| An extension is never shortened or taken away | No mutation shortens or removes one, removes its holder's account, or changes an address. A grant gives at least that long to everyone chosen, and changes nobody else's. The download gets a line for each account whose extension ends after the cutoff, with its address and that day, and for no other. A participant is told the same last day | How those lines are written as CSV, that the Extensions screen lists the same people, and the limits on dates |
-| While mail works, no round leaves news untold | When a participant's turn comes, it finds just the news that's true of them and untold, and none if they've moved. If there's any, it tries to send one notice with each kind of it. Nothing comes to count as told unless the relay confirmed that notice | When rounds run, and that each gives every participant a turn, through overlaps, crashes and failing addresses. That news isn't told twice, and is told again after being found untrue or after a fresh setback. The wording, the new invitation, and the figures that the team sees |
-| A notice gives nothing away | It goes to its own participant's address alone, and nothing about another participant makes a difference to it. It's written from just the kinds of news, the old method's name, dates, whether they're invited and the site's address, so it can't quote a replacement, step, ability, note or reason. Deleting answers leaves no news of kinds 3 to 6 in the person's record | That the fixed wording names nothing, and that a deletion also covers a notice that's on its way |
-| A round changes nobody's answers, reports, standing or last day | Starting a round and saving a turn change none of the planner's data but the last round and the records of mail | That it does nothing to an account but renew an invitation |
-| The team is in charge | No mutation lets a participant change an ability, a step, a method, a date or someone else's name, merge steps, turn notices on or off, or start a round. None rewords an ability, or deletes a method that's on offer or a step or an ability that's in use | That the team's screens and download are refused to everyone else |
+| A suggested method never has a step that the person can't do | A participant's plan suggests a method just when it's on offer, they've ticked all that its steps demand, and they aren't stuck on any of them. Ticks are saved as given, and getting stuck on a step rules it out | The reasons that are given for the other methods |
+| Each blocked person counts once per step | Each step on offer that blocks anyone is listed once, with the number of participants whom it blocks. The largest comes first | The rank numbers, the other figures, and whom each method serves |
+| Nobody is marked as moved until they report success | Only “It worked” records a success, for the method that was named, and the page sends it only after a yes in a dialog. Anything else keeps a success as it was or clears it, and nobody can change another's profile. Getting stuck on a step clears a success that included it. “Try again” never brings back one whose method has that step | Which button opens that dialog, and what it asks. That src/reports.stet has gained no export, since the proof would let a new one there record a success |
+| Someone is moved only to what they tried | A report of success saves the method's steps and demands as the person saw them. Their plan and the team's list call them moved just while that method is on offer, suits them, and has no step or demand that they didn't try. Merged steps count as one. An edit that adds no step to a method, or no demand to a step, costs nobody their move | That two steps count as one only if the team merged them. How many each method shows as moved, the day that's given, what's said to have changed, and that data from an earlier release opens |
+| A merge makes two steps one | A merge goes through just when it names two different steps, each still as the page sent it. A refusal changes nothing. Each method that had either step then has the kept one once, in the earlier place, and its other steps in the same order. The duplicate goes, and no other method, step or saved profile changes. Nobody who was stuck on either step is sent to the kept one. Anyone else who had moved stays moved, if the kept step demands nothing that the duplicate didn't | What the dialog shows and sends, and the reason for a refusal. That a merge isn't mailed as a changed step, and who stays moved when the kept step demands more |
+| Participants learn nothing about one another | Other people's answers, reports, requests, extensions and names make no difference to a participant's plan, questions or name. Nor do they affect what happens when that person answers, reports or asks for time, even if that's refused. Only its owner, the team and the task that sends notices can open a profile | That nothing else on the site gives anything away, and that drafts, addresses and the records of mail stay hidden |
+| Nobody at risk is overlooked | The team's list has each participant once, with their own progress and last day. It marks someone as needing an extension just when they haven't moved and one of these holds: they have 14 days or fewer left; they have an open request; or every method is ruled out for them and they have no time past the cutoff. A question that they haven't answered rules nothing out. The overview counts the same people | Which reason is given, and the five whom the overview names |
+| An extension is never shortened or taken away | Nobody can shorten or remove one, remove its holder's account, or change an address. A grant gives at least that long to everyone chosen, and changes nobody else's. The download has a line for each account whose extension ends after the cutoff, with its address and that day, and for no other. A participant is told the same last day | How those lines are written as CSV, that the Extensions screen lists the same people, and the limits on dates |
+| While mail works, no round leaves news untold | When a turn looks for someone's news, it finds just what's true of them and untold, and none if they've moved. If there's any, it tries to send one notice that covers it all. Nothing counts as told unless the mail relay confirmed that notice. The proof takes a step as changed even if only the order of its demands has, which is a bug (REVIEWS.md) | When rounds run. That each looks for every participant's news, by today's date and data, despite overlaps, crashes and failing addresses. That news isn't told twice, but is told again if it stops being true and comes back, or if they get stuck afresh. The wording, the new invitation, and the figures that the team sees |
+| A notice gives nothing away | It goes to its own participant's address alone, and nothing about another participant makes a difference to its news. It can't quote a replacement, step, ability, note or reason, since it's written from just the kinds of news, the old method's name, dates, whether they're invited and the site's address. Once someone deletes their answers, their record of mail has only news about their last day | That the fixed wording names nothing, and that a deletion also covers a notice that's on its way |
+| A round changes nobody's answers, reports, progress or last day | Starting a round and saving a turn change none of the planner's data but the round's figures and the records of mail | That it does nothing to an account but renew an invitation |
+| The team is in charge | No participant can change an ability, a step, a method, the cutoff, an extension or someone else's name, merge steps, turn notices on or off, or start a round. Nobody can reword an ability, or delete a method that's on offer or a step or an ability that's in use | Who may invite someone, disable an account or change a role. That the team's screens and download are refused to everyone else |
 
 The proofs stop at these places:
-- **The page.** They end at what the server replies. Apart from the dialog above, what's drawn is only tested, by reading its figures back. It hasn't been tried with a real screen reader.
-- **Refusals.** They say what a change does if it's accepted. That a fair one is accepted is only tested.
+- **The page.** They end at what the server replies, apart from the yes before “It worked”. What's drawn is only tested, by reading its figures back. It hasn't been tried with a real screen reader.
+- **Refusals.** They say what a change does if it's accepted. Except for a merge, it's only tested that a fair one is accepted.
 - **Stet's libraries.** They trust the store, that sign-in finds the right person, and that the list of accounts has each one once. They say nothing of a call that panics.
-- **New exports.** The secrecy proofs cover those that src/secrecy.stet lists.
+- **New features.** The proofs that participants learn nothing cover only the calls that src/secrecy.stet lists.
 - **Timing.** They say nothing of how long a reply takes. An open page is only sent something when what it shows has changed.
 
 The rules in src/state.stet are also checked on every change. src/model.tests compares the server with a plain model on generated actions, and other tests cover stale screens, races, lost replies and crashes.
