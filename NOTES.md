@@ -1,8 +1,7 @@
 # Notes
 
 ## Open questions
-1. **Should someone stay moved if the kept step demands more than the one that they did?** The ticket says that people who had moved needn't report again. But nobody may count as moved to a method with a demand that it didn't have when they reported, and that rule wins. So they have to report again, and the dialog warns the team first.
-2. **Should someone stay moved if they got stuck on one of the two steps, and got in with the other?** They don't, whichever came first. It's now one step, they got stuck on it, and a suggested method never has a step that the person can't do. They have to choose “Try again” and report afresh. The dialog says so.
+None.
 
 ## Rules that must always hold
 Participants
@@ -58,7 +57,9 @@ Notices
 Merging steps
 - A merge puts the kept step in the duplicate's place in every method, draft or on offer, or in the earlier place if a method had both. The kept step stays as it is, and the duplicate leaves the list. It can't be undone, and the kept step can be merged in its turn.
 - A step can't be merged into itself. A merge is refused, with the reason, if either step has been deleted or merged away, or is no longer as the dialog showed it. The methods that the dialog names follow other people's edits, which don't stop it.
-- Having done either step counts as having done the kept one, with the demands that were tried. So people stay moved, with the day of their report, apart from those in the open questions. A report that lapsed because the two were swapped by hand counts again.
+- Having done either step counts as having done the kept one, with the demands that were tried. So people stay moved, with the day of their report, apart from those in the next two rules. A report that lapsed because the two were swapped by hand counts again.
+- If the kept step demands more than someone tried, they have to report again, and the dialog warns the team first.
+- Someone who got stuck on one of the two steps and got in with the other doesn't stay moved, whichever came first. They have to choose “Try again” and report afresh, and the dialog says so.
 - Having got stuck on either counts as having got stuck on the kept one. Someone who got stuck on both sees one step with both notes, and one “Try again” clears both.
 - A merge isn't itself a change to a step that someone got stuck on, even if the demands differ. An edit to that step before the merge still is, and so is one to the kept step afterward. What has been told isn't told again.
 

@@ -6,7 +6,7 @@ A planner for retiring a sign-in method without shutting anyone out.
 - **Participants** tick what they can do, and see only the methods that suit them. They report that one worked or where they got stuck, and can ask for more time.
 - **Notices** mail anyone who hasn't moved when their plan has news, such as a near last day, an extension or a new method. The team turns them on in the overview.
 
-NOTES.md has the rules, and the questions that the brief leaves open.
+NOTES.md has the rules.
 
 ## Starting it
     ADMIN_EMAIL=you@example.com ADMIN_PASSWORD=a-long-password stet run --watch
@@ -43,7 +43,7 @@ The rules in src/state.stet are also checked on every change. src/model.tests co
 ## Limits
 - The planner doesn't control the portal. Download the extensions, and give them to whoever does. In that file, an address that starts with a sign such as + or - has a ' in front.
 - It can't tell a reworded step from a different one. Rewording leaves people moved, so if they'll have to do something else, write a new step. And a step or an ability that's deleted and written again is a new one, so that doesn't undo an edit.
-- A merge can't be undone, and the planner takes the team's word that the two steps are the same. It makes some people report again, as the open questions in NOTES.md say.
+- A merge can't be undone, and the planner takes the team's word that the two steps are the same. It makes some people report again, as NOTES.md says.
 - A notice counts as sent once the relay takes it, so a later bounce isn't seen. One that fails waits for the next round, and one that the relay never confirms may arrive twice. Participants can't opt out.
 - An invitee's new invitation is a second mail, which is retried for three days as any invitation is. The team isn't shown if that one fails.
 - Each of the team's screens reads every participant, which suits thousands of them and not millions.
