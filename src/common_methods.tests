@@ -1,9 +1,29 @@
 import test_tabs { css }
-import server/scenarios
+import server/scenarios { TestClient }
 import ./account { signed_in }
 import ./main { play }
+import ./methods { set_on_offer }
+import ./notices { run_round }
+import ./people
 import ./plan { suggested }
 import ./portal { joined_who_can }
+import ./retirement { set_cutoff }
+
+pub data CommonPortal { team: TestClient, cy: TestClient, di: TestClient }
+
+// The five common methods are on offer, and the cutoff is 60 days away. Di has ticked only her
+// email, Cy has ticked nothing, and Flo is only invited. Everyone has been told their news.
+pub fn open_common_portal() -> CommonPortal {
+  team = signed_in("admin")
+  team.send(Server.common_methods.add())
+  for listed in team.send(Server.methods.list()) { set_on_offer(team, listed.method.id, true) }
+  set_cutoff(team, "2027-04-30")
+  (cy, di) = (joined_who_can("cy", []), joined_who_can("di", ["Open my own email"]))
+  team.send(Server.people.invite("flo", "flo@example.com", :member))
+  team.send(Server.notices.set_on(true))
+  _ = run_round(team)
+  CommonPortal { team, cy, di }
+}
 
 test "a new team starts from the common methods, once, and as drafts" with scenarios, test_tabs {
   play(() => {

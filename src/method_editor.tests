@@ -1,0 +1,55 @@
+// What the keyboard does in the method editor.
+import test_tabs { BrowserTab, css }
+import server/scenarios { TestClient }
+import ./common_methods { open_common_portal }
+import ./main { play }
+import ./methods
+import ./notices { mail_count, run_round }
+import ./reports { standing_of }
+
+with scenarios, test_tabs
+
+const picker = "Add an existing step"
+const puzzle = "Solve the picture puzzle"
+const open_link = "Open the link that we email you"
+
+fn edit_email_method(team: TestClient) -> BrowserTab {
+  tab = team.open_tab("/methods")
+  tab.click("Edit Link by email")
+  tab
+}
+
+fn chosen_steps(tab: BrowserTab) -> List<Text> { tab.texts(css(".chosen-step strong")) }
+
+fn saved_email_steps(team: TestClient) -> List<Text> {
+  team.send(Server.methods.list())[0].method.steps.map(step => Text(step.text))
+}
+
+test "Enter on text that matches no step leaves it in the field, and saves nothing" {
+  play(() => {
+    portal = open_common_portal()
+    tab = edit_email_method(portal.team)
+    tab.click("Remove {puzzle}")
+    tab.type(picker, "Answer the audio puzzle")
+    tab.press("enter")
+
+    expect saved_email_steps(portal.team) == [puzzle, open_link]
+    expect tab.value(picker) == "Answer the audio puzzle" and chosen_steps(tab) == [open_link]
+    expect standing_of(portal.di) == :stuck and mail_count(run_round(portal.team)) == 0
+  })
+}
+
+test "a second Enter after adding a step does nothing, and Enter on “Save method” saves" {
+  play(() => {
+    team = open_common_portal().team
+    tab = edit_email_method(team)
+    tab.type(picker, "Enter your password")
+    tab.press("enter")
+    tab.press("enter")
+    expect saved_email_steps(team) == [puzzle, open_link]
+    expect chosen_steps(tab) == [puzzle, open_link, "Enter your password"]
+
+    tab.press_in("Save method", "enter")
+    expect saved_email_steps(team) == [puzzle, open_link, "Enter your password"]
+  })
+}
