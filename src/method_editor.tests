@@ -53,3 +53,34 @@ test "a second Enter after adding a step does nothing, and Enter on “Save meth
     expect saved_email_steps(team) == [puzzle, open_link, "Enter your password"]
   })
 }
+
+const enters: List<Text> = ["enter", "shift+enter", "ctrl+enter", "alt+enter"]
+const list_keys: List<Text> = ["down", "up", "escape"]
+
+test "no key in the step picker saves or leaves, and Enter adds just the highlighted step" {
+  set_time_limit(2m)
+  is_new = each(false, true)
+  search = each("", "password", "code", "Answer the audio puzzle")
+  play(() => {
+    team = open_common_portal().team
+    tab = if is_new { team.open_tab("/methods/new") } else { edit_email_method(team) }
+    tab.type("Name", "Half edited")
+    (address, saved) = (tab.address(), team.send(Server.methods.list()))
+    for first in list_keys + enters {
+      tab.type(picker, search)
+      for key in [copy first] + enters {
+        (typed, chosen) = (tab.value(picker), chosen_steps(tab))
+        highlighted = tab.texts(css("[role=option][aria-selected=true]"))
+        tab.press(key)
+        expect team.send(Server.methods.list()) == saved and tab.address() == address
+        if key == "enter" { expect chosen_steps(tab) == chosen + highlighted }
+        if highlighted.is_empty() {
+          expect chosen_steps(tab) == chosen and tab.value(picker) == typed
+        }
+      }
+
+      // The next search then finds them again.
+      for text in chosen_steps(tab) { tab.click("Remove {text}") }
+    }
+  })
+}
