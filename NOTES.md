@@ -36,6 +36,7 @@ Notices
 - An ability that was shown and left unticked is one that the person can't do. One that was added after they opened the questions is unknown: it stops a suggestion, but doesn't count as blocking them.
 - Steps are shared between methods, so editing one changes every method that has it. A method has each step at most once.
 - A method is a draft until the team offers it. One that's on offer has at least one step, and can't be deleted.
+- In the method editor, Enter in “Add an existing step” adds the highlighted step, or else does nothing. It never saves or leaves the editor, and text that matches nothing stays in the field.
 - A participant can only report on a method that's suggested to them, as they last saw it.
 - A report of success is about the method's steps, and their demands, as they were when it was made. It counts only while the method is on offer, suits the person, and has no other step or demand. So a new step means reporting again even if it demands nothing, and so does a new demand, in every method that shares the step. Both editors say so.
 - A report that doesn't count is kept. It counts again, with its own day, if the edit is undone or the method is a way in for them again, unless it has been cleared meanwhile. Until then they're like anyone else who hasn't moved.

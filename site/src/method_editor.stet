@@ -138,6 +138,8 @@ view StepPicker(choices: List<Step>, on.pick: Text, on.write_step) {
       text={@typed}
       options={@matches}
       on.input={@typed = value}
+      // With no step highlighted, Enter would send the form, even with Shift held.
+      on.keydown={if event.key == "Enter" { event.prevent_default() }}
       on.pick={
         on.pick(value.id)
         @typed = ""
