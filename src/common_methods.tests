@@ -1,8 +1,9 @@
 import test_tabs { css }
 import server/scenarios { TestClient }
+import ./abilities
 import ./account { signed_in }
 import ./main { play }
-import ./methods { set_on_offer }
+import ./methods { add_method, add_step, set_on_offer }
 import ./notices { run_round }
 import ./people
 import ./plan { suggested }
@@ -23,6 +24,13 @@ pub fn open_common_portal() -> CommonPortal {
   team.send(Server.notices.set_on(true))
   _ = run_round(team)
   CommonPortal { team, cy, di }
+}
+
+// Offers a method whose one step demands something that nobody has been asked about.
+pub fn offer_fingerprint(team: TestClient) {
+  ability = team.send(Server.abilities.add(:moving, "Use a fingerprint reader", ""))
+  step = add_step(team, "Touch the reader", [ability])
+  set_on_offer(team, add_method(team, "Fingerprint", [step]), true)
 }
 
 test "a new team starts from the common methods, once, and as drafts" with scenarios, test_tabs {
