@@ -8,7 +8,7 @@ import ./access { judged_profile }
 import ./assessment { Assessment }
 import ./catalog { Method }
 import ./deadlines { Need, last_day_of, needs_extension }
-import ./matching { Standing }
+import ./matching { Standing, can_do }
 import ./moves { has_moved }
 import ./roster { Participant, counted }
 import ./state { State }
@@ -46,6 +46,15 @@ pub spec fn is_case_of(
     and (row.need is not none) == needs_extension(db, offered, person_id, today)
 }
 
+spec fn is_left_with_nothing(db: State, person_id: Str) -> Bool {
+  profile = judged_profile(db, person_id)
+  profile.answers.size > 0
+    and last_day_of(db, person_id) == db.retirement?.cutoff
+    and (every method in catalog.offered(db) {
+      any step in method.steps { not can_do(profile, step) }
+    })
+}
+
 export query list(staff: Staff, now: Now, request: Request) -> List<Case> {
   // Each participant has one row, which is their own.
   claim if succeeds {
@@ -73,6 +82,15 @@ export query list(staff: Staff, now: Now, request: Request) -> List<Case> {
         if not has_moved(db, row.id) and last_day_of(db, row.id) is some(day) {
           row.need is not none or day.day_number() - time.date(now).day_number() > 14
         }
+      }
+    }
+  }
+
+  // Nor is anyone left off who has answered, and has neither a method nor time past the cutoff.
+  claim if succeeds {
+    any roster.everyone(db, _, _) returned _ {
+      every row in result {
+        if is_left_with_nothing(db, row.id) { row.need is not none }
       }
     }
   }
