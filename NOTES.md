@@ -17,6 +17,7 @@ The team
 - Only the team changes the abilities, the steps, the methods and the cutoff, and grants extensions.
 - Each blocked person counts once per step, however many of its demands they can't meet, and however many methods have it.
 - Nobody who hasn't moved gets within 14 days of their last day without being listed as needing an extension.
+- Anyone who has answered, and has neither a suggested method nor time past the cutoff, is listed as needing an extension.
 - An extension is never shortened or taken away, in what's saved or in the download.
 - An edit in the method editor or the step editor that adds no step and no demand never costs anyone their move.
 - After a merge, each method that had either step has the kept one exactly once, and its other steps in the same order. No other method changes.
@@ -47,7 +48,8 @@ Notices
 - Barriers are the steps of the methods on offer. Steps that block equally many people share a rank. A step blocks whoever can't do it, even if they've moved to another method.
 - A barrier's legend parts those with no method from those who have or may have another, and leaves out a zero. The overview and the Barriers screen both say how many people a mend would free, if any.
 - Someone's last day is the cutoff or the end of their extension, whichever is later. Days are UTC's, and the old method works through the whole of the last one.
-- Someone needs an extension if they haven't moved and have an open request, or no method and no extension, or 14 days or fewer left. That includes people who never answered.
+- Someone needs an extension if they haven't moved and have an open request, or 14 days or fewer left, or no suggested method and no time past the cutoff. The last applies before a cutoff is set too, but to someone who has never answered (see News 5) only if every method is ruled out for them.
+- The reasons, most urgent first, are “Past their last day”, “Asked for more time”, “No method suits them”, “No method yet, and a question to answer” and “Time is nearly up”. The fourth is for someone whom an unanswered question might give a method, and they still show as “Yet to answer”.
 - A request for more time is open while the person hasn't moved, and their last day is no later than when they asked. So it comes back, with its old reason, if they stop being moved or the cutoff moves back. They can withdraw it, and the team can't decline it.
 - The cutoff can't be set to a day that has passed. An extension ends after the cutoff, not in the past, and within a year of the cutoff or of today, whichever is later.
 - An extension can't be revoked, even for a mistyped address, so its holder's invitation can't be withdrawn. Disabling the account ends its link.

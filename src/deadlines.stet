@@ -3,7 +3,7 @@ import time { Date }
 import ./access { judged_profile }
 import ./catalog { Method }
 import ./matching { Standing }
-import ./state { State, TimeRequest }
+import ./state { Profile, State, TimeRequest }
 
 // How long before their last day someone who hasn't moved is listed as needing an extension.
 pub const warning_days = 14
@@ -46,45 +46,56 @@ pub fn open_request(request: TimeRequest?, deadline: Deadline?) -> TimeRequest? 
 pub spec fn needs_extension(db: State, offered: [Method], person_id: Str, today: Date) -> Bool {
   profile = judged_profile(db, person_id)
   standing = matching.standing(profile, offered)
-  last_day = last_day_of(db, person_id) else return standing == :stuck
+  has_no_method = standing == :stuck or (standing == :unanswered and profile.answers.size > 0)
+  last_day = last_day_of(db, person_id) else return has_no_method
   has_asked = profile.request is some(request) and request.past >= last_day
-  has_nothing = standing == :stuck and last_day == db.retirement?.cutoff
+  has_nothing = has_no_method and last_day == db.retirement?.cutoff
   standing != :moved
     and (has_asked or has_nothing or last_day.day_number() - today.day_number() <= 14)
 }
 
 // Why someone needs an extension, with the most urgent first.
-pub type Need = overdue | asked | no_method | running_out
+pub type Need = overdue | asked | no_method | open_question | running_out
 
 // `deadline` is none until the team has set a cutoff.
-pub fn need(standing: Standing, request: TimeRequest?, deadline: Deadline?, today: Date) -> Need? {
+pub fn need(standing: Standing, profile: Profile, deadline: Deadline?, today: Date) -> Need? {
   // Nobody who hasn't moved comes within two weeks of being shut out without being listed.
   claim if standing != :moved and deadline is some(due) {
     if due.last_day().day_number() - today.day_number() <= 14 { result is not none }
   }
 
   // Someone with no method is listed until they've been given time past the cutoff.
-  claim if standing == :stuck and result is none {
-    deadline is some(due) and due.extension is some(until) and until > due.cutoff
+  claim if standing == :stuck or (standing == :unanswered and profile.answers.size > 0) {
+    result is not none
+      or (deadline is some(due) and due.extension is some(until) and until > due.cutoff)
   }
 
   // So is someone who has asked, until they have longer than they had.
-  claim if standing != :moved and request is some(asked) and deadline is some(due) {
+  claim if standing != :moved and profile.request is some(asked) and deadline is some(due) {
     if due.last_day() <= asked.past { result is not none }
   }
 
   // The list isn't padded with people who have moved, or who have a method and plenty of time.
   claim if standing == :moved { result is none }
-  claim if standing == :ready and request is none and deadline is some(due) {
+  claim if standing == :ready and profile.request is none and deadline is some(due) {
     if due.last_day().day_number() - today.day_number() > 14 { result is none }
   }
 
   if standing == :moved { return none }
-  due = deadline else return if standing == :stuck { :no_method } else { none }
+  due = deadline else return lack_of_method(standing, profile)
   if due.days_left(today) < 0 { return :overdue }
-  if open_request(request, deadline) is not none { return :asked }
-  if standing == :stuck and not due.is_extended() { return :no_method }
+  if open_request(profile.request, deadline) is not none { return :asked }
+  if lack_of_method(standing, profile) is some(reason) and not due.is_extended() { return reason }
   if due.days_left(today) <= warning_days { :running_out } else { none }
+}
+
+// Nothing is known yet of someone who has never answered.
+fn lack_of_method(standing: Standing, profile: Profile) -> Need? {
+  match standing {
+    :stuck => :no_method
+    :unanswered if profile.has_answered() => :open_question
+    else => none
+  }
 }
 
 // A deadline as the page shows it.

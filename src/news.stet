@@ -89,7 +89,7 @@ fn about_plan(profile: Profile, offered: [Method]) -> List<News> {
     found.push(:lapsed_report(report.made_at))
   }
 
-  if standing == :unanswered and not profile.answers.is_empty() { found.push(:open_question) }
+  if standing == :unanswered and profile.has_answered() { found.push(:open_question) }
   found
 }
 

@@ -139,7 +139,7 @@ fn case_of(db: State, person: Participant, offered: [Method], today: Date) -> Ca
     method: matching.moved_to(person.profile, offered)?.name else "",
     last_day: deadline?.last_day(),
     is_extended: deadline?.is_extended() else false,
-    need: deadlines.need(standing, person.profile.request, deadline, today),
+    need: deadlines.need(standing, person.profile, deadline, today),
     request: if standing == :moved { none } else { request?.reason },
   }
 }

@@ -72,6 +72,9 @@ pub data Profile {
   request: TimeRequest? = none,
 }
 
+// This stays true even if each question that they answered has since been deleted.
+pub fn Profile.has_answered(self) -> Bool { not @answers.is_empty() }
+
 // The old method works through the whole of the cutoff day.
 pub data Retirement { old_method: Title, cutoff: time.Date }
 

@@ -15,6 +15,7 @@ pub table need_label(need: Need) -> Str {
   :overdue     => "Past their last day"
   :asked       => "Asked for more time"
   :no_method   => "No method suits them"
+  :open_question => "No method yet, and a question to answer"
   :running_out => "Time is nearly up"
 }
 
