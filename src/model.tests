@@ -56,8 +56,10 @@ table Day    | number: Int {
   later      | 60
 }
 
+// Answering just one question leaves the others as if they'd been added since.
 type OwnAction =
   | tick(see: Bool, hear: Bool, speak: Bool)
+  | answer_one(Skill, Bool)
   | succeed(Way)
   | take_back
   | get_stuck(Way, Task)
@@ -100,8 +102,8 @@ data Report { number: Int, way: Way, day: Int, parts: List<Part> }
 // A task as it was when someone got stuck on it.
 data Snag { number: Int, task: Task, text: Text, demands: List<Skill> }
 
-// News of kinds 3, 4 and 6. Here nobody answers only some questions, so there's none of kind 5.
-type Item = report(Int) | way(Way) | snag(Int)
+// News of kinds 3 to 6.
+type Item = report(Int) | way(Way) | question | snag(Int)
 
 // `warnings` has last days with 14 or 3, and `notices` has the kinds of each that they've had.
 data Mailed {
@@ -114,7 +116,7 @@ data Mailed {
 }
 
 data Told {
-  ticked: List<Skill>? = none,
+  answers: Map<Skill, Bool> = Map(),
   stuck_on: List<Snag> = [],
   success: Report? = none,
   asked_past: Int? = none,
@@ -162,11 +164,11 @@ fn Model.parts(self, way: Way) -> List<Part> {
 }
 
 fn Model.can(self, told: Told, task: Task) -> Bool {
-  not told.is_stuck_on(task) and @demands(task).all(it => told.ticked?.has(it) == true)
+  not told.is_stuck_on(task) and @demands(task).all(it => told.answers.get(it) == true)
 }
 
 fn Model.cannot(self, told: Told, task: Task) -> Bool {
-  told.is_stuck_on(task) or @demands(task).any(it => told.ticked?.has(it) == false)
+  told.is_stuck_on(task) or @demands(task).any(it => told.answers.get(it) == false)
 }
 
 fn Model.suggested(self, person: Person) -> List<Way> {
@@ -199,6 +201,10 @@ fn Model.standing(self, person: Person) -> Standing {
   if is_stuck { :stuck } else { :unanswered }
 }
 
+fn Model.has_open_question(self, person: Person) -> Bool {
+  @standing(person) == :unanswered and person.told.answers.size > 0
+}
+
 fn Model.last_day(self, person: Person) -> Int { max(@cutoff, person.extension else 0) }
 
 fn Model.need(self, person: Person) -> Need? {
@@ -207,6 +213,7 @@ fn Model.need(self, person: Person) -> Need? {
   if last_day < @today { return :overdue }
   if person.told.asked_past is some(past) and last_day <= past { return :asked }
   if @standing(person) == :stuck and last_day == @cutoff { return :no_method }
+  if @has_open_question(person) and last_day == @cutoff { return :open_question }
   if last_day <= @today + 14 { :running_out } else { none }
 }
 
@@ -221,7 +228,9 @@ fn Model.act_as(edit self, who: Who, action: OwnAction) -> Bool {
   if person.is_aside { return false }
   var told = copy person.told
   match action {
-    :tick(see, hear, speak) => told.ticked = skills(see, hear, speak)
+    :tick(see, hear, speak) =>
+      told.answers = Map.of(Skill.all, it => (it, skills(see, hear, speak).has(it)))
+    :answer_one(skill, is_ticked) => told.answers[skill] = is_ticked
     :succeed(way) => {
       if not @suggested(person).has(way) { return false }
       @report_count += 1
@@ -317,6 +326,7 @@ fn Model.true_items(self, person: Person) -> List<Item> {
     items.push(:report(report.number))
   }
 
+  if @has_open_question(person) { items.push(:question) }
   for snag in person.told.stuck_on {
     is_same = snag.text == @texts[Int(snag.task)] and snag.demands == @demands(snag.task)
     if not is_same and @offered.any(way => @tasks(way).has(snag.task)) {
@@ -342,6 +352,7 @@ fn Model.run_round(edit self) {
     if warnings.any(it => not mailed.warnings.has(it)) { kinds.push(:running_out) }
     if fresh.any(it => it is :report(_)) { kinds.push(:lapsed_report) }
     if fresh.any(it => it is :way(_)) { kinds.push(:suggested_method) }
+    if fresh.has(:question) { kinds.push(:open_question) }
     if fresh.any(it => it is :snag(_)) { kinds.push(:changed_step) }
     if is_moved or kinds.is_empty() { continue }
 
@@ -453,6 +464,10 @@ fn Task.id(self, portal: Portal) -> Str {
 fn send_own(portal: Portal, client: TestClient, action: OwnAction) {
   match action {
     :tick(see, hear, speak) => answer(client, skills(see, hear, speak).map(it => it.wording))
+    :answer_one(skill, is_ticked) => {
+      (id, was) = (Text(skill.id(portal)), client.send(Server.answers.questions()).ticked)
+      _ = client.send(Server.answers.save([copy id], Edit.of(was, given(was, id, is_ticked))))
+    }
     :succeed(way) => report_success(portal, client, way.id(portal))
     :take_back => client.send(Server.reports.stopped_working())
     :get_stuck(way, task) => report_setback(portal, client, way.id(portal), task.id(portal))
@@ -691,6 +706,21 @@ test "a merge mends a report that lapsed when one step was swapped for the other
     :revise(:merge(:puzzle, :code)),
     :by_ann(:get_stuck(:phone_call, :code)),
     :by_ann(:try_again(:code)),
+  ])
+}
+
+test "someone with a question to answer is listed and told, until they have a method or time" {
+  run_both([
+    :turn_notices(true),
+    :by_bo(:answer_one(:see, false)),
+    :send_now,
+    :grant(:bo, :just_after),
+    :pass_day,
+    :move_cutoff(:later),
+    :by_bo(:answer_one(:hear, true)),
+    :by_bo(:answer_one(:speak, true)),
+    :send_now,
+    :by_bo(:delete_all),
   ])
 }
 
