@@ -31,6 +31,9 @@ Notices
 - A round never changes anyone's answers, reports, standing or last day.
 - Only the team turns notices on or off, and no participant can start a round.
 
+The page
+- Every link in the navigation opens its screen, by mouse or keyboard, for participants and for the team.
+
 ## Other rules
 - A participant is anyone whose account is enabled and isn't the team's, even if they're only invited. Someone who joins the team leaves the counts, and comes back with their answers if they leave it.
 - The team may see one person's answers, and the questions say so before anyone answers.

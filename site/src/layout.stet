@@ -43,17 +43,17 @@ pub view Shell(children: view()) in Layout {
       <Brand/>
       <nav aria-label="Main">
         if @is_team {
-          <NavLink section="overview"><Icon name={icons.gauge}/>"Overview"</NavLink>
-          <NavLink section="participants"><Icon name={icons.users}/>"Participants"</NavLink>
-          <NavLink section="extensions"><Icon name={icons.calendar_plus}/>"Extensions"</NavLink>
-          <NavLink section="barriers"><Icon name={icons.construction}/>"Barriers"</NavLink>
-          <NavLink section="methods" also={["steps", "abilities"]}>
+          <NavLink to="/overview"><Icon name={icons.gauge}/>"Overview"</NavLink>
+          <NavLink to="/participants"><Icon name={icons.users}/>"Participants"</NavLink>
+          <NavLink to="/extensions"><Icon name={icons.calendar_plus}/>"Extensions"</NavLink>
+          <NavLink to="/barriers"><Icon name={icons.construction}/>"Barriers"</NavLink>
+          <NavLink to="/methods" also={["/steps", "/abilities"]}>
             <Icon name={icons.route}/>"Methods"
           </NavLink>
-          <NavLink section="people"><Icon name={icons.key_round}/>"Accounts"</NavLink>
+          <NavLink to="/people"><Icon name={icons.key_round}/>"Accounts"</NavLink>
         } else {
-          <NavLink section=""><Icon name={icons.route}/>"My plan"</NavLink>
-          <NavLink section="answers"><Icon name={icons.list_checks}/>"My answers"</NavLink>
+          <NavLink to="/"><Icon name={icons.route}/>"My plan"</NavLink>
+          <NavLink to="/answers"><Icon name={icons.list_checks}/>"My answers"</NavLink>
         }
       </nav>
       <div class="row">
@@ -72,18 +72,18 @@ pub view Brand() {
 // The three screens that describe the replacements share one place in the main navigation.
 pub view CatalogLinks() {
   <nav class="catalog-links" aria-label="Methods and their parts">
-    <NavLink section="methods">"Methods"</NavLink>
-    <NavLink section="steps">"Steps"</NavLink>
-    <NavLink section="abilities">"Abilities"</NavLink>
+    <NavLink to="/methods">"Methods"</NavLink>
+    <NavLink to="/steps">"Steps"</NavLink>
+    <NavLink to="/abilities">"Abilities"</NavLink>
   </nav>
 }
 
-// A section is the start of an address. `also` has any others for which this is the current link.
-view NavLink(section: Str, also: List<Text> = [], children: view()) {
-  live open_section = Text(router.segments().first() else "")
-  live is_current = @open_section == section or also.has(@open_section)
+// It's the current link wherever the first part of the address is `to`, or is in `also`.
+view NavLink(to: Href, also: List<Text> = [], children: view()) {
+  live open_section = "/{router.segments().first() else ""}"
+  live is_current = @open_section == "{to}" or also.has(@open_section)
 
-  <a href="/{section}" aria-current={if @is_current { "page" }}>
+  <a href={to} aria-current={if @is_current { "page" }}>
     children()
   </a>
 }
