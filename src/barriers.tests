@@ -1,6 +1,7 @@
 import test_tabs { css }
 import server/scenarios { becomes_true }
 import ./account { joined }
+import ./common_methods { CommonPortal, offer_fingerprint, open_common_portal }
 import ./main { play }
 import ./methods { add_method, add_step, set_on_offer }
 import ./people { invited }
@@ -66,6 +67,29 @@ test "the overview says how many people a mend would free, as the Barriers scree
       "Type the code",
       "Mending just this gives 1 more person a way in.",
     ]
+  })
+}
+
+test "a new question doesn't hide whom a mend would free, or count as blocking anyone"
+    with test_tabs {
+  play(() => {
+    CommonPortal { team, cy, di } = open_common_portal()
+    frees_one: Text = "Mending just this gives 1 more person a way in."
+    offer_fingerprint(team)
+    tab = team.open_tab(each("/barriers", "/overview"))
+    lines = css(".barrier strong, .barrier .count, .payoff")
+    expect tab.texts(lines)[..3] == ["Solve the picture puzzle", "Blocks 2 of 3", frees_one]
+    expect tab.count(css(".payoff")) == 1
+
+    answer(cy, [])
+    tab.visit("/barriers")
+    expect tab.texts(lines).join("|").contains("Touch the reader|Blocks 1 of 3|{frees_one}")
+    expect tab.texts(lines)[..3] == ["Solve the picture puzzle", "Blocks 2 of 3", frees_one]
+
+    answer(di, ["Open my own email", "Use a fingerprint reader"])
+    tab.reload()
+    expect tab.texts(lines).join("|").contains("Touch the reader|Blocks 1 of 3|{frees_one}")
+    expect tab.count(css(".payoff")) == 1
   })
 }
 
