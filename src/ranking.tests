@@ -18,6 +18,10 @@ fn Person.easy_steps(self, demands: [u8]) -> List<Int> {
     .filter(at => not has_bit(@stuck_on, at) and demands[at] & ~(@asked & @ticked) & 15 == 0)
 }
 
+fn opens_a_method(steps: [Int], methods: [u8]) -> Bool {
+  methods.any(bits => positions(bits).all(at => steps.has(at)))
+}
+
 fn Person.profile(self, steps: [Step]) -> Profile {
   Profile {
     answers: Map.of(positions(@asked), at => (copy names[at], has_bit(@ticked, at))),
@@ -47,9 +51,13 @@ test "the counts match a plain model" (demands: [u8; 4], methods: List<u8>, peop
     at = names.find(tally.step.id) else panic("it's one of the steps")
     expect tally.blocked == people.count(person => person.blocked_steps(demands).has(at))
     expect tally.stuck == stuck.count(person => person.blocked_steps(demands).has(at))
-    expect tally.would_free == stuck.count(person => {
-      once_mended = person.easy_steps(demands) + [at]
-      methods.any(bits => positions(bits).all(it => once_mended.has(it)))
+
+    // A mend frees whoever the step blocks, if they have no method before it and have one after.
+    expect tally.would_free == people.count(person => {
+      easy = person.easy_steps(demands)
+      person.blocked_steps(demands).has(at)
+        and not opens_a_method(easy, methods)
+        and opens_a_method(easy + [at], methods)
     })
   }
 }
