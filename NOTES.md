@@ -49,7 +49,7 @@ The page
 - A plan that asks someone to try a method again, for either of those reasons, shows that method first.
 - A step that someone got stuck on is one that they can't do, in every method, until they choose to try it again. They have to report success afresh if that step is in their report, even while it's out of the method, or if the method has gained it since. If an earlier release left such a report standing, it's cleared when they choose to try the step again.
 - Barriers are the steps of the methods on offer. Steps that block equally many people share a rank. A step blocks whoever can't do it, even if they've moved to another method.
-- A barrier's legend parts those with no method from those who have or may have another, and leaves out a zero. The overview and the Barriers screen both say how many people a mend would free, if any.
+- A barrier's legend parts those with no method from those who have or may have another, and leaves out a zero. The overview and the Barriers screen both say how many people a mend would free, if any. That's each person who has no suggested method, is blocked by the step, and can do every other step of some method on offer that has it, even if they have a question to answer.
 - Someone's last day is the cutoff or the end of their extension, whichever is later. Days are UTC's, and the old method works through the whole of the last one.
 - Someone needs an extension if they haven't moved and have an open request, or 14 days or fewer left, or no suggested method and no time past the cutoff. The last applies before a cutoff is set too, but to someone who has never answered (see News 5) only if every method is ruled out for them.
 - The reasons, most urgent first, are “Past their last day”, “Asked for more time”, “No method suits them”, “No method yet, and a question to answer” and “Time is nearly up”. The fourth is for someone whom an unanswered question might give a method, and they still show as “Yet to answer”.

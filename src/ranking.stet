@@ -3,8 +3,8 @@ import ./catalog { Method }
 import ./matching { cannot_do }
 import ./state { Profile, Step }
 
-// `stuck` is how many of those it blocks have no method at all, and `would_free` is how many of
-// those would have one if only this step were mended.
+// Of those it blocks, `stuck` have every method ruled out, and `would_free` have no suggested
+// method but would have one if only this step were mended.
 pub data Tally { step: Step, blocked: Int, stuck: Int, would_free: Int }
 
 pub fn ranked(steps: [Step], profiles: [Profile], offered: [Method]) -> List<Tally> {
@@ -18,12 +18,13 @@ pub fn ranked(steps: [Step], profiles: [Profile], offered: [Method]) -> List<Tal
   claim every it in result { it.blocked <= profiles.size }
   claim every i in 1..result.size { result[i - 1].blocked >= result[i].blocked }
 
-  stuck_profiles = profiles.filter(profile => matching.standing(profile, offered) == :stuck)
+  without_method = profiles.filter(profile => not offered.any(it => matching.suits(profile, it)))
+  stuck_profiles = without_method.filter(profile => matching.standing(profile, offered) == :stuck)
   var tallies = steps.map(step => Tally {
     step,
     blocked: profiles.count(profile => matching.is_blocked(profile, step)),
     stuck: stuck_profiles.count(profile => matching.is_blocked(profile, step)),
-    would_free: stuck_profiles.count(profile => is_only_obstacle(profile, step, offered)),
+    would_free: without_method.count(profile => is_only_obstacle(profile, step, offered)),
   })
 
   tallies.sort_by(it => (-it.blocked, -it.would_free, -it.stuck))
@@ -31,6 +32,7 @@ pub fn ranked(steps: [Step], profiles: [Profile], offered: [Method]) -> List<Tal
 }
 
 fn is_only_obstacle(profile: Profile, step: Step, offered: [Method]) -> Bool {
+  if not matching.is_blocked(profile, step) { return false }
   offered.any(method => {
     method.steps.any(it => it.id == step.id)
       and method.steps.all(it => it.id == step.id or matching.is_able(profile, it))
