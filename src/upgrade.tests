@@ -99,3 +99,35 @@ test "a changed step that an earlier release told isn't told again, until a fres
     expect told("di", run_round(team)) == [[:changed_step]]
   })
 }
+
+// A scene wrote these with the layout in saved/0004, whose demands are in the order of their ticks.
+// It opened the portal with notices on. Bo got stuck on the call, and Cy on a duplicate of it. Both
+// steps were saved with their demands reversed, and then merged. Ann moved to “Phone call”, and a
+// round told Bo and Cy that the step had changed.
+const order_0: [u8] = embed "../test/old_order/state.0"
+const order_1: [u8] = embed "../test/old_order/state.1"
+const order_end: [u8] = embed "../test/old_order/state.end"
+
+test "a step whose demands an earlier release saved in another order hasn't changed" {
+  files: [(Str, [u8])] = [
+    ("data/state.0", order_0),
+    ("data/state.1", order_1),
+    ("data/state.end", order_end),
+  ]
+  play_on(files, () => {
+    since = checkpoint()
+    wait(48h)
+    team = signed_in("admin")
+    expect standing_of(signed_in("ann")) == :moved and mail_count(since) == 0
+    for name in ["bo", "cy"] {
+      tab = signed_in(name).open_tab("/", browser: name)
+      expect tab.texts(css(".stuck-steps li")) == ["Answer a call It froze Try again"]
+    }
+
+    call = team.send(Server.methods.list())[0].method.steps[0]
+    expect call.demands.size == 2
+    set_step(team, call.id, call.text, call.demands[..1])
+    round = run_round(team)
+    expect told("bo", round) == [[:changed_step]] and told("cy", round) == [[:changed_step]]
+  })
+}

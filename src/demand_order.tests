@@ -1,0 +1,73 @@
+// The order in which a step's demands were ticked makes no difference to anything.
+import calls { Seen }
+import calls { Seen }
+import test_tabs { css }
+import server/scenarios { TestClient, wait }
+import ./abilities
+import ./common_methods { open_common_portal }
+import ./main { play }
+import ./methods
+import ./notices { mail_count, run_round, told }
+import ./portal { joined_who_can }
+import ./reports
+
+with scenarios, test_tabs
+
+const call = "Answer an automated call"
+const own_phone = "Use a phone of my own"
+const hear_call = "Hear a phone call"
+
+fn joined_able_to_do_anything(team: TestClient, name: Str) -> TestClient {
+  abilities = team.send(Server.abilities.list())
+  joined_who_can(name, abilities.map(ability => ability.wording[..]))
+}
+
+// Presses those boxes in the call's editor, and saves.
+fn edit_call(team: TestClient, boxes: [Str]) {
+  tab = team.open_tab("/steps", browser: "colleague")
+  tab.click("Edit {call}")
+  for box in boxes { tab.click(box) }
+  tab.click("Save step")
+  expect tab.count(css("dialog")) == 0
+  tab.close()
+}
+
+test "a demand that's unticked and ticked again is no news, and a real mend afterward is" {
+  saves_between = each(false, true)
+  play(() => {
+    team = open_common_portal().team
+    bo = joined_able_to_do_anything(team, "bo")
+    by_phone = team.send(Server.methods.list())[1].method
+    bo.send(Server.reports.got_stuck(Seen.of(by_phone), by_phone.steps[1].id, ""))
+    _ = run_round(team)
+
+    if saves_between {
+      for _ in 0..2 { edit_call(team, [own_phone]) }
+    } else {
+      edit_call(team, [own_phone, own_phone])
+    }
+
+    tab = bo.open_tab("/", browser: "bo")
+    expect tab.texts(css(".stuck-steps li")) == ["{call} Try again"]
+    expect mail_count(run_round(team)) == 0
+
+    edit_call(team, [hear_call])
+    expect told("bo", run_round(team)) == [[:changed_step]]
+    expect tab.is_visible("Changed since you tried it")
+  })
+}
+
+test "a demand that's unticked and ticked again doesn't get a colleague's merge refused" {
+  play(() => {
+    team = open_common_portal().team
+    tab = team.open_tab("/steps")
+    tab.click("Merge Say your name when you're asked")
+    tab.type("The step to keep", call)
+    tab.press("enter")
+    edit_call(team, [own_phone, own_phone])
+    wait(5s)
+    tab.click("Yes, merge them")
+    expect team.send(Server.methods.list())[1].method.steps.map(step => Text(step.text))
+      == ["Solve the picture puzzle", call, "Type in the code"]
+  })
+}
