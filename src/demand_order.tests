@@ -6,6 +6,7 @@ import server/scenarios { TestClient, wait }
 import ./abilities
 import ./common_methods { open_common_portal }
 import ./main { play }
+import ./merging { saved_data }
 import ./methods
 import ./notices { mail_count, run_round, told }
 import ./portal { joined_who_can }
@@ -70,4 +71,56 @@ test "a demand that's unticked and ticked again doesn't get a colleague's merge 
     expect team.send(Server.methods.list())[1].method.steps.map(step => Text(step.text))
       == ["Solve the picture puzzle", call, "Type in the code"]
   })
+}
+
+// Each has who presses, where, what they press before the colleague saves, and what after.
+test "no open form or decision is stopped by a colleague's ticking a demand again" {
+  set_time_limit(2m)
+  (name, address, opener, finisher) = each(
+    ("admin", "/steps", "Edit {call}", "Save step"),
+    ("admin", "/barriers", "Edit {call}", "Save step"),
+    ("admin", "/methods", "Withdraw Code by phone call", "Withdraw"),
+    ("bo", "/", "It worked: Code by phone call", "Yes, I got in"),
+    ("bo", "/", "I got stuck: Code by phone call", "Tell the team"),
+  )
+  box = each(own_phone, hear_call)
+  play(() => {
+    team = open_common_portal().team
+    bo = joined_able_to_do_anything(team, "bo")
+    tab = (if name == "bo" { bo } else { team }).open_tab(address)
+    tab.click(opener)
+    if finisher == "Save step" { tab.type("What the person has to do", "Pick up the phone") }
+    if finisher == "Tell the team" { tab.click(css("dialog label", text: call)) }
+    edit_call(team, [box, box])
+    wait(5s)
+
+    before = saved_data()
+    tab.click(finisher)
+    expect saved_data() != before and tab.count(css("dialog")) == 0
+  })
+}
+
+// What the editor says to someone who presses those boxes, and saves just after a colleague.
+fn answer_to_late_save(boxes: [Str], their_boxes: [Str]) -> List<Text> {
+  var shown = List<Text>()
+  play(() => {
+    team = open_common_portal().team
+    tab = team.open_tab("/steps")
+    tab.click("Edit {call}")
+    for box in boxes { tab.click(box) }
+    edit_call(team, their_boxes)
+    wait(5s)
+    tab.click("Save step")
+    shown = tab.texts(css("dialog"))
+  })
+
+  shown
+}
+
+test "the order of someone's ticks doesn't decide whether they clash with a colleague's edit" {
+  (read, handle) = ("Read a printed letter", "Handle a small device")
+  (one_way, other_way) =
+    each(([read, handle], [handle, read]), ([own_phone, own_phone], [hear_call, hear_call]))
+  expect answer_to_late_save(one_way, [read, handle])
+    == answer_to_late_save(other_way, [read, handle])
 }

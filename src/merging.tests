@@ -84,7 +84,7 @@ fn Setup.is_ann_still_moved(self) -> Bool {
     and case_named(@team, "ann").standing == :moved
 }
 
-fn saved_data() -> List<StoredRow> {
+pub fn saved_data() -> List<StoredRow> {
   ["steps", "merges", "methods", "profiles", "mail_records"].flat_map(name => stored_rows(name))
 }
 

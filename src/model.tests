@@ -100,7 +100,7 @@ type Part = doing(Task) | using(Task, Skill)
 data Report { number: Int, way: Way, day: Int, parts: List<Part> }
 
 // A task as it was when someone got stuck on it.
-data Snag { number: Int, task: Task, text: Text, demands: List<Skill> }
+data Snag { number: Int, task: Task, text: Text, demands: Set<Skill> }
 
 // News of kinds 3 to 6.
 type Item = report(Int) | way(Way) | question | snag(Int)
@@ -245,7 +245,7 @@ fn Model.act_as(edit self, who: Who, action: OwnAction) -> Bool {
         number: @report_count,
         task,
         text: @texts[Int(task)],
-        demands: @demands(task),
+        demands: Set.of(@demands(task)),
       })
     }
     :try_again(task) => {
@@ -312,9 +312,10 @@ fn Model.merge(edit self, duplicate: Task, kept: Task) {
     for edit snag in person.told.stuck_on {
       if snag.task != duplicate { continue }
       snag.task = kept
-      if snag.text == @texts[Int(duplicate)] and snag.demands == @demand_lists[Int(duplicate)] {
+      demands = Set.of(@demand_lists[Int(duplicate)])
+      if snag.text == @texts[Int(duplicate)] and snag.demands == demands {
         snag.text = @texts[Int(kept)]
-        snag.demands = @demand_lists[Int(kept)]
+        snag.demands = Set.of(@demand_lists[Int(kept)])
       }
     }
   }
@@ -328,7 +329,7 @@ fn Model.true_items(self, person: Person) -> List<Item> {
 
   if @has_open_question(person) { items.push(:question) }
   for snag in person.told.stuck_on {
-    is_same = snag.text == @texts[Int(snag.task)] and snag.demands == @demands(snag.task)
+    is_same = snag.text == @texts[Int(snag.task)] and snag.demands == Set.of(@demands(snag.task))
     if not is_same and @offered.any(way => @tasks(way).has(snag.task)) {
       items.push(:snag(snag.number))
     }
@@ -721,6 +722,22 @@ test "someone with a question to answer is listed and told, until they have a me
     :by_bo(:answer_one(:speak, true)),
     :send_now,
     :by_bo(:delete_all),
+  ])
+}
+
+test "a step changes with which demands it has, however they came to be ticked" {
+  (first, second) = (each(Skill.all), each(Skill.all))
+  run_both([
+    :turn_notices(true),
+    :by_ann(:get_stuck(:phone_call, :call)),
+    :revise(:give_demand(:call, first, true)),
+    :send_now,
+    :revise(:give_demand(:call, second, false)),
+    :revise(:give_demand(:call, second, true)),
+    :revise(:merge(:call, :code)),
+    :send_now,
+    :revise(:give_demand(:code, :see, true)),
+    :send_now,
   ])
 }
 

@@ -35,6 +35,13 @@ pub data Step { key id: Text, text: Title, demands: List<Text> }
 
 pub Step is Json  // Whoever is shown a step may see all of it.
 
+// Plans, notices, merges and refusals all tell that a step has changed by comparing it whole.
+pub proof fn order_of_demands_is_no_change(one: Step, other: Step) {
+  claim (one == other) == (one.id == other.id
+    and one.text == other.text
+    and is_permutation(one.demands, other.demands))
+}
+
 // A step that was merged away, and the one that stands for it, each as it was at the time. If that
 // one is merged in its turn, `kept` follows it, so there's never a chain to walk.
 pub data Merge { duplicate: Step, kept: Step }
