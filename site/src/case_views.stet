@@ -12,11 +12,11 @@ pub table standing_label(standing: Standing) -> Str {
 }
 
 pub table need_label(need: Need) -> Str {
-  :overdue     => "Past their last day"
-  :asked       => "Asked for more time"
-  :no_method   => "No method suits them"
+  :overdue       => "Past their last day"
+  :asked         => "Asked for more time"
+  :no_method     => "No method suits them"
   :open_question => "No method yet, and a question to answer"
-  :running_out => "Time is nearly up"
+  :running_out   => "Time is nearly up"
 }
 
 table standing_tone(standing: Standing) -> Literal {
