@@ -22,6 +22,7 @@ The team
 - An edit in the method editor or the step editor that adds no step and no demand never costs anyone their move.
 - After a merge, each method that had either step has the kept one exactly once, and its other steps in the same order. No other method changes.
 - Only the team can merge steps, and a merge that's refused changes nothing.
+- The order in which a step's demands were ticked makes no difference to any plan, notice or refusal.
 - An ability is never reworded, since that would change what people have answered.
 - A step that a method has can't be deleted, and nor can an ability that a step demands.
 
@@ -39,6 +40,7 @@ The page
 - The team may see one person's answers, and the questions say so before anyone answers.
 - An ability that was shown and left unticked is one that the person can't do. One that was added after they opened the questions is unknown: it stops a suggestion, but doesn't count as blocking them.
 - Steps are shared between methods, so editing one changes every method that has it. A method has each step at most once.
+- A step with the same words and the same demands hasn't changed, for any purpose, even if an earlier release saved it.
 - A method is a draft until the team offers it. One that's on offer has at least one step, and can't be deleted.
 - In the method editor, Enter in “Add an existing step” adds the highlighted step, or else does nothing. It never saves or leaves the editor, and text that matches nothing stays in the field.
 - A participant can only report on a method that's suggested to them, as they last saw it.

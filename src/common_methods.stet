@@ -68,7 +68,7 @@ export mutation add(_: Staff, edit db: State, edit tx: Tx) {
     db.steps.insert(id, Step {
       id,
       text: common.text,
-      demands: ids_of(common.demands, ability_ids),
+      demands: ids_of(common.demands, ability_ids).sorted(),
     })
 
     step_ids[common] = id

@@ -4,9 +4,9 @@ import ./catalog { Method }
 import ./matching { has_tried }
 import ./news
 
-const captcha = Step { id: "captcha", text: "Complete the CAPTCHA", demands: ["see", "hurry"] }
+const captcha = Step { id: "captcha", text: "Complete the CAPTCHA", demands: ["hurry", "see"] }
 const puzzle = Step { id: "puzzle", text: "Solve the puzzle", demands: ["see"] }
-const picture = Step { id: "picture", text: "Pass the picture check", demands: ["see", "aim"] }
+const picture = Step { id: "picture", text: "Pass the picture check", demands: ["aim", "see"] }
 
 const today = Date.of(2027, 6, 1) else panic("that's a date")
 
@@ -42,7 +42,7 @@ test "having done the duplicate counts for the kept step, with the demands that 
 
 test "someone who did both steps has tried the demands of both" {
   db = after_merging([(captcha, picture)])
-  hardest = Step { ..picture, demands: ["see", "hurry", "aim"] }
+  hardest = Step { ..picture, demands: ["aim", "hurry", "see"] }
   expect covers(db, [captcha, picture], hardest) and not covers(db, [picture], hardest)
 }
 

@@ -30,16 +30,37 @@ pub data Ability { key id: Text, topic: Topic, wording: Title, hint: Note }
 
 pub Ability is Json  // Everyone may see all of it.
 
-// One thing that a person has to do while signing in. `demands` has the ids of abilities.
-pub data Step { key id: Text, text: Title, demands: List<Text> }
+// The ids of abilities. They're sorted, so that the same demands always make the same list.
+pub type DemandIds = List<Text> where it.is_sorted()
+
+// One thing that a person has to do while signing in.
+pub data Step { key id: Text, text: Title, demands: DemandIds }
 
 pub Step is Json  // Whoever is shown a step may see all of it.
 
+pub Step is store.Row {
+  version = 2
+
+  fn upgrade(take old: StepV1) -> Step {
+    Step { id: old.id, text: old.text, demands: old.demands.sorted() }
+  }
+}
+
+// Earlier releases saved the demands in the order that they were ticked.
+data StepV1 { id: Text, text: Title, demands: List<Text> }
+
+pub StepV1 is store.Row
+
 // Plans, notices, merges and refusals all tell that a step has changed by comparing it whole.
 pub proof fn order_of_demands_is_no_change(one: Step, other: Step) {
-  claim (one == other) == (one.id == other.id
-    and one.text == other.text
-    and is_permutation(one.demands, other.demands))
+  claim (one == other)
+    == (one.id == other.id
+      and one.text == other.text
+      and is_permutation(one.demands, other.demands))
+
+  if is_permutation(one.demands, other.demands) {
+    permutation_sorted(one.demands, other.demands, (a, b) => a < b)
+  }
 }
 
 // A step that was merged away, and the one that stands for it, each as it was at the time. If that

@@ -38,9 +38,9 @@ export mutation update(
   }
 
   saved = db.steps.get(id) else fail calls.not_found("That step has been deleted.")
-  details = change.over(details_of(saved))
-  db.steps.put(id, checked_step(db, id, details))
-  details
+  step = checked_step(db, id, change.over(details_of(saved)))
+  db.steps.put(id, step)
+  details_of(step)
 }
 
 export mutation delete(_: Staff, edit db: State, id: Text, seen: Seen<StepDetails>) {
@@ -214,5 +214,5 @@ fn checked_step(db: State, id: Str, details: StepDetails) -> Step {
   }
 
   if Set.of(demands).size < demands.size { fail calls.invalid("List each ability only once.") }
-  Step { id, text, demands }
+  Step { id, text, demands: demands.sorted() }
 }

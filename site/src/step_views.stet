@@ -63,12 +63,17 @@ view StepFields(edit draft: Draft<StepDetails>, known: List<Ability>) {
   // be unticked.
   live deleted_ids = (@draft.demands.value() else []).filter(id => not known.any(it => it.id == id))
 
+  // The saved demands are sorted, and the form would take any other order for an edit.
+  fn sort_demands() {
+    if @draft.demands.value() is some(ids) { @draft.demands.set(ids.sorted()) }
+  }
+
   <Field label="What the person has to do" value={edit @draft.text} required autofocus/>
   <p>"Tick all that it demands. Someone who lacks any one of these is blocked."</p>
   if known.is_empty() {
     <p class="alert">"There's nothing to tick yet. Add some abilities first."</p>
   }
-  <div class="demand-choices">
+  <div class="demand-choices" on.change={sort_demands()}>
     for topic in Topic.all if known.any(ability => ability.topic == topic) key topic {
       <fieldset>
         <legend>{topic.label}</legend>
