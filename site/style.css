@@ -128,7 +128,7 @@ dialog.roomy { width: 44rem }
 
 /* Tables of participants */
 .email, .request { display: block; color: var(--muted-foreground) }
-.request { white-space: normal }
+.request, .status { white-space: normal }
 .badge.aside { margin-inline-start: 0.25rem }
 
 @media (max-width: 40rem) {

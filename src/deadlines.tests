@@ -4,6 +4,7 @@ import server/scenarios { TestClient }
 import ./common_methods { CommonPortal, offer_fingerprint, open_common_portal }
 import ./extensions { extend }
 import ./main { play }
+import ./participants { case_named }
 import ./plan
 import ./portal { answer, joined_who_can, open_portal }
 import ./retirement { set_cutoff }
@@ -65,5 +66,19 @@ test "that reason applies with no cutoff, and comes between having no method and
 
     set_cutoff(team, "2027-03-10")
     expect needing(team) == ["cy {no_method}", "bo {has_question}", "ann Time is nearly up"]
+  })
+}
+
+test "that reason isn't cut off on a phone" {
+  play(() => {
+    team = open_common_portal().team
+    offer_fingerprint(team)
+    tab = team.open_tab("/")
+    tab.resize(320, 800)
+    for address in ["/overview", "/extensions", "/participants/{case_named(team, "di").id}"] {
+      tab.visit(address)
+      boxes = tab.bounding_boxes(css(".status", text: has_question))
+      expect not boxes.is_empty() and boxes.all(box => box.x + box.width <= 320.0)
+    }
   })
 }
