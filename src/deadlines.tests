@@ -1,13 +1,18 @@
 // Who needs an extension once there's a question that they haven't answered.
 import test_tabs { css }
-import server/scenarios { TestClient }
+import server/scenarios { TestClient, wait }
+import ./abilities
+import ./answers
 import ./common_methods { CommonPortal, offer_fingerprint, open_common_portal }
 import ./extensions { extend }
 import ./main { play }
+import ./methods { set_on_offer }
+import ./notices { mailing_portal, run_round, told }
 import ./participants { case_named }
-import ./plan
-import ./portal { answer, joined_who_can, open_portal }
+import ./plan { headline }
+import ./portal { Portal, answer, joined_who_can, open_portal }
 import ./retirement { set_cutoff }
+import ./steps { set_step }
 
 with scenarios, test_tabs
 
@@ -26,6 +31,22 @@ fn needing(team: TestClient) -> List<Text> {
   for i, name in names { expect listed[i] == "{name} {reasons[i]}" }
   tab.close()
   listed
+}
+
+fn progress_shown(team: TestClient) -> List<Text> {
+  tab = team.open_tab("/participants")
+  shown = tab.texts(css("tbody .badge:not(.aside)"))
+  tab.close()
+  shown
+}
+
+// Bo ticked nothing, and hasn't been asked about the fingerprint reader. No round has run yet.
+fn bo_has_a_question() -> (Portal, TestClient) {
+  portal = mailing_portal()
+  bo = joined_who_can("bo", [])
+  offer_fingerprint(portal.team)
+  expect needing(portal.team) == ["bo {has_question}"]
+  (portal, bo)
 }
 
 test "a new question takes nobody off the list, until their answer opens a method" {
@@ -66,6 +87,49 @@ test "that reason applies with no cutoff, and comes between having no method and
 
     set_cutoff(team, "2027-03-10")
     expect needing(team) == ["cy {no_method}", "bo {has_question}", "ann Time is nearly up"]
+  })
+}
+
+test "someone who deletes their answers leaves the list, and isn't told of the question" {
+  play(() => {
+    (portal, bo) = bo_has_a_question()
+    bo.send(Server.answers.delete_all())
+    expect needing(portal.team) == [] and progress_shown(portal.team) == ["Yet to answer"]
+    expect told("bo", run_round(portal.team)) == [[:last_day]]
+  })
+}
+
+test "that reason lasts until their last day has passed, or they're extended" {
+  play(() => {
+    team = bo_has_a_question().0.team
+    set_cutoff(team, "2027-03-02")
+    expect needing(team) == ["bo {has_question}"]
+    wait(48h)
+    expect needing(team) == ["bo Past their last day"]
+    extend(team, "bo", "2027-03-10")
+    expect needing(team) == ["bo Time is nearly up"] and progress_shown(team) == ["Yet to answer"]
+  })
+}
+
+test "answers to deleted questions count for the list and the mail, but not on the screens" {
+  play(() => {
+    (portal, bo) = bo_has_a_question()
+    team = portal.team
+    for id in [portal.phone_call, portal.text_message, portal.email_link] {
+      set_on_offer(team, id, false)
+    }
+
+    set_step(team, portal.puzzle_step, "Solve the puzzle", [])
+    set_step(team, portal.call_step, "Answer a call", [])
+    for id in [portal.see, portal.hear, portal.speak] { team.send(Server.abilities.delete(id)) }
+    expect needing(team) == ["bo {has_question}"]
+    expect told("bo", run_round(team)) == [[:last_day, :open_question]]
+
+    expect team.open_tab("/participants/{case_named(team, "bo").id}").is_visible("0 of 1 questions")
+    tab = bo.open_tab("/")
+    expect headline(tab) == "Let's find a way to sign in that works for you"
+    tab.click("Tick what you can do")
+    expect tab.texts(css(".choice")) == ["Use a fingerprint reader"]  // It isn't marked “New”.
   })
 }
 

@@ -9,7 +9,7 @@ import ./assessment { Assessment }
 import ./barriers
 import ./main { play }
 import ./methods { add_method, add_step, seen_method, set_on_offer, set_steps }
-import ./notices { mail_count, run_round, told }
+import ./notices { mail_count, mailing_portal, run_round, told }
 import ./participants { case_named }
 import ./plan
 import ./portal { joined_who_can }
@@ -220,6 +220,26 @@ test "someone who got stuck on the duplicate isn't sent to the kept step, until 
     // A page from before the merge sends the duplicate's id.
     di.send(Server.reports.try_again(each(copy puzzle, copy captcha)))
     expect suggested_to(di) == [setup.email_link, setup.text_message]
+  })
+}
+
+test "someone who got stuck on both steps, with one note, is shown and counted once, with that note"
+    with test_tabs {
+  play(() => {
+    portal = mailing_portal()
+    (team, ann) = (portal.team, joined_who_can("ann", ["See", "Hear", "Speak"]))
+    ann.send(Server.reports.got_stuck(seen_method(team, portal.phone_call), portal.call_step, ""))
+    by_email = seen_method(team, portal.email_link)
+    ann.send(Server.reports.got_stuck(by_email, portal.puzzle_step, "Too blurry"))
+    merge_steps(team, portal.call_step, portal.puzzle_step)
+    expect ann.open_tab("/").texts(css(".stuck-steps li"))
+      == ["Solve the puzzle Too blurry Try again"]
+
+    tab = team.open_tab("/barriers")
+    expect tab.texts(css(".barrier strong, .barrier .count"))
+      == ["Solve the puzzle", "Blocks 1 of 1"]
+    expect tab.texts(css(".facts dd"))
+      == ["Phone call, Text message, Email link", "ann: “Too blurry”"]
   })
 }
 
