@@ -51,7 +51,7 @@ The rules in src/state.stet are also checked on every change. src/model.tests co
 - Deleted answers leave every screen at once, but may stay in the store's log and in backups.
 
 ## Reading the code
-Start at src/state.stet, which has the data and its rules. src/matching.stet, src/ranking.stet and src/deadlines.stet decide what suits, what blocks and who needs longer, src/moves.stet tells the claims who has moved, src/merges.stet counts merged steps as one in a profile, and src/access.stet says who may see a profile. src/news.stet, src/turns.stet, src/letters.stet and src/rounds.stet find, word and send the notices. Most other files in src/ export what the screens in site/src/ call.
+Start at src/state.stet, which has the data and its rules. src/matching.stet, src/ranking.stet and src/deadlines.stet decide what suits, what blocks and who needs longer, src/moves.stet tells the claims who has moved, src/merge/ has all that merges two steps, and src/access.stet says who may see a profile. src/news.stet, src/turns.stet, src/letters.stet and src/rounds.stet find, word and send the notices. Most other files in src/ export what the screens in site/src/ call.
 
 The page uses Stet's look, data tables, sortable list, combobox, menus, dialogs and toasts. It leaves out three parts that might have fitted:
 - Tabs, since Methods, Steps and Abilities are screens with their own addresses.

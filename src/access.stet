@@ -3,7 +3,7 @@
 import calls
 import server/backend { Staff, User }
 import server/private_rows { Private }
-import ./merges { kept_id }
+import ./merge/history { kept_id }
 import ./roles { Role }
 import ./state { MailRecord, Profile, State, Success }
 
@@ -24,7 +24,7 @@ pub spec fn saved_profile(db: State, person_id: Str) -> Profile {
 
 // What they're judged by, which counts steps that have been merged as one.
 pub spec fn judged_profile(db: State, person_id: Str) -> Profile {
-  merges.applied(db, saved_profile(db, person_id))
+  history.with_merges(db, saved_profile(db, person_id))
 }
 
 pub spec fn saved_mail_record(db: State, person_id: Str) -> MailRecord {
@@ -43,7 +43,7 @@ pub fn own_profile(db: State, user: User) -> Profile {
 }
 
 pub fn own_judged_profile(db: State, user: User) -> Profile {
-  merges.applied(db, own_profile(db, user))
+  history.with_merges(db, own_profile(db, user))
 }
 
 pub fn own_mail_record(db: State, user: User) -> MailRecord? {
@@ -54,7 +54,7 @@ pub fn own_mail_record(db: State, user: User) -> MailRecord? {
 pub fn profile_for_team(db: State, _: Staff, person_id: Str) -> Profile {
   claim identical(result, judged_profile(db, person_id))
 
-  merges.applied(db, opened(db.profiles.get(person_id), person_id) else Profile {})
+  history.with_merges(db, opened(db.profiles.get(person_id), person_id) else Profile {})
 }
 
 pub fn mail_record_for_team(db: State, _: Staff, person_id: Str) -> MailRecord {
@@ -83,7 +83,7 @@ pub fn save_own_success(edit db: State, user: User, success: Success) {
 
 // A round has no caller. main.stet keeps these two for the task that sends the notices.
 pub fn profile_for_round(db: State, person_id: Str) -> Profile {
-  merges.applied(db, opened(db.profiles.get(person_id), person_id) else Profile {})
+  history.with_merges(db, opened(db.profiles.get(person_id), person_id) else Profile {})
 }
 
 pub fn mail_record_for_round(db: State, person_id: Str) -> MailRecord {

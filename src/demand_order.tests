@@ -6,7 +6,7 @@ import server/scenarios { TestClient, wait }
 import ./abilities
 import ./common_methods { open_common_portal }
 import ./main { play }
-import ./merging { saved_data }
+import ./merge/scenes { saved_data }
 import ./methods
 import ./notices { mail_count, run_round, told }
 import ./portal { joined_who_can }

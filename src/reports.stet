@@ -9,7 +9,7 @@ import server/backend { Now, User }
 import ./access { judged_profile, saved_profile }
 import ./catalog { Method }
 import ./matching { can_do }
-import ./merges { kept_id }
+import ./merge/history { kept_id }
 import ./state { Note, Profile, Setback, State, Step, Success }
 
 // allow(mass-assignment): what was seen is only compared.
@@ -85,6 +85,9 @@ export mutation got_stuck(
   var profile = access.own_profile(db, user)
   step = tried_method(db, user, seen).steps.first_where(it => it.id == step_id)
     else fail calls.invalid("Choose one of this method's steps.", field: "step_id")
+
+  // This can't happen, since a merge takes its duplicate out of every method. But no rule of State
+  // says so, and the claims above need the setback to go on being about `step_id`.
   if db.merges.has(step_id) { panic("no method has a step that was merged away") }
 
   if success_has_step(db, profile, step_id) { profile.success = none }

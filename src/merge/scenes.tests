@@ -1,21 +1,21 @@
-// What merging two steps does to the methods, and to the people who use them.
+// The team merges steps on a running server: the methods, the people who use them, and the dialog.
 import calls { Seen }
 import tasks
 import test_tabs { BrowserTab, css }
 import server/scenarios { StoredRow, TestClient, kill, start, stored_rows, wait }
-import ./abilities
-import ./account { signed_in }
-import ./assessment { Assessment }
-import ./barriers
-import ./main { play }
-import ./methods { add_method, add_step, seen_method, set_on_offer, set_steps }
-import ./notices { mail_count, mailing_portal, run_round, told }
-import ./participants { case_named }
-import ./plan
-import ./portal { joined_who_can }
-import ./reports { standing_of }
-import ./retirement { day, set_cutoff }
-import ./steps { StepDetails, merge_steps, saved_step, set_step }
+import ../abilities
+import ../account { signed_in }
+import ../assessment { Assessment }
+import ../barriers
+import ../main { play }
+import ../methods { add_method, add_step, seen_method, set_on_offer, set_steps }
+import ../notices { mail_count, mailing_portal, run_round, told }
+import ../participants { case_named }
+import ../plan
+import ../portal { joined_who_can }
+import ../reports { standing_of }
+import ../retirement { day, set_cutoff }
+import ../steps { StepDetails, merge_steps, saved_step, set_step }
 
 with scenarios
 

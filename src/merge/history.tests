@@ -1,8 +1,9 @@
+// How a profile is read after merges, tried on plain values with no server.
 import time { Date }
-import ./assessment { StuckStep }
-import ./catalog { Method }
-import ./matching { has_tried }
-import ./news
+import ../assessment { StuckStep }
+import ../catalog { Method }
+import ../matching { has_tried }
+import ../news
 
 const captcha = Step { id: "captcha", text: "Complete the CAPTCHA", demands: ["hurry", "see"] }
 const puzzle = Step { id: "puzzle", text: "Solve the puzzle", demands: ["see"] }
@@ -19,7 +20,7 @@ fn after_merging(pairs: [(Step, Step)]) -> State {
 
 fn covers(db: State, tried: List<Step>, step: Step) -> Bool {
   success = Success { method_id: "way", day: today, tried: Frozen.of(tried) }
-  applied(db, Profile { success }).success is some(report) and has_tried(report, step)
+  with_merges(db, Profile { success }).success is some(report) and has_tried(report, step)
 }
 
 fn stuck_on(steps: [Step]) -> Profile {
@@ -31,7 +32,7 @@ fn offering(step: Step) -> List<Method> {
 }
 
 fn shown(db: State, profile: Profile, step: Step) -> List<StuckStep> {
-  assessment.assess(applied(db, profile), offering(step), []).stuck_steps
+  assessment.assess(with_merges(db, profile), offering(step), []).stuck_steps
 }
 
 test "having done the duplicate counts for the kept step, with the demands that were tried" {
@@ -62,7 +63,7 @@ test "a merge isn't a change to a step that someone got stuck on, but an edit ar
   expect shown(db, stuck_on([captcha]), last).map(it => it.has_changed) == [edit_at < 3]
 
   // Its news goes by the same id as before, so it isn't told again.
-  found = news.facts(applied(db, stuck_on([captcha])), offering(last), none, today)
+  found = news.facts(with_merges(db, stuck_on([captcha])), offering(last), none, today)
   expect found.size == Int(edit_at < 3) and found.all(it => it == :changed_step("captcha"))
 }
 

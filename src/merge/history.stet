@@ -1,6 +1,7 @@
-// What a merge of two steps means for people's reports. Only its owner may change a profile, so a
-// merge is saved beside the steps, and is applied to a profile whenever that's judged.
-import ./state { Merge, Profile, Setback, State, Step, Success }
+// The merges that have been made, and what they mean for people's reports. Only its owner may
+// change a profile, so a merge is saved beside the steps, and is applied to a profile whenever it's
+// judged.
+import ../state { Merge, Profile, Setback, State, Step, Success }
 
 // The id of the step that now stands for this one, which is its own unless it has been merged away.
 pub fn kept_id(db: State, step_id: Str) -> Text { db.merges.get(step_id)?.kept.id else step_id }
@@ -22,7 +23,7 @@ pub fn record(edit db: State, merge: Merge) {
 }
 
 // The profile as if each pair of merged steps had been one all along. It's never saved.
-pub fn applied(db: State, take profile: Profile) -> Profile {
+pub fn with_merges(db: State, take profile: Profile) -> Profile {
   // No answer, request or report is gained or lost, and a report keeps its method and its day.
   claim identical(result.answers, profile.answers) and result.request == profile.request
   claim result.success.map(it => Success { ..it, tried: none })
