@@ -1,9 +1,14 @@
 // Who may see a participant's profile, and the record of their mail. The other exports that are for
 // the team take a `Staff`, which the server only supplies to them.
+//
+// A profile comes in two forms, and each function's name says which it gives:
+// - A *saved* profile is the one to change and save. It may name steps that have been merged away.
+// - A *judged* profile has the merges applied, and is never saved. Compare only this one with steps
+//   or methods, or someone could be sent to a step that stopped them under its old name.
 import calls
 import server/backend { Staff, User }
 import server/private_rows { Private }
-import ./merge/history { kept_id }
+import ./merge/history { kept_id, with_merges }
 import ./roles { Role }
 import ./state { MailRecord, Profile, State, Success }
 
@@ -22,9 +27,8 @@ pub spec fn saved_profile(db: State, person_id: Str) -> Profile {
   stored.read(private_rows.read_as(person_id)) else Profile {}
 }
 
-// What they're judged by, which counts steps that have been merged as one.
 pub spec fn judged_profile(db: State, person_id: Str) -> Profile {
-  history.with_merges(db, saved_profile(db, person_id))
+  with_merges(db, saved_profile(db, person_id))
 }
 
 pub spec fn saved_mail_record(db: State, person_id: Str) -> MailRecord {
@@ -32,18 +36,16 @@ pub spec fn saved_mail_record(db: State, person_id: Str) -> MailRecord {
   stored.read(private_rows.read_as(person_id)) else MailRecord {}
 }
 
-// This is the profile to change and save. Compare only the next with steps or methods.
-pub fn own_profile(db: State, user: User) -> Profile {
+pub fn own_saved_profile(db: State, user: User) -> Profile {
   claim before private_rows.read_as(owner) { owner == user.id }
   claim if succeeds { identical(result, saved_profile(db, user.id)) }
 
   check_participant(user)
-  stored = db.profiles.get(user.id) else return Profile {}
-  stored.read(private_rows.read_as(user.id)) else panic("a profile is saved under its owner")
+  opened(db.profiles.get(user.id), user.id) else Profile {}
 }
 
 pub fn own_judged_profile(db: State, user: User) -> Profile {
-  history.with_merges(db, own_profile(db, user))
+  with_merges(db, own_saved_profile(db, user))
 }
 
 pub fn own_mail_record(db: State, user: User) -> MailRecord? {
@@ -51,10 +53,10 @@ pub fn own_mail_record(db: State, user: User) -> MailRecord? {
 }
 
 // Taking a `Staff` means that only one of the team's exports can call this.
-pub fn profile_for_team(db: State, _: Staff, person_id: Str) -> Profile {
+pub fn judged_profile_for_team(db: State, _: Staff, person_id: Str) -> Profile {
   claim identical(result, judged_profile(db, person_id))
 
-  history.with_merges(db, opened(db.profiles.get(person_id), person_id) else Profile {})
+  with_merges(db, opened(db.profiles.get(person_id), person_id) else Profile {})
 }
 
 pub fn mail_record_for_team(db: State, _: Staff, person_id: Str) -> MailRecord {
@@ -78,12 +80,12 @@ pub fn save_own_profile(edit db: State, user: User, take profile: Profile) {
 
 // This is the only way to set a success, and main.stet keeps it for “It worked”.
 pub fn save_own_success(edit db: State, user: User, success: Success) {
-  db.profiles.put(user.id, Private(user.id, Profile { ..own_profile(db, user), success }))
+  db.profiles.put(user.id, Private(user.id, Profile { ..own_saved_profile(db, user), success }))
 }
 
 // A round has no caller. main.stet keeps these two for the task that sends the notices.
-pub fn profile_for_round(db: State, person_id: Str) -> Profile {
-  history.with_merges(db, opened(db.profiles.get(person_id), person_id) else Profile {})
+pub fn judged_profile_for_round(db: State, person_id: Str) -> Profile {
+  with_merges(db, opened(db.profiles.get(person_id), person_id) else Profile {})
 }
 
 pub fn mail_record_for_round(db: State, person_id: Str) -> MailRecord {

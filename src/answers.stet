@@ -15,7 +15,7 @@ pub data Questions {
 }
 
 export query questions(user: User, db: State) -> Questions {
-  profile = access.own_profile(db, user)
+  profile = access.own_saved_profile(db, user)
   Questions {
     abilities: db.abilities.all().values(),
     ticked: ticked_by(db, profile),
@@ -49,7 +49,7 @@ export mutation save(
     identical(saved, Profile { ..was, answers: saved.answers })
   }
 
-  var profile = access.own_profile(db, user)
+  var profile = access.own_saved_profile(db, user)
   now_ticked = ticked.over(ticked_by(db, profile))
   asked = db.abilities.all().keys().filter(id => shown.has(id))
   prove every id: Text { asked.has(id) == (shown.has(id) and db.abilities.has(id)) }

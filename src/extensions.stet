@@ -94,7 +94,7 @@ fn holder(db: State, staff: Staff, member: Member, offered: [Method]) -> Holder?
 
   deadline = try deadlines.deadline_for(db, member.id)
   if not deadline.is_extended() { return none }
-  standing = matching.standing(access.profile_for_team(db, staff, member.id), offered)
+  standing = matching.standing(access.judged_profile_for_team(db, staff, member.id), offered)
   Holder {
     id: member.id,
     name: account.name_of(db, member.id),

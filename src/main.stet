@@ -23,16 +23,16 @@ import ./state { database }
 
 // Nothing else can look inside what a participant has told the team.
 claim never uses private_rows.read_as except [
-  access.own_profile,
+  access.own_saved_profile,
   access.own_mail_record,
-  access.profile_for_team,
+  access.judged_profile_for_team,
   access.mail_record_for_team,
-  access.profile_for_round,
+  access.judged_profile_for_round,
   access.mail_record_for_round,
 ]
 
 // No export can use a round's ways in.
-claim never uses access.profile_for_round except [rounds.send_notices]
+claim never uses access.judged_profile_for_round except [rounds.send_notices]
 claim never uses access.mail_record_for_round except [rounds.send_notices]
 
 // Only “It worked” records a success. Whatever else saves a profile has to prove that it doesn't.

@@ -68,7 +68,7 @@ export mutation ask_for_time(user: User, edit db: State, reason: Note) {
       })
   }
 
-  profile = access.own_profile(db, user)
+  profile = access.own_saved_profile(db, user)
   deadline = deadlines.deadline_for(db, user.id)
     else fail calls.invalid("There's no cutoff yet, so you don't need to ask.")
   if matching.moved_to(access.own_judged_profile(db, user), catalog.offered(db)) is not none {
@@ -85,6 +85,6 @@ export mutation withdraw_request(user: User, edit db: State) {
     identical(saved_profile(db, user.id), Profile { ..was, request: none })
   }
 
-  profile = access.own_profile(db, user)
+  profile = access.own_saved_profile(db, user)
   access.save_own_profile(edit db, user, Profile { ..profile, request: none })
 }

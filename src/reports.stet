@@ -51,7 +51,7 @@ export mutation stopped_working(user: User, edit db: State) {
     identical(saved_profile(db, user.id), Profile { ..was, success: none })
   }
 
-  profile = access.own_profile(db, user)
+  profile = access.own_saved_profile(db, user)
   access.save_own_profile(edit db, user, Profile { ..profile, success: none })
 }
 
@@ -82,7 +82,7 @@ export mutation got_stuck(
     }
   }
 
-  var profile = access.own_profile(db, user)
+  var profile = access.own_saved_profile(db, user)
   step = tried_method(db, user, seen).steps.first_where(it => it.id == step_id)
     else fail calls.invalid("Choose one of this method's steps.", field: "step_id")
 
@@ -109,7 +109,7 @@ export mutation try_again(user: User, edit db: State, step_id: Text) {
     identical(saved_profile(db, user.id), Profile { ..was, setbacks, success })
   }
 
-  var profile = access.own_profile(db, user)
+  var profile = access.own_saved_profile(db, user)
   id = kept_id(db, step_id)  // Their page may be from before a merge.
 
   // Their method may have gained the step since they got stuck, and they have yet to get past it.

@@ -59,6 +59,6 @@ fn participant(db: State, staff: Staff, member: Member) -> Participant {
     id: member.id,
     name: account.name_of(db, member.id),
     email: member.name,
-    profile: access.profile_for_team(db, staff, member.id),
+    profile: access.judged_profile_for_team(db, staff, member.id),
   }
 }

@@ -37,7 +37,7 @@ pub fn find(db: State, person_id: Str, today: Date) -> Turn {
   claim result.timing?.last_day == last_day_of(db, person_id)
   claim result.timing?.old_method == db.retirement?.old_method
 
-  profile = access.profile_for_round(db, person_id)
+  profile = access.judged_profile_for_round(db, person_id)
   record = access.mail_record_for_round(db, person_id)
   offered = catalog.offered(db)
   timing = deadlines.timing_for(db, person_id, today)
