@@ -72,7 +72,8 @@ fn lapse_of(profile: Profile, suggested: [Method]) -> Lapse? {
 fn stuck_step(profile: Profile, id: Str, offered: [Method]) -> StuckStep? {
   steps = offered.flat_map(method => method.steps)
   step = try steps.first_where(it => it.id == id)
-  has_changed = profile.setbacks.any(setback => setback.step.id == id and setback.step != step)
+  has_changed =
+    profile.setbacks.any(it => it.step.id == id and matching.has_changed_since(it, offered))
   StuckStep { id, text: step.text, note: notes_on(profile, step), has_changed }
 }
 

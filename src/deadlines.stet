@@ -89,13 +89,9 @@ pub fn need(standing: Standing, profile: Profile, deadline: Deadline?, today: Da
   if due.days_left(today) <= warning_days { :running_out } else { none }
 }
 
-// Nothing is known yet of someone who has never answered.
 fn lack_of_method(standing: Standing, profile: Profile) -> Need? {
-  match standing {
-    :stuck => :no_method
-    :unanswered if profile.has_answered() => :open_question
-    else => none
-  }
+  if standing == :stuck { return :no_method }
+  if matching.has_open_question(standing, profile) { :open_question } else { none }
 }
 
 // A deadline as the page shows it.

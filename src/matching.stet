@@ -1,6 +1,6 @@
 // Which methods suit a person. These are plain functions, which know nothing of the store.
 import ./catalog { Method }
-import ./state { Profile, Step, Success }
+import ./state { Profile, Setback, Step, Success }
 
 // The claims use these three definitions, and the code doesn't, so one slip can't change both.
 // The first two are false of a step if the person hasn't been asked about what it demands.
@@ -26,6 +26,11 @@ pub spec fn was_tried(success: Success, step: Step) -> Bool {
 
 pub fn got_stuck_on(profile: Profile, step: Step) -> Bool {
   profile.setbacks.any(setback => setback.step.id == step.id)
+}
+
+// Whether the step that stopped them is on offer, with other words or demands than it had then.
+pub fn has_changed_since(setback: Setback, offered: [Method]) -> Bool {
+  offered.any(method => method.steps.any(it => it.id == setback.step.id and it != setback.step))
 }
 
 pub fn is_able(profile: Profile, step: Step) -> Bool {
@@ -115,4 +120,10 @@ pub fn standing(profile: Profile, offered: [Method]) -> Standing {
   if offered.any(method => suits(profile, method)) { return :ready }
   is_stuck = offered.all(method => method.steps.any(step => is_blocked(profile, step)))
   if is_stuck { :stuck } else { :unanswered }
+}
+
+// Whether a question stands between them and a method. Someone who has never answered has every
+// question ahead of them, and nothing is known of them yet.
+pub fn has_open_question(found: Standing, profile: Profile) -> Bool {
+  found == :unanswered and profile.has_answered()
 }

@@ -3,7 +3,7 @@ import time { Date }
 import ./catalog { Method }
 import ./deadlines { warning_days }
 import ./matching { can_do, cannot_do }
-import ./state { MailRecord, News, NewsKind, Profile, SentNotice, Setback }
+import ./state { MailRecord, News, NewsKind, Profile, SentNotice }
 
 const final_warning_days = 3
 
@@ -89,7 +89,7 @@ fn about_plan(profile: Profile, offered: [Method]) -> List<News> {
     found.push(:lapsed_report(report.made_at))
   }
 
-  if standing == :unanswered and profile.has_answered() { found.push(:open_question) }
+  if matching.has_open_question(standing, profile) { found.push(:open_question) }
   found
 }
 
@@ -98,7 +98,7 @@ fn about_methods(profile: Profile, offered: [Method]) -> List<News> {
     result.has(item) == (item is :suggested_method(id) and is_suggested(id, profile, offered))
   }
 
-  offered.filter(it => matching.suits(profile, it)).map(it => News.suggested_method(it.id))
+  matching.suggestions(profile, offered).map(it => News.suggested_method(it.id))
 }
 
 fn about_setbacks(profile: Profile, offered: [Method]) -> List<News> {
@@ -106,11 +106,8 @@ fn about_setbacks(profile: Profile, offered: [Method]) -> List<News> {
     result.has(item) == (item is :changed_step(id) and is_changed_step(id, profile, offered))
   }
 
-  profile.setbacks.filter(it => has_changed(it, offered)).map(it => News.changed_step(it.news_id()))
-}
-
-fn has_changed(setback: Setback, offered: [Method]) -> Bool {
-  offered.any(method => method.steps.any(it => it.id == setback.step.id and it != setback.step))
+  changed = profile.setbacks.filter(it => matching.has_changed_since(it, offered))
+  changed.map(it => News.changed_step(it.news_id()))
 }
 
 pub fn untold(record: MailRecord, current: [News]) -> List<News> {

@@ -1,4 +1,4 @@
-import ./state { Step, Success }
+import ./state { Setback, Step, Success }
 
 fn june(day: Int) -> Date { Date.of(2027, 6, day) else panic("June has that day") }
 

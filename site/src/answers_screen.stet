@@ -10,7 +10,6 @@ import ./layout { Empty, Shell }
 
 view AnswersScreen() at "/answers" in Shell {
   live questions = await Server.answers.questions()
-  live has_answered = @questions.unasked.size < @questions.abilities.size
 
   <title>"What can you do?"</title>
   <hgroup>
@@ -26,12 +25,12 @@ view AnswersScreen() at "/answers" in Shell {
   if @questions.abilities.is_empty() {
     <Empty title="There are no questions yet">"The team is still writing them."</Empty>
   } else {
-    <AnswersForm questions={@questions} has_answered={@has_answered}/>
+    <AnswersForm questions={@questions}/>
   }
   if @questions.has_profile { <DeleteAnswers/> }
 }
 
-view AnswersForm(questions: Questions, has_answered: Bool) {
+view AnswersForm(questions: Questions) {
   var draft = Draft.of(questions.ticked)
 
   // A question that's added now waits for their next visit. Otherwise it could appear unticked in a
@@ -39,6 +38,10 @@ view AnswersForm(questions: Questions, has_answered: Bool) {
   var first_ids = questions.abilities.map(ability => ability.id)
   live asked = questions.abilities.filter(ability => @first_ids.has(ability.id))
   live shown = @asked.map(ability => ability.id)
+
+  // A question is only marked as new beside one that they've answered. So unlike
+  // `Profile.has_answered`, this leaves out the questions that have been deleted.
+  live has_answer_on_form = questions.unasked.size < questions.abilities.size
 
   // These answers shouldn't stay behind on a shared computer.
   <form
@@ -62,7 +65,7 @@ view AnswersForm(questions: Questions, has_answered: Bool) {
           <label class="choice">
             <input type="checkbox" value={ability.id} checked={edit @draft}/>
             <span>{ability.wording} <small>{ability.hint}</small></span>
-            if has_answered and questions.unasked.has(ability.id) {
+            if @has_answer_on_form and questions.unasked.has(ability.id) {
               <span class="badge warning">"New"</span>
             }
           </label>
