@@ -19,10 +19,13 @@ pub type Lapse =
   | changed(method_name: Text, step_texts: List<Text>)  // These steps are new, or demand more.
   | steps_unknown(method_name: Text)  // The report doesn't say what was tried.
 
+// `retry_id` is the method that they're asked to try again, if their report has lapsed and it's
+// still suggested.
 pub data Assessment {
   standing: Standing,
   move: Move?,
   lapse: Lapse?,
+  retry_id: Text?,
   suggested: List<Method>,
   ruled_out: List<RuledOut>,
   stuck_steps: List<StuckStep>,
@@ -42,11 +45,13 @@ pub fn assess(profile: Profile, offered: [Method], abilities: [Ability]) -> Asse
   unsuitable = offered.filter(method => not matching.suits(profile, method))
   answered_count = abilities.count(ability => profile.answers.has(ability.id))
   suggested = matching.suggestions(profile, offered)
+  lapse = lapse_of(profile, suggested)
   stuck_ids = Set.of(profile.setbacks.map(setback => setback.step.id)).into_list()
   Assessment {
     standing: matching.standing(profile, offered),
     move: move_of(profile, offered),
-    lapse: lapse_of(profile, suggested),
+    lapse,
+    retry_id: retry_id_of(profile, lapse),
     suggested,
     ruled_out: unsuitable.map(method => rule_out(profile, method, abilities)),
     stuck_steps: stuck_ids.filter_map(id => stuck_step(profile, id, offered)),
@@ -66,6 +71,13 @@ fn lapse_of(profile: Profile, suggested: [Method]) -> Lapse? {
   if success.tried is none { return :steps_unknown(method.name) }
   untried = method.steps.filter(step => not matching.has_tried(success, step))
   if untried.is_empty() { none } else { :changed(method.name, untried.map(it => Text(it.text))) }
+}
+
+fn retry_id_of(profile: Profile, lapse: Lapse?) -> Text? {
+  match try lapse {
+    :changed(_, _) | :steps_unknown(_) => profile.success?.method_id
+    :lost_method => none
+  }
 }
 
 // This is none once no method on offer has the step.

@@ -194,6 +194,11 @@ fn Model.lapse(self, person: Person) -> Lapse? {
   :changed(@titles[Int(report.way)], changed.map(task => copy @texts[Int(task)]))
 }
 
+fn Model.to_retry(self, person: Person) -> Way? {
+  way = (try person.told.success).way
+  if @move(person) is none and @suggested(person).has(way) { way } else { none }
+}
+
 fn Model.standing(self, person: Person) -> Standing {
   if @move(person) is not none { return :moved }
   if not @suggested(person).is_empty() { return :ready }
@@ -578,7 +583,7 @@ fn Model.compare_team(self, team: TestClient) {
     == extended.map(it => "{it.who.name} {it.who.name}@example.com {date(@last_day(it))}")
 }
 
-fn Model.compare_plan(self, person: Person, client: TestClient) {
+fn Model.compare_plan(self, portal: Portal, person: Person, client: TestClient) {
   mine = client.send(Server.plan.mine())
   expect (mine is none) == person.is_aside
   if mine is some(shown) {
@@ -588,6 +593,7 @@ fn Model.compare_plan(self, person: Person, client: TestClient) {
     expect shown.assessment.move.map(it => (copy it.method_name, it.day))
       == @move(person).map(it => (copy @titles[Int(it.way)], date(it.day)))
     expect shown.assessment.lapse == @lapse(person)
+    expect shown.assessment.retry_id == @to_retry(person).map(way => Text(way.id(portal)))
     expect shown.timing?.last_day == date(@last_day(person))
   }
 }
@@ -621,7 +627,7 @@ fn run_both(actions: [Action]) {
       }
 
       model.compare_team(portal.team)
-      for i, client in clients { model.compare_plan(model.people[i], client) }
+      for i, client in clients { model.compare_plan(portal, model.people[i], client) }
       for i, person in model.people {
         expect notices.told(person.who.name, since) == person.mailed.notices
         shown = portal.team.send(Server.notices.last_mailed(ids[i]))

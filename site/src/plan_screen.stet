@@ -29,7 +29,7 @@ view MyPlan(mine: Plan) {
   if @found.move is none and mine.timing is some(timing) {
     <MyDeadline timing={timing} has_asked={mine.has_asked}/>
   }
-  for method in @found.suggested.sorted_by(it => not asks_to_retry(@found.lapse, it.name)) {
+  for method in @found.suggested.sorted_by(it => it.id != @found.retry_id) {
     if @found.move is none {
       <Suggestion method={method}/>
     } else if @found.move?.method_id == method.id {
@@ -42,14 +42,6 @@ view MyPlan(mine: Plan) {
       <h2>"Methods that we haven't suggested"</h2>
       <RuledOutList methods={@found.ruled_out}/>
     </section>
-  }
-}
-
-// No two methods have the same name.
-fn asks_to_retry(lapse: Lapse?, method_name: Str) -> Bool {
-  match lapse {
-    some(:changed(name, _)) | some(:steps_unknown(name)) => name == method_name
-    some(:lost_method) | none => false
   }
 }
 
