@@ -65,12 +65,7 @@ export mutation add(_: Staff, edit db: State, edit tx: Tx) {
     invariant every _, added in step_ids { db.steps.has(added) }
 
     id = tx.new_id()
-    db.steps.insert(id, Step {
-      id,
-      text: common.text,
-      demands: ids_of(common.demands, ability_ids).sorted(),
-    })
-
+    db.steps.insert(id, Step(id, common.text, ids_of(common.demands, ability_ids)))
     step_ids[common] = id
   }
 

@@ -38,12 +38,16 @@ pub data Step { key id: Text, text: Title, demands: DemandIds }
 
 pub Step is Json  // Whoever is shown a step may see all of it.
 
+// The server makes each step with this, so its demands may come in any order.
+pub fn Step.new(id: Str, text: Title, demands: [Text]) -> Step {
+  // `sorted` doesn't claim that its result is in order, so that's checked and not proved.
+  Step { id, text, demands: DemandIds.of(demands.sorted()) else panic("they were just sorted") }
+}
+
 pub Step is store.Row {
   version = 2
 
-  fn upgrade(take old: StepV1) -> Step {
-    Step { id: old.id, text: old.text, demands: old.demands.sorted() }
-  }
+  fn upgrade(take old: StepV1) -> Step { Step(old.id, old.text, old.demands) }
 }
 
 // Earlier releases saved the demands in the order that they were ticked.

@@ -66,5 +66,5 @@ fn checked_step(db: State, id: Str, details: StepDetails) -> Step {
   }
 
   if Set.of(demands).size < demands.size { fail calls.invalid("List each ability only once.") }
-  Step { id, text, demands: demands.sorted() }
+  Step(id, text, demands)
 }
