@@ -26,13 +26,8 @@ export query mine(user: User, now: Now, db: State) -> Plan? {
     }
   }
 
-  claim if succeeds and result is some(plan) {
-    if plan.assessment.standing == :moved or plan.assessment.move is not none {
-      own.success is not none
-    }
-  }
-
-  // They've moved just while their method is a way in, and they've tried all of it.
+  // They've moved just if they've reported success, with a method that's still a way in for them
+  // and has nothing that they didn't try.
   claim if succeeds and result is some(plan) {
     (plan.assessment.standing == :moved) == has_moved(db, user.id)
   }

@@ -14,8 +14,7 @@ pub fn ranked(steps: [Step], profiles: [Profile], offered: [Method]) -> List<Tal
     it.blocked == profiles.count(profile => cannot_do(profile, it.step))
   }
 
-  // No step is made to look worse than there are people, or is listed below a lesser barrier.
-  claim every it in result { it.blocked <= profiles.size }
+  // No step is listed below a lesser barrier.
   claim every i in 1..result.size { result[i - 1].blocked >= result[i].blocked }
 
   without_method = profiles.filter(profile => not offered.any(it => matching.suits(profile, it)))
