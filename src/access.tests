@@ -2,18 +2,18 @@ import calls { Edit, Seen }
 import server/access_test { Customer }
 import server/scenarios { TestClient, anonymous }
 import server/two_worlds
-import ./account { joined, signed_in }
+import ./common_methods
+import ./extensions
 import ./main { play }
 import ./methods { MethodDetails, add_step, seen_method }
 import ./notices
-import ./people { invited }
+import ./people
+import ./plan
 import ./portal { answer, open_portal }
+import ./reports
 import ./retirement { day, set_cutoff }
 import ./steps { StepDetails }
-import ./plan
-import ./reports
-import ./extensions
-import ./common_methods
+import ./helpers/accounts { invited, joined, signed_in }
 
 // This fails if a participant can see or change what's another's, or use what's only for the team.
 // It finds each export by itself.

@@ -1,15 +1,15 @@
 import test_tabs { css }
 import server/scenarios { anonymous, wait }
-import ./account { joined }
-import ./main { play }
-import ./portal { answer, joined_who_can, open_portal }
 import ./abilities
 import ./extensions { extend }
+import ./main { play }
 import ./methods { add_method, set_on_offer }
 import ./participants { case_named }
 import ./plan
+import ./portal { answer, joined_who_can, open_portal }
 import ./reports { report_setback, report_success }
 import ./retirement { set_cutoff }
+import ./helpers/accounts { joined }
 
 with scenarios
 

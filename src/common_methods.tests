@@ -1,14 +1,13 @@
 import test_tabs { css }
 import server/scenarios { TestClient }
 import ./abilities
-import ./account { signed_in }
 import ./main { play }
 import ./methods { add_method, add_step, set_on_offer }
 import ./notices { run_round }
-import ./people
 import ./plan { suggested }
 import ./portal { joined_who_can }
 import ./retirement { set_cutoff }
+import ./helpers/accounts { invite, signed_in }
 
 pub data CommonPortal { team: TestClient, cy: TestClient, di: TestClient }
 
@@ -20,7 +19,7 @@ pub fn open_common_portal() -> CommonPortal {
   for listed in team.send(Server.methods.list()) { set_on_offer(team, listed.method.id, true) }
   set_cutoff(team, "2027-04-30")
   (cy, di) = (joined_who_can("cy", []), joined_who_can("di", ["Open my own email"]))
-  team.send(Server.people.invite("flo", "flo@example.com", :member))
+  _ = invite(team, "flo")
   team.send(Server.notices.set_on(true))
   _ = run_round(team)
   CommonPortal { team, cy, di }

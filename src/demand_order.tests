@@ -1,6 +1,5 @@
 // The order in which a step's demands were ticked makes no difference to anything.
 import calls { Seen }
-import calls { Seen }
 import test_tabs { css }
 import server/scenarios { TestClient, wait }
 import ./abilities

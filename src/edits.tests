@@ -4,7 +4,6 @@ import tasks
 import test_tabs { css }
 import server/scenarios { TestClient, becomes_true, wait }
 import ./abilities
-import ./account { signed_in }
 import ./deadlines { Need }
 import ./main { play }
 import ./matching { Standing }
@@ -17,6 +16,7 @@ import ./reports { standing_of }
 import ./retirement { day, set_cutoff }
 import ./state { Title }
 import ./steps { set_step }
+import ./helpers/accounts { signed_in }
 
 with scenarios
 

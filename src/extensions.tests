@@ -1,14 +1,14 @@
 import tasks
 import test_tabs { css }
 import server/scenarios { TestClient, wait }
-import ./account { joined, signed_in }
 import ./main { play }
 import ./participants { add_five_people, case_named }
-import ./people { invited }
-import ./portal { joined_who_can, open_portal }
+import ./people
 import ./plan
+import ./portal { joined_who_can, open_portal }
 import ./reports { report_success }
 import ./retirement { day, set_cutoff }
+import ./helpers/accounts { invite, invited, joined, signed_in }
 
 with scenarios
 
@@ -204,8 +204,7 @@ test "the screen lists just those in the download, and offers it if there are an
     team = signed_in("admin")
     set_cutoff(team, "2027-04-01")
     for i, fate in fates {
-      team.send(Server.people.invite("p{i}", "p{i}@example.com", :member))
-      id = case_named(team, "p{i}").id
+      id = invite(team, "p{i}").id
       extend(team, "p{i}", if fate is :is_overtaken { "2027-04-15" } else { "2027-05-01" })
       if fate is :is_disabled { team.send(Server.people.set_disabled(id, true)) }
       if fate is :joins_team { team.send(Server.people.set_role(id, :staff)) }
@@ -221,11 +220,6 @@ test "the screen lists just those in the download, and offers it if there are an
   })
 }
 
-fn invite_zed(team: TestClient) -> Text {
-  team.send(Server.people.invite("Zed", "zed@example.com", :member))
-  case_named(team, "Zed").id
-}
-
 const zed_until_may = "\"Zed\",\"zed@example.com\",\"2027-05-01\""
 
 test "an invitation can't be withdrawn once it has an extension, which outlasts disabling it"
@@ -233,7 +227,7 @@ test "an invitation can't be withdrawn once it has an extension, which outlasts 
   play(() => {
     team = open_portal().team
     set_cutoff(team, "2027-04-01")
-    id = invite_zed(team)
+    id = invite(team, "Zed").id
     extend(team, "Zed", "2027-05-01")
     tab = team.open_tab("/people")
     tab.click("Change zed@example.com")
@@ -244,7 +238,7 @@ test "an invitation can't be withdrawn once it has an extension, which outlasts 
     team.send(Server.people.set_disabled(id, true))
     expect team.get("/extensions.csv").contains(zed_until_may)
     team.send(Server.people.set_disabled(id, false))
-    expect invite_zed(team) == id
+    expect invite(team, "Zed").id == id
     expect case_named(team, "Zed").last_day == day("2027-05-01")
   })
 }
@@ -253,7 +247,7 @@ test "an extension that the cutoff has overtaken is kept too, since the cutoff c
   play(() => {
     team = open_portal().team
     set_cutoff(team, "2027-04-01")
-    id = invite_zed(team)
+    id = invite(team, "Zed").id
     extend(team, "Zed", "2027-05-01")
     set_cutoff(team, "2027-06-01")
     expect team.send(Server.people.withdraw(id)) fails e and e.message.contains("an extension")
@@ -266,7 +260,7 @@ test "an invitation with no extension can be withdrawn, and then can't be given 
   play(() => {
     team = signed_in("admin")
     set_cutoff(team, "2027-04-01")
-    id = invite_zed(team)
+    id = invite(team, "Zed").id
     team.send(Server.people.withdraw(id))
     expect team.send(Server.participants.list()).is_empty()
     expect team.send(Server.extensions.grant([id], day("2027-05-01"))) fails e
@@ -278,7 +272,7 @@ test "when a grant races a withdrawal, just one goes through, and the download a
   play(() => {
     team = signed_in("admin")
     set_cutoff(team, "2027-04-01")
-    id = invite_zed(team)
+    id = invite(team, "Zed").id
     replies = simulate(only: [], () => {
       tasks.map_index(2, i => {
         if i == 0 { return team.post_call(Server.people.withdraw(id)) }

@@ -1,32 +1,18 @@
 // Notices for people who haven't accepted their invitations.
-import server/scenarios {
-  Checkpoint, TestClient, anonymous, checkpoint, set_peer, stored_rows, wait,
-}
-import ./account { mailed_code, signed_in }
+import server/scenarios { set_peer, stored_rows, wait }
+import ./account
 import ./main { play }
 import ./notices { mail_count, mailing_portal, notices_to, run_round, told }
-import ./participants { case_named }
-import ./people { invited }
-import ./reset
+import ./people
+import ./helpers/accounts { accept, code_for, invite, invited, mailed_code, signed_in }
 
 with scenarios
-
-// Returns the code in their invitation.
-fn invite(team: TestClient, name: Str) -> Text {
-  since = checkpoint()
-  team.send(Server.people.invite(name, "{name}@example.com", :member))
-  mailed_code(name, since)
-}
-
-fn accept(code: Str) {
-  anonymous().send(Server.reset.set_password(code, "a-password"))
-}
 
 test "an invitee gets a new invitation too, and those who aren't participants get nothing" {
   play(() => {
     team = mailing_portal().team
     team.send(Server.notices.set_on(false))
-    old_code = invite(team, "flo")
+    old_code = code_for(invite(team, "flo"))
     team.send(Server.people.set_disabled(invited("gus").1, true))
     team.send(Server.people.set_role(invited("hal").1, :staff))
     wait(24h * 8)
@@ -48,7 +34,7 @@ test "an invitee gets a new invitation too, and those who aren't participants ge
 test "a notice that fails leaves the old invitation working" {
   play(() => {
     team = mailing_portal().team
-    code = invite(team, "flo")
+    code = code_for(invite(team, "flo"))
     set_peer("smtp", :down)
     _ = run_round(team)
     accept(code)
@@ -59,7 +45,7 @@ test "a notice that fails leaves the old invitation working" {
 test "someone who accepts while their notice is on its way gets no other link" {
   play(() => {
     team = mailing_portal().team
-    code = invite(team, "flo")
+    code = code_for(invite(team, "flo"))
     set_peer("smtp", :slow(30s))
     round = run_round(team)
     accept(code)
@@ -71,10 +57,11 @@ test "someone who accepts while their notice is on its way gets no other link" {
 test "withdrawing an invitation leaves no record of its notices, even one that's on its way" {
   play(() => {
     team = mailing_portal().team
-    _ = invite(team, "flo")
+    flo = invite(team, "flo")
+    _ = code_for(flo)
     set_peer("smtp", each(:ok, :slow(30s)))
     round = run_round(team)
-    team.send(Server.people.withdraw(case_named(team, "flo").id))
+    team.send(Server.people.withdraw(flo.id))
     wait(2m)
     expect told("flo", round) == [[:last_day]] and stored_rows("mail_records").is_empty()
   })

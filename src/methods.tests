@@ -1,9 +1,9 @@
 import test_tabs { BrowserTab, css }
 import server/scenarios { TestClient, wait }
 import ./abilities
-import ./account { signed_in }
 import ./main { play }
 import ./steps { StepDetails }
+import ./helpers/accounts { signed_in }
 
 with scenarios
 

@@ -4,7 +4,6 @@ import calls { Edit }
 import csv
 import time { Date }
 import server/scenarios { TestClient, checkpoint, kill, set_peer, start, wait }
-import ./account { joined }
 import ./answers
 import ./assessment { Lapse }
 import ./barriers
@@ -24,6 +23,7 @@ import ./reports { report_setback, report_success }
 import ./retirement { day, set_cutoff }
 import ./state { NewsKind }
 import ./steps { merge_steps, saved_step, set_step }
+import ./helpers/accounts { invite, joined }
 
 with scenarios
 
@@ -531,10 +531,7 @@ fn send(edit portal: Portal, clients: [TestClient], edit ids: List<Text>, action
     :revise(revision) => send_revision(edit portal, revision)
     :put_bo_on_team(is_on) =>
       team.send(Server.people.set_role(ids[1], if is_on { :staff } else { :member }))
-    :invite_zed => {
-      team.send(Server.people.invite("zed", "zed@example.com", :member))
-      ids[2] = case_named(team, "zed").id
-    }
+    :invite_zed => ids[2] = invite(team, "zed").id
     :withdraw_zed => team.send(Server.people.withdraw(ids[2]))
     :disable_zed(is_disabled) => team.send(Server.people.set_disabled(ids[2], is_disabled))
     :turn_notices(is_on) => team.send(Server.notices.set_on(is_on))
@@ -602,7 +599,7 @@ fn run_both(actions: [Action]) {
   play(() => {
     var portal = open_portal()
     clients = [joined("ann"), joined("bo")]
-    portal.team.send(Server.people.invite("zed", "zed@example.com", :member))
+    _ = invite(portal.team, "zed")
     set_cutoff(portal.team, "{date(Day.fortnight.number)}")
     var ids = Who.all.map(who => copy case_named(portal.team, who.name).id)
     var model = Model {

@@ -1,11 +1,11 @@
 import test_tabs { css }
 import server/scenarios { becomes_true }
-import ./account { joined, signed_in }
 import ./main { play }
 import ./participants { add_five_people }
 import ./plan
 import ./portal { joined_who_can, open_portal }
 import ./retirement { set_cutoff }
+import ./helpers/accounts { joined, signed_in }
 
 with scenarios, test_tabs
 

@@ -1,11 +1,10 @@
 import test_tabs { BrowserTab, css }
 import server/scenarios { TestClient }
-import ./account { joined }
 import ./main { play }
-import ./people
 import ./portal { Portal, joined_who_can, open_portal }
 import ./reports { report_setback, report_success }
 import ./retirement { set_cutoff }
+import ./helpers/accounts { invite, joined }
 
 with scenarios
 
@@ -16,7 +15,7 @@ pub fn add_five_people(portal: Portal) {
   bo = joined_who_can("bo", ["See", "Hear", "Speak"])
   report_setback(portal, bo, portal.email_link, portal.puzzle_step)
   _ = joined("di")
-  portal.team.send(Server.people.invite("ed", "ed@example.com", :member))
+  _ = invite(portal.team, "ed")
 }
 
 pub fn case_named(team: TestClient, name: Str) -> Case {

@@ -2,11 +2,11 @@ import calls { Edit }
 import test_tabs { BrowserTab, css }
 import server/scenarios { becomes_true }
 import ./abilities
-import ./account { joined }
 import ./main { play }
 import ./methods { add_method, set_on_offer }
 import ./portal { answer, joined_who_can, open_portal }
 import ./steps { StepDetails }
+import ./helpers/accounts { joined }
 
 with scenarios, test_tabs
 

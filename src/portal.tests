@@ -2,9 +2,9 @@
 import calls { Edit }
 import server/scenarios { TestClient }
 import ./abilities
-import ./account { joined, signed_in }
 import ./answers
 import ./methods { add_method, add_step, set_on_offer }
+import ./helpers/accounts { joined, signed_in }
 
 // Each Text is an id.
 pub data Portal {

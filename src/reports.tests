@@ -2,7 +2,6 @@ import calls { Edit }
 import tasks
 import test_tabs { css }
 import server/scenarios { Call, TestClient, becomes_true, kill, served_routes, start, wait }
-import ./account { signed_in }
 import ./main { play }
 import ./matching { Standing }
 import ./methods { add_method, seen_method, set_on_offer, set_steps }
@@ -11,6 +10,7 @@ import ./plan { headline, suggested }
 import ./portal { Portal, answer, joined_who_can, open_portal }
 import ./retirement { set_cutoff }
 import ./steps { StepDetails }
+import ./helpers/accounts { signed_in }
 
 with scenarios
 

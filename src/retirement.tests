@@ -1,7 +1,7 @@
 import test_tabs { css }
 import server/scenarios { TestClient, wait }
-import ./account { joined, signed_in }
 import ./main { play }
+import ./helpers/accounts { joined, signed_in }
 
 with scenarios
 

@@ -1,10 +1,9 @@
 // When rounds run, and what happens when things go wrong in one.
 import tasks
-import test_tabs { css }
+import test_tabs
 import server/scenarios {
   Behavior, TestClient, checkpoint, kill, set_peer, set_peer_behavior, start, wait,
 }
-import ./account { joined, signed_in }
 import ./extensions { extend }
 import ./main { play }
 import ./notices { mail_count, mailing_portal, run_round, shown_notices, told }
@@ -12,6 +11,7 @@ import ./portal { answer, joined_who_can }
 import ./reports { report_success }
 import ./retirement { set_cutoff }
 import ./state { NewsKind }
+import ./helpers/accounts { joined, signed_in }
 
 with scenarios
 

@@ -1,8 +1,8 @@
 import test_tabs { css }
 import server/scenarios { TestClient, wait }
 import ./abilities
-import ./account { signed_in }
 import ./main { play }
+import ./helpers/accounts { signed_in }
 
 with scenarios
 

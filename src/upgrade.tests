@@ -1,16 +1,16 @@
 // Starts the server on the files that an earlier release saved.
 import test_tabs { css }
 import server/scenarios { checkpoint, kill, start, wait }
-import ./account { signed_in }
 import ./answers
 import ./main { play_on }
+import ./methods { seen_method }
 import ./notices { mail_count, run_round, told }
 import ./participants { case_named }
 import ./plan { headline, suggested }
-import ./methods { seen_method }
 import ./reports { standing_of }
 import ./retirement { day }
 import ./steps { set_step }
+import ./helpers/accounts { signed_in }
 
 with scenarios, test_tabs
 

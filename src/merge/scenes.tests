@@ -4,7 +4,6 @@ import tasks
 import test_tabs { BrowserTab, css }
 import server/scenarios { StoredRow, TestClient, kill, start, stored_rows, wait }
 import ../abilities
-import ../account { signed_in }
 import ../assessment { Assessment }
 import ../barriers
 import ../main { play }
@@ -16,6 +15,7 @@ import ../portal { joined_who_can }
 import ../reports { standing_of }
 import ../retirement { day, set_cutoff }
 import ../steps { StepDetails, merge_steps, saved_step, set_step }
+import ../helpers/accounts { signed_in }
 
 with scenarios
 
