@@ -5,15 +5,15 @@ import server/two_worlds
 import ./common_methods
 import ./extensions
 import ./main { play }
-import ./methods { MethodDetails, add_step, seen_method }
+import ./methods { MethodDetails }
 import ./notices
 import ./people
 import ./plan
 import ./portal { answer, open_portal }
 import ./reports
-import ./retirement { day, set_cutoff }
 import ./steps { StepDetails }
 import ./helpers/accounts { invited, joined, signed_in }
+import ./helpers/team { add_step, day, seen_method, set_cutoff }
 
 // This fails if a participant can see or change what's another's, or use what's only for the team.
 // It finds each export by itself.

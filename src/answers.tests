@@ -1,15 +1,13 @@
 import test_tabs { css }
 import server/scenarios { anonymous, wait }
 import ./abilities
-import ./extensions { extend }
 import ./main { play }
-import ./methods { add_method, set_on_offer }
-import ./participants { case_named }
+import ./participants
 import ./plan
 import ./portal { answer, joined_who_can, open_portal }
 import ./reports { report_setback, report_success }
-import ./retirement { set_cutoff }
 import ./helpers/accounts { joined }
+import ./helpers/team { case_named, extend, offer_method, set_cutoff }
 
 with scenarios
 
@@ -54,8 +52,7 @@ test "whichever one thing someone has told the team, the page lets them delete i
     set_cutoff(portal.team, "2027-04-01")
 
     // This demands nothing, so she can report on it without answering.
-    easy = add_method(portal.team, "Letter", [portal.code_step])
-    set_on_offer(portal.team, easy, true)
+    easy = offer_method(portal.team, "Letter", [portal.code_step])
     her_case = Server.participants.one(case_named(portal.team, "ann").id)
     untold = portal.team.send(her_case)
     match telling {

@@ -3,14 +3,13 @@ import calls { Edit }
 import test_tabs { css }
 import server/scenarios { TestClient }
 import ./main { play }
-import ./methods { MethodDetails, set_on_offer, set_steps }
+import ./methods { MethodDetails }
 import ./notices { mail_count, mailing_portal, run_round, told }
-import ./participants { case_named }
 import ./plan { suggested }
 import ./portal { Portal, joined_who_can }
 import ./reports { report_setback, report_success }
 import ./state { Title }
-import ./steps { set_step }
+import ./helpers/team { case_named, set_on_offer, set_step, set_steps }
 
 with scenarios, test_tabs
 

@@ -2,11 +2,11 @@ import test_tabs { css }
 import server/scenarios { becomes_true }
 import ./common_methods { CommonPortal, offer_fingerprint, open_common_portal }
 import ./main { play }
-import ./methods { add_method, add_step, set_on_offer }
 import ./people
 import ./portal { answer, joined_who_can, open_portal }
 import ./reports { report_setback }
 import ./helpers/accounts { invited, joined }
+import ./helpers/team { add_method, add_step, set_on_offer }
 
 with scenarios
 

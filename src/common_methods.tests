@@ -2,12 +2,12 @@ import test_tabs { css }
 import server/scenarios { TestClient }
 import ./abilities
 import ./main { play }
-import ./methods { add_method, add_step, set_on_offer }
+import ./methods
 import ./notices { run_round }
 import ./plan { suggested }
 import ./portal { joined_who_can }
-import ./retirement { set_cutoff }
 import ./helpers/accounts { invite, signed_in }
+import ./helpers/team { add_step, offer_method, set_cutoff, set_on_offer }
 
 pub data CommonPortal { team: TestClient, cy: TestClient, di: TestClient }
 
@@ -29,7 +29,7 @@ pub fn open_common_portal() -> CommonPortal {
 pub fn offer_fingerprint(team: TestClient) {
   ability = team.send(Server.abilities.add(:moving, "Use a fingerprint reader", ""))
   step = add_step(team, "Touch the reader", [ability])
-  set_on_offer(team, add_method(team, "Fingerprint", [step]), true)
+  _ = offer_method(team, "Fingerprint", [step])
 }
 
 test "a new team starts from the common methods, once, and as drafts" with scenarios, test_tabs {

@@ -4,15 +4,11 @@ import server/scenarios { TestClient, wait }
 import ./abilities
 import ./answers
 import ./common_methods { CommonPortal, offer_fingerprint, open_common_portal }
-import ./extensions { extend }
 import ./main { play }
-import ./methods { set_on_offer }
 import ./notices { mailing_portal, run_round, told }
-import ./participants { case_named }
 import ./plan { headline }
 import ./portal { Portal, answer, joined_who_can, open_portal }
-import ./retirement { set_cutoff }
-import ./steps { set_step }
+import ./helpers/team { case_named, extend, set_cutoff, set_on_offer, set_step }
 
 with scenarios, test_tabs
 

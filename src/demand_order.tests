@@ -5,11 +5,11 @@ import server/scenarios { TestClient, wait }
 import ./abilities
 import ./common_methods { open_common_portal }
 import ./main { play }
-import ./merge/scenes { saved_data }
 import ./methods
 import ./notices { mail_count, run_round, told }
 import ./portal { joined_who_can }
 import ./reports
+import ./helpers/team { saved_data }
 
 with scenarios, test_tabs
 

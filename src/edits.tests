@@ -7,16 +7,17 @@ import ./abilities
 import ./deadlines { Need }
 import ./main { play }
 import ./matching { Standing }
-import ./methods { MethodDetails, add_method, add_step, seen_method, set_on_offer, set_steps }
-import ./participants { case_named }
+import ./methods { MethodDetails }
+import ./participants
 import ./plan { headline, suggested }
 import ./portal { answer, joined_who_can }
 import ./reach
 import ./reports { standing_of }
-import ./retirement { day, set_cutoff }
-import ./state { Title }
-import ./steps { set_step }
 import ./helpers/accounts { signed_in }
+import ./helpers/team {
+  add_step, case_named, day, offer_method, seen_method, set_cutoff, set_on_offer, set_step,
+  set_steps,
+}
 
 with scenarios
 
@@ -39,15 +40,9 @@ fn ann_has_moved(cutoff: Str) -> Setup {
   speak = team.send(Server.abilities.add(:hearing, "Speak aloud", ""))
   link_step = add_step(team, "Open the link", [see])
   phrase_step = add_step(team, "Say a phrase", [speak])
-  email_link = offer(team, "Email link", [link_step])
+  email_link = offer_method(team, "Email link", [link_step])
   ann = joined_and_moved(team, "ann", email_link)
   Setup { team, ann, see, speak, link_step, phrase_step, email_link }
-}
-
-fn offer(team: TestClient, name: Title, step_ids: List<Text>) -> Text {
-  id = add_method(team, name, step_ids)
-  set_on_offer(team, id, true)
-  id
 }
 
 fn joined_and_moved(team: TestClient, name: Str, method_id: Str) -> TestClient {
@@ -88,8 +83,8 @@ test "a new demand means reporting again in every method that shares the step, a
   play(() => {
     setup = ann_has_moved(cutoff: "2027-04-30")
     team = setup.team
-    text_link = offer(team, "Text link", [setup.phrase_step, setup.link_step])
-    voice_id = offer(team, "Voice ID", [setup.phrase_step])
+    text_link = offer_method(team, "Text link", [setup.phrase_step, setup.link_step])
+    voice_id = offer_method(team, "Voice ID", [setup.phrase_step])
     _ = (joined_and_moved(team, "bo", text_link), joined_and_moved(team, "cy", voice_id))
 
     set_step(team, setup.link_step, "Open the link", [setup.see, setup.speak])
@@ -129,7 +124,7 @@ test "getting stuck on a step that's in a report clears it, even while its metho
     set_steps(team, id, [setup.link_step])
     bo = joined_and_moved(team, "bo", id)  // His report never had the step.
 
-    voice_id = seen_method(team, offer(team, "Voice ID", [setup.phrase_step]))
+    voice_id = seen_method(team, offer_method(team, "Voice ID", [setup.phrase_step]))
     ann.send(Server.reports.got_stuck(voice_id, setup.phrase_step, ""))
     bo.send(Server.reports.got_stuck(voice_id, setup.phrase_step, ""))
     expect standing_of(ann) == :ready and standing_of(bo) == :moved
@@ -255,8 +250,8 @@ test "a plan that asks someone to try a changed method again shows it first" wit
   play(() => {
     setup = ann_has_moved(cutoff: "2027-04-30")
     team = setup.team
-    text_link = offer(team, "Text link", [setup.link_step])
-    _ = offer(team, "Voice ID", [setup.phrase_step])
+    text_link = offer_method(team, "Text link", [setup.link_step])
+    _ = offer_method(team, "Voice ID", [setup.phrase_step])
     bo = joined_and_moved(team, "bo", text_link)
     set_steps(team, text_link, [setup.link_step, setup.phrase_step])
     tab = bo.open_tab("/")

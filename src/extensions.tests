@@ -1,20 +1,16 @@
 import tasks
 import test_tabs { css }
-import server/scenarios { TestClient, wait }
+import server/scenarios { wait }
 import ./main { play }
-import ./participants { add_five_people, case_named }
+import ./participants { add_five_people }
 import ./people
 import ./plan
 import ./portal { joined_who_can, open_portal }
 import ./reports { report_success }
-import ./retirement { day, set_cutoff }
 import ./helpers/accounts { invite, invited, joined, signed_in }
+import ./helpers/team { case_named, day, extend, set_cutoff }
 
 with scenarios
-
-pub fn extend(team: TestClient, name: Str, until: Str) {
-  _ = team.send(Server.extensions.grant([case_named(team, name).id], day(until)))
-}
 
 test "someone with no method is listed until the team extends them, which they see" with test_tabs {
   play(() => {

@@ -1,34 +1,12 @@
 import test_tabs { BrowserTab, css }
-import server/scenarios { TestClient, wait }
+import server/scenarios { wait }
 import ./abilities
 import ./main { play }
 import ./steps { StepDetails }
 import ./helpers/accounts { signed_in }
+import ./helpers/team { add_method, add_step, seen_method, set_on_offer }
 
 with scenarios
-
-pub fn add_step(team: TestClient, text: Title, demands: List<Text>) -> Text {
-  team.send(Server.steps.add(StepDetails { text, demands }))
-}
-
-pub fn add_method(team: TestClient, name: Title, step_ids: List<Text>) -> Text {
-  team.send(Server.methods.add(MethodDetails { name, summary: "", step_ids }))
-}
-
-// Returns the method as a screen would show it now.
-pub fn seen_method(team: TestClient, id: Str) -> Seen<Method> {
-  listed = team.send(Server.methods.list())
-  Seen.of((listed.first_where(it => it.method.id == id) else panic("it isn't listed")).method)
-}
-
-pub fn set_on_offer(team: TestClient, id: Str, is_offered: Bool) {
-  team.send(Server.methods.set_offered(id, seen_method(team, id), is_offered))
-}
-
-pub fn set_steps(team: TestClient, id: Str, step_ids: List<Text>) {
-  was = team.send(Server.methods.details(id))
-  _ = team.send(Server.methods.update(id, Edit.of(was, MethodDetails { ..was, step_ids })))
-}
 
 fn pick_step(tab: BrowserTab, typed: Str) {
   tab.type("Add an existing step", typed)

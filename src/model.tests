@@ -11,19 +11,20 @@ import ./deadlines { Need }
 import ./extensions
 import ./main { play }
 import ./matching { Standing }
-import ./methods { MethodDetails, add_step, set_on_offer, set_steps }
+import ./methods { MethodDetails }
 import ./notices
 import ./overview
-import ./participants { case_named }
+import ./participants
 import ./people
 import ./plan
 import ./portal { Portal, answer, open_portal }
 import ./reach
 import ./reports { report_setback, report_success }
-import ./retirement { day, set_cutoff }
 import ./state { NewsKind }
-import ./steps { merge_steps, saved_step, set_step }
 import ./helpers/accounts { invite, joined }
+import ./helpers/team {
+  add_step, case_named, day, merge_steps, saved_step, set_cutoff, set_on_offer, set_step, set_steps,
+}
 
 with scenarios
 

@@ -4,8 +4,8 @@ import server/scenarios
 import ./common_methods { open_common_portal }
 import ./main { play }
 import ./methods
-import ./participants { case_named }
 import ./plan { headline }
+import ./helpers/team { case_named }
 
 with scenarios, test_tabs
 

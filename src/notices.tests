@@ -7,16 +7,15 @@ import server/scenarios {
 }
 import ./abilities
 import ./answers
-import ./extensions { extend }
 import ./letters { kinds_in }
 import ./main { play }
-import ./methods { add_method, add_step, set_on_offer, set_steps }
-import ./participants { case_named }
+import ./methods
 import ./portal { Portal, answer, joined_who_can, open_portal }
 import ./reports { report_setback, report_success }
-import ./retirement { set_cutoff }
 import ./state { NewsKind, Title }
-import ./steps { set_step }
+import ./helpers/team {
+  add_step, case_named, extend, offer_method, set_cutoff, set_on_offer, set_step, set_steps,
+}
 
 with scenarios
 
@@ -149,8 +148,7 @@ test "someone with no method hears of a question, then a method, then a changed 
     since = run_round(team)
     whistle = team.send(Server.abilities.add(:hearing, "Whistle", ""))
     tune_step = add_step(team, "Repeat the tune", [whistle])
-    jukebox = add_method(team, "Jukebox", [tune_step])
-    set_on_offer(team, jukebox, true)
+    jukebox = offer_method(team, "Jukebox", [tune_step])
     expect told("cy", run_round(team)) == [[:open_question]]
     answer(cy, ["Whistle"])
     expect told("cy", run_round(team)) == [[:suggested_method]]

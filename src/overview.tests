@@ -4,8 +4,8 @@ import ./main { play }
 import ./participants { add_five_people }
 import ./plan
 import ./portal { joined_who_can, open_portal }
-import ./retirement { set_cutoff }
 import ./helpers/accounts { joined, signed_in }
+import ./helpers/team { set_cutoff }
 
 with scenarios, test_tabs
 

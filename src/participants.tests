@@ -1,10 +1,10 @@
 import test_tabs { BrowserTab, css }
-import server/scenarios { TestClient }
+import server/scenarios
 import ./main { play }
 import ./portal { Portal, joined_who_can, open_portal }
 import ./reports { report_setback, report_success }
-import ./retirement { set_cutoff }
 import ./helpers/accounts { invite, joined }
+import ./helpers/team { case_named, set_cutoff }
 
 with scenarios
 
@@ -18,11 +18,7 @@ pub fn add_five_people(portal: Portal) {
   _ = invite(portal.team, "ed")
 }
 
-pub fn case_named(team: TestClient, name: Str) -> Case {
-  team.send(Server.participants.list()).first_where(it => it.name == name) else panic("not listed")
-}
-
-pub fn listed_names(tab: BrowserTab) -> List<Text> { tab.texts(css("tbody a")) }
+fn listed_names(tab: BrowserTab) -> List<Text> { tab.texts(css("tbody a")) }
 
 test "the team sees where everyone stands, even those who have never signed in" with test_tabs {
   play(() => {

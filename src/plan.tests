@@ -3,10 +3,10 @@ import test_tabs { BrowserTab, css }
 import server/scenarios { becomes_true }
 import ./abilities
 import ./main { play }
-import ./methods { add_method, set_on_offer }
 import ./portal { answer, joined_who_can, open_portal }
 import ./steps { StepDetails }
 import ./helpers/accounts { joined }
+import ./helpers/team { add_method, set_on_offer }
 
 with scenarios, test_tabs
 

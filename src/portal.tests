@@ -3,8 +3,8 @@ import calls { Edit }
 import server/scenarios { TestClient }
 import ./abilities
 import ./answers
-import ./methods { add_method, add_step, set_on_offer }
 import ./helpers/accounts { joined, signed_in }
+import ./helpers/team { add_step, offer_method }
 
 // Each Text is an id.
 pub data Portal {
@@ -32,10 +32,9 @@ pub fn open_portal() -> Portal {
   puzzle_step = add_step(team, "Solve the puzzle", [see])
   call_step = add_step(team, "Answer a call", [hear, speak])
   code_step = add_step(team, "Type the code", [])
-  phone_call = add_method(team, "Phone call", [call_step, code_step])
-  text_message = add_method(team, "Text message", [puzzle_step, code_step])
-  email_link = add_method(team, "Email link", [puzzle_step])
-  for id in [copy phone_call, copy text_message, copy email_link] { set_on_offer(team, id, true) }
+  phone_call = offer_method(team, "Phone call", [call_step, code_step])
+  text_message = offer_method(team, "Text message", [puzzle_step, code_step])
+  email_link = offer_method(team, "Email link", [puzzle_step])
 
   Portal {
     team,

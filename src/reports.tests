@@ -1,16 +1,16 @@
-import calls { Edit }
 import tasks
 import test_tabs { css }
 import server/scenarios { Call, TestClient, becomes_true, kill, served_routes, start, wait }
 import ./main { play }
 import ./matching { Standing }
-import ./methods { add_method, seen_method, set_on_offer, set_steps }
-import ./participants { case_named }
+import ./methods
+import ./participants
 import ./plan { headline, suggested }
 import ./portal { Portal, answer, joined_who_can, open_portal }
-import ./retirement { set_cutoff }
-import ./steps { StepDetails }
 import ./helpers/accounts { signed_in }
+import ./helpers/team {
+  add_method, case_named, seen_method, set_cutoff, set_on_offer, set_step, set_steps,
+}
 
 with scenarios
 
@@ -24,12 +24,6 @@ pub fn report_success(portal: Portal, person: TestClient, method_id: Str) {
 
 pub fn report_setback(portal: Portal, person: TestClient, method_id: Str, step_id: Str) {
   person.send(Server.reports.got_stuck(seen_method(portal.team, method_id), step_id, "It froze"))
-}
-
-fn reword_code_step(portal: Portal) {
-  was = StepDetails { text: "Type the code", demands: [] }
-  now = StepDetails { ..was, text: "Paste the code" }
-  _ = portal.team.send(Server.steps.update(portal.code_step, Edit.of(was, now)))
 }
 
 test "a participant moves by saying that a method worked, and can take that back" with test_tabs {
@@ -66,7 +60,7 @@ test "a step that someone got stuck on rules out every method that has it" with 
     expect tab.texts(css(".ruled-out strong")) == ["Phone call", "Text message"]
     expect tab.texts(css(".stuck-steps li")) == ["Type the code Too long Try again"]
 
-    reword_code_step(portal)
+    set_step(portal.team, portal.code_step, "Paste the code", [])
     expect becomes_true(5s, () => tab.is_visible("Changed since you tried it"))
     wait(1s)
     tab.click("Try again: Paste the code")
@@ -87,7 +81,7 @@ test "nobody reports on a draft, or a method that isn't theirs or has changed" {
     expect report_success(portal, portal.team, portal.email_link) fails e and e.kind is :forbidden
 
     seen = seen_method(portal.team, portal.text_message)
-    reword_code_step(portal)
+    set_step(portal.team, portal.code_step, "Paste the code", [])
     expect ann.send(Server.reports.worked(seen)) fails e and e.code == "changed_elsewhere"
     expect standing_of(ann) == :ready
   })

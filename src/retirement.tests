@@ -1,17 +1,10 @@
 import test_tabs { css }
-import server/scenarios { TestClient, wait }
+import server/scenarios { wait }
 import ./main { play }
 import ./helpers/accounts { joined, signed_in }
+import ./helpers/team { day, set_cutoff }
 
 with scenarios
-
-// A scene starts on March 1, 2027.
-pub fn day(text: Str) -> time.Date { time.Date.parse(text) else panic("that isn't a date") }
-
-pub fn set_cutoff(team: TestClient, cutoff: Str, old_method: Title = "Grid card") {
-  entered = some(RetirementDetails { old_method, cutoff: day(cutoff) })
-  _ = team.send(Server.retirement.set(Edit.of(team.send(Server.retirement.details()), entered)))
-}
 
 test "the team sets a cutoff, and participants see how long they have" with test_tabs {
   play(() => {

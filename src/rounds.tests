@@ -4,14 +4,13 @@ import test_tabs
 import server/scenarios {
   Behavior, TestClient, checkpoint, kill, set_peer, set_peer_behavior, start, wait,
 }
-import ./extensions { extend }
 import ./main { play }
 import ./notices { mail_count, mailing_portal, run_round, shown_notices, told }
 import ./portal { answer, joined_who_can }
 import ./reports { report_success }
-import ./retirement { set_cutoff }
 import ./state { NewsKind }
 import ./helpers/accounts { joined, signed_in }
+import ./helpers/team { extend, set_cutoff }
 
 with scenarios
 

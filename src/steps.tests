@@ -1,24 +1,10 @@
 import test_tabs { css }
-import server/scenarios { TestClient, wait }
+import server/scenarios { wait }
 import ./abilities
 import ./main { play }
 import ./helpers/accounts { signed_in }
 
 with scenarios
-
-pub fn saved_step(team: TestClient, id: Str) -> Step {
-  team.send(Server.steps.list()).first_where(it => it.step.id == id)?.step else panic("not listed")
-}
-
-pub fn set_step(team: TestClient, id: Str, text: Title, demands: List<Text>) {
-  was = details_of(saved_step(team, id))
-  _ = team.send(Server.steps.update(id, Edit.of(was, StepDetails { text, demands })))
-}
-
-pub fn merge_steps(team: TestClient, duplicate_id: Str, kept_id: Str) {
-  (duplicate, kept) = (saved_step(team, duplicate_id), saved_step(team, kept_id))
-  team.send(Server.steps.merge(Seen.of(duplicate), Seen.of(kept)))
-}
 
 test "the team writes a step, changes what it demands, and deletes it" with test_tabs {
   play(() => {

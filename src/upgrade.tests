@@ -3,14 +3,12 @@ import test_tabs { css }
 import server/scenarios { checkpoint, kill, start, wait }
 import ./answers
 import ./main { play_on }
-import ./methods { seen_method }
+import ./methods
 import ./notices { mail_count, run_round, told }
-import ./participants { case_named }
 import ./plan { headline, suggested }
 import ./reports { standing_of }
-import ./retirement { day }
-import ./steps { set_step }
 import ./helpers/accounts { signed_in }
+import ./helpers/team { case_named, day, seen_method, set_step }
 
 with scenarios, test_tabs
 

@@ -2,20 +2,22 @@
 import calls { Seen }
 import tasks
 import test_tabs { BrowserTab, css }
-import server/scenarios { StoredRow, TestClient, kill, start, stored_rows, wait }
+import server/scenarios { TestClient, kill, start, wait }
 import ../abilities
 import ../assessment { Assessment }
 import ../barriers
 import ../main { play }
-import ../methods { add_method, add_step, seen_method, set_on_offer, set_steps }
+import ../methods
 import ../notices { mail_count, mailing_portal, run_round, told }
-import ../participants { case_named }
 import ../plan
 import ../portal { joined_who_can }
 import ../reports { standing_of }
-import ../retirement { day, set_cutoff }
-import ../steps { StepDetails, merge_steps, saved_step, set_step }
+import ../steps { StepDetails }
 import ../helpers/accounts { signed_in }
+import ../helpers/team {
+  add_method, add_step, case_named, day, merge_steps, offer_method, saved_data, saved_step,
+  seen_method, set_cutoff, set_step, set_steps,
+}
 
 with scenarios
 
@@ -44,9 +46,8 @@ fn written_twice(is_captcha_hurried: Bool = false) -> Setup {
   captcha =
     add_step(team, "Complete the CAPTCHA", if is_captcha_hurried { [see, hurry] } else { [see] })
   code = add_step(team, "Type the code", [])
-  email_link = add_method(team, "Email link", [puzzle])
-  text_message = add_method(team, "Text message", [captcha, code])
-  for id in [copy email_link, copy text_message] { set_on_offer(team, id, true) }
+  email_link = offer_method(team, "Email link", [puzzle])
+  text_message = offer_method(team, "Text message", [captcha, code])
 
   (ann, di) = (joined_who_can("ann", ["See", "Hurry"]), joined_who_can("di", ["See"]))
   _ = (joined_who_can("bo", []), joined_who_can("cy", []))
@@ -82,10 +83,6 @@ fn Setup.is_ann_still_moved(self) -> Bool {
   assessment_of(@ann).move.map(it => (copy it.method_id, it.day))
       == (@text_message, day("2027-03-01"))
     and case_named(@team, "ann").standing == :moved
-}
-
-pub fn saved_data() -> List<StoredRow> {
-  ["steps", "merges", "methods", "profiles", "mail_records"].flat_map(name => stored_rows(name))
 }
 
 test "a merge leaves one barrier, keeps people moved, and is no news" {
