@@ -4,9 +4,9 @@ import ./abilities
 import ./main { play }
 import ./participants
 import ./plan
-import ./portal { answer, joined_who_can, open_portal }
-import ./reports { report_setback, report_success }
+import ./portal { open_portal }
 import ./helpers/accounts { joined }
+import ./helpers/participant { answer, joined_who_can, report_setback, report_success }
 import ./helpers/team { case_named, extend, offer_method, set_cutoff }
 
 with scenarios
@@ -57,8 +57,8 @@ test "whichever one thing someone has told the team, the page lets them delete i
     untold = portal.team.send(her_case)
     match telling {
       :answers => answer(ann, [])
-      :success => report_success(portal, ann, easy)
-      :setback => report_setback(portal, ann, easy, portal.code_step)
+      :success => report_success(portal.team, ann, easy)
+      :setback => report_setback(portal.team, ann, easy, portal.code_step)
       :request => ann.send(Server.plan.ask_for_time("I'm in hospital"))
     }
 

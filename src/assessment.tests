@@ -5,10 +5,9 @@ import server/scenarios { TestClient }
 import ./main { play }
 import ./methods { MethodDetails }
 import ./notices { mail_count, mailing_portal, run_round, told }
-import ./plan { suggested }
-import ./portal { Portal, joined_who_can }
-import ./reports { report_setback, report_success }
+import ./portal { Portal }
 import ./state { Title }
+import ./helpers/participant { joined_who_can, report_setback, report_success, suggested }
 import ./helpers/team { case_named, set_on_offer, set_step, set_steps }
 
 with scenarios, test_tabs
@@ -21,7 +20,7 @@ fn rename(team: TestClient, method_id: Str, name: Title) {
 // She has ticked everything, and has been told her news.
 fn ann_stuck_on_call(portal: Portal) -> TestClient {
   ann = joined_who_can("ann", ["See", "Hear", "Speak"])
-  report_setback(portal, ann, portal.phone_call, portal.call_step)
+  report_setback(portal.team, ann, portal.phone_call, portal.call_step)
   expect told("ann", run_round(portal.team)) == [[:last_day, :suggested_method]]
   ann
 }
@@ -41,7 +40,7 @@ test "the method to try again comes first on the plan, even once another has tak
   play(() => {
     portal = mailing_portal()
     (team, ann) = (portal.team, joined_who_can("ann", ["See", "Hear", "Speak"]))
-    report_success(portal, ann, portal.email_link)
+    report_success(portal.team, ann, portal.email_link)
     set_steps(team, portal.email_link, [portal.puzzle_step, portal.code_step])
     rename(team, portal.email_link, "Magic link")
     rename(team, portal.text_message, "Email link")

@@ -3,9 +3,9 @@ import server/scenarios { becomes_true }
 import ./common_methods { CommonPortal, offer_fingerprint, open_common_portal }
 import ./main { play }
 import ./people
-import ./portal { answer, joined_who_can, open_portal }
-import ./reports { report_setback }
+import ./portal { open_portal }
 import ./helpers/accounts { invited, joined }
+import ./helpers/participant { answer, joined_who_can, report_setback }
 import ./helpers/team { add_method, add_step, set_on_offer }
 
 with scenarios
@@ -19,7 +19,7 @@ test "each blocked person counts once per step, whatever their reasons" with tes
 
     // Di gets stuck on the puzzle, which two methods have, and then unticks its demand as well.
     di = joined_who_can("di", ["See", "Hear"])
-    report_setback(portal, di, portal.email_link, portal.puzzle_step)
+    report_setback(portal.team, di, portal.email_link, portal.puzzle_step)
     answer(di, ["Hear"])
 
     tab = portal.team.open_tab("/barriers")
@@ -57,7 +57,7 @@ test "the overview says how many people a mend would free, as the Barriers scree
 
     // Mending the call wouldn't free Cy, and mending the code would free only her.
     cy = joined_who_can("cy", ["Hear", "Speak"])
-    report_setback(portal, cy, portal.phone_call, portal.code_step)
+    report_setback(portal.team, cy, portal.phone_call, portal.code_step)
     tab = portal.team.open_tab(each("/barriers", "/overview"))
     expect tab.texts(css(".barrier strong, .payoff")) == [
       "Solve the puzzle",
@@ -98,7 +98,7 @@ test "ties share a rank, and the step that would free more people comes first" w
     portal = open_portal()
     set_on_offer(portal.team, portal.email_link, false)
     ann = joined_who_can("ann", ["Hear", "Speak"])
-    report_setback(portal, ann, portal.phone_call, portal.code_step)
+    report_setback(portal.team, ann, portal.phone_call, portal.code_step)
     _ = joined_who_can("bo", ["See"])
 
     // Ann is blocked by the puzzle too, but mending only that wouldn't get her in.

@@ -4,9 +4,8 @@ import ./abilities
 import ./main { play }
 import ./methods
 import ./notices { run_round }
-import ./plan { suggested }
-import ./portal { joined_who_can }
 import ./helpers/accounts { invite, signed_in }
+import ./helpers/participant { joined_who_can, suggested }
 import ./helpers/team { add_step, offer_method, set_cutoff, set_on_offer }
 
 pub data CommonPortal { team: TestClient, cy: TestClient, di: TestClient }

@@ -6,8 +6,9 @@ import ./answers
 import ./common_methods { CommonPortal, offer_fingerprint, open_common_portal }
 import ./main { play }
 import ./notices { mailing_portal, run_round, told }
-import ./plan { headline }
-import ./portal { Portal, answer, joined_who_can, open_portal }
+import ./plan
+import ./portal { Portal, open_portal }
+import ./helpers/participant { answer, headline, joined_who_can }
 import ./helpers/team { case_named, extend, set_cutoff, set_on_offer, set_step }
 
 with scenarios, test_tabs

@@ -1,5 +1,4 @@
 // The order in which a step's demands were ticked makes no difference to anything.
-import calls { Seen }
 import test_tabs { css }
 import server/scenarios { TestClient, wait }
 import ./abilities
@@ -7,8 +6,7 @@ import ./common_methods { open_common_portal }
 import ./main { play }
 import ./methods
 import ./notices { mail_count, run_round, told }
-import ./portal { joined_who_can }
-import ./reports
+import ./helpers/participant { joined_who_can, report_setback }
 import ./helpers/team { saved_data }
 
 with scenarios, test_tabs
@@ -38,7 +36,7 @@ test "a demand that's unticked and ticked again is no news, and a real mend afte
     team = open_common_portal().team
     bo = joined_able_to_do_anything(team, "bo")
     by_phone = team.send(Server.methods.list())[1].method
-    bo.send(Server.reports.got_stuck(Seen.of(by_phone), by_phone.steps[1].id, ""))
+    report_setback(team, bo, by_phone.id, by_phone.steps[1].id, note: "")
     _ = run_round(team)
 
     if saves_between {

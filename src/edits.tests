@@ -9,11 +9,14 @@ import ./main { play }
 import ./matching { Standing }
 import ./methods { MethodDetails }
 import ./participants
-import ./plan { headline, suggested }
-import ./portal { answer, joined_who_can }
+import ./plan
 import ./reach
-import ./reports { standing_of }
+import ./reports
 import ./helpers/accounts { signed_in }
+import ./helpers/participant {
+  answer, assessment_of, headline, joined_and_moved, joined_who_can, report_setback, report_success,
+  standing_of, suggested,
+}
 import ./helpers/team {
   add_step, case_named, day, offer_method, seen_method, set_cutoff, set_on_offer, set_step,
   set_steps,
@@ -41,15 +44,8 @@ fn ann_has_moved(cutoff: Str) -> Setup {
   link_step = add_step(team, "Open the link", [see])
   phrase_step = add_step(team, "Say a phrase", [speak])
   email_link = offer_method(team, "Email link", [link_step])
-  ann = joined_and_moved(team, "ann", email_link)
+  ann = joined_and_moved(team, "ann", ["See", "Speak aloud"], email_link)
   Setup { team, ann, see, speak, link_step, phrase_step, email_link }
-}
-
-fn joined_and_moved(team: TestClient, name: Str, method_id: Str) -> TestClient {
-  person = joined_who_can(name, ["See", "Speak aloud"])
-  person.send(Server.reports.worked(seen_method(team, method_id)))
-  expect standing_of(person) == :moved
-  person
 }
 
 fn Setup.make_it_voice_id(self) {
@@ -74,7 +70,7 @@ test "someone whose method's step is replaced hasn't moved until they report aga
     expect standing_of(setup.ann) == :ready
     expect setup.listed() == [(:ready, "", :running_out)] and setup.moved_counts() == [0]
 
-    setup.ann.send(Server.reports.worked(seen_method(setup.team, setup.email_link)))
+    report_success(setup.team, setup.ann, setup.email_link)
     expect setup.listed() == [(:moved, "Voice ID", none)] and setup.moved_counts() == [1]
   })
 }
@@ -85,7 +81,10 @@ test "a new demand means reporting again in every method that shares the step, a
     team = setup.team
     text_link = offer_method(team, "Text link", [setup.phrase_step, setup.link_step])
     voice_id = offer_method(team, "Voice ID", [setup.phrase_step])
-    _ = (joined_and_moved(team, "bo", text_link), joined_and_moved(team, "cy", voice_id))
+    _ = (
+      joined_and_moved(team, "bo", ["See", "Speak aloud"], text_link),
+      joined_and_moved(team, "cy", ["See", "Speak aloud"], voice_id),
+    )
 
     set_step(team, setup.link_step, "Open the link", [setup.see, setup.speak])
     expect setup.listed() == [(:ready, "", none), (:ready, "", none), (:moved, "Voice ID", none)]
@@ -100,7 +99,7 @@ test "a report counts again, with its own day, once the edit is undone" {
     wait(24h)
     set_steps(setup.team, setup.email_link, [setup.link_step])
     expect setup.listed() == [(:moved, "Voice ID", none)]
-    expect setup.ann.send(Server.plan.mine())?.assessment.move?.day == day("2027-03-01")
+    expect assessment_of(setup.ann).move?.day == day("2027-03-01")
   })
 }
 
@@ -108,8 +107,7 @@ test "undoing an edit doesn't bring back a report that getting stuck has cleared
   play(() => {
     setup = ann_has_moved(cutoff: "2027-04-30")
     setup.make_it_voice_id()
-    seen = seen_method(setup.team, setup.email_link)
-    setup.ann.send(Server.reports.got_stuck(seen, setup.phrase_step, ""))
+    report_setback(setup.team, setup.ann, setup.email_link, setup.phrase_step, note: "")
     set_steps(setup.team, setup.email_link, [setup.link_step])
     expect standing_of(setup.ann) == :ready
   })
@@ -120,13 +118,13 @@ test "getting stuck on a step that's in a report clears it, even while its metho
     setup = ann_has_moved(cutoff: "2027-04-30")
     (team, ann, id) = (setup.team, setup.ann, setup.email_link)
     set_steps(team, id, [setup.link_step, setup.phrase_step])
-    ann.send(Server.reports.worked(seen_method(team, id)))
+    report_success(team, ann, id)
     set_steps(team, id, [setup.link_step])
-    bo = joined_and_moved(team, "bo", id)  // His report never had the step.
+    bo = joined_and_moved(team, "bo", ["See", "Speak aloud"], id)  // His report never had the step.
 
-    voice_id = seen_method(team, offer_method(team, "Voice ID", [setup.phrase_step]))
-    ann.send(Server.reports.got_stuck(voice_id, setup.phrase_step, ""))
-    bo.send(Server.reports.got_stuck(voice_id, setup.phrase_step, ""))
+    voice_id = offer_method(team, "Voice ID", [setup.phrase_step])
+    report_setback(team, ann, voice_id, setup.phrase_step, note: "")
+    report_setback(team, bo, voice_id, setup.phrase_step, note: "")
     expect standing_of(ann) == :ready and standing_of(bo) == :moved
 
     ann.send(Server.reports.try_again(setup.phrase_step))
@@ -140,7 +138,7 @@ test "rewording and taking out leave people moved, and putting back only those w
     setup = ann_has_moved(cutoff: "2027-04-30")
     (team, id) = (setup.team, setup.email_link)
     set_steps(team, id, [setup.link_step, setup.phrase_step])
-    setup.ann.send(Server.reports.worked(seen_method(team, id)))
+    report_success(team, setup.ann, id)
 
     set_step(team, setup.link_step, "Follow the link", [])
     was = team.send(Server.methods.details(id))
@@ -148,7 +146,7 @@ test "rewording and taking out leave people moved, and putting back only those w
     _ = team.send(Server.methods.update(id, Edit.of(was, now)))
     expect standing_of(setup.ann) == :moved
 
-    _ = joined_and_moved(team, "bo", id)
+    _ = joined_and_moved(team, "bo", ["See", "Speak aloud"], id)
     set_steps(team, id, [setup.phrase_step, setup.link_step])
     expect setup.listed() == [(:moved, "Magic link", none), (:ready, "", none)]
   })
@@ -229,7 +227,7 @@ test "just the steps that are new or demand more are named, while the method is 
     setup = ann_has_moved(cutoff: "2027-04-30")
     (team, id) = (setup.team, setup.email_link)
     set_steps(team, id, [setup.link_step, setup.phrase_step])
-    setup.ann.send(Server.reports.worked(seen_method(team, id)))
+    report_success(team, setup.ann, id)
     set_step(team, setup.phrase_step, "Say any phrase", [])
     set_step(team, setup.link_step, "Read the link out", [setup.see, setup.speak])
     set_steps(team, id, [add_step(team, "Wait", []), setup.phrase_step, setup.link_step])
@@ -252,7 +250,7 @@ test "a plan that asks someone to try a changed method again shows it first" wit
     team = setup.team
     text_link = offer_method(team, "Text link", [setup.link_step])
     _ = offer_method(team, "Voice ID", [setup.phrase_step])
-    bo = joined_and_moved(team, "bo", text_link)
+    bo = joined_and_moved(team, "bo", ["See", "Speak aloud"], text_link)
     set_steps(team, text_link, [setup.link_step, setup.phrase_step])
     tab = bo.open_tab("/")
     expect suggested(tab) == ["Text link", "Email link", "Voice ID"]

@@ -5,9 +5,9 @@ import ./main { play }
 import ./participants { add_five_people }
 import ./people
 import ./plan
-import ./portal { joined_who_can, open_portal }
-import ./reports { report_success }
+import ./portal { open_portal }
 import ./helpers/accounts { invite, invited, joined, signed_in }
+import ./helpers/participant { joined_who_can, report_success }
 import ./helpers/team { case_named, day, extend, set_cutoff }
 
 with scenarios
@@ -150,7 +150,7 @@ test "nobody asks for time before there's a cutoff, or once they've moved" {
     expect ann.send(Server.plan.ask_for_time("")) fails e and e.message.contains("no cutoff yet")
     set_cutoff(portal.team, "2027-03-01")
     ann.send(Server.plan.ask_for_time(""))
-    report_success(portal, ann, portal.email_link)
+    report_success(portal.team, ann, portal.email_link)
     row = case_named(portal.team, "ann")
     expect row.need is none and row.request is none
     expect ann.send(Server.plan.ask_for_time("")) fails e and e.message.contains("you've moved")

@@ -5,7 +5,7 @@ import ./common_methods { open_common_portal }
 import ./main { play }
 import ./methods
 import ./notices { mail_count, run_round }
-import ./reports { standing_of }
+import ./helpers/participant { standing_of }
 
 with scenarios, test_tabs
 

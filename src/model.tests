@@ -17,11 +17,12 @@ import ./overview
 import ./participants
 import ./people
 import ./plan
-import ./portal { Portal, answer, open_portal }
+import ./portal { Portal, open_portal }
 import ./reach
-import ./reports { report_setback, report_success }
+import ./reports
 import ./state { NewsKind }
 import ./helpers/accounts { invite, joined }
+import ./helpers/participant { answer, report_setback, report_success }
 import ./helpers/team {
   add_step, case_named, day, merge_steps, saved_step, set_cutoff, set_on_offer, set_step, set_steps,
 }
@@ -475,9 +476,9 @@ fn send_own(portal: Portal, client: TestClient, action: OwnAction) {
       (id, was) = (Text(skill.id(portal)), client.send(Server.answers.questions()).ticked)
       _ = client.send(Server.answers.save([copy id], Edit.of(was, given(was, id, is_ticked))))
     }
-    :succeed(way) => report_success(portal, client, way.id(portal))
+    :succeed(way) => report_success(portal.team, client, way.id(portal))
     :take_back => client.send(Server.reports.stopped_working())
-    :get_stuck(way, task) => report_setback(portal, client, way.id(portal), task.id(portal))
+    :get_stuck(way, task) => report_setback(portal.team, client, way.id(portal), task.id(portal))
     :try_again(task) => client.send(Server.reports.try_again(task.id(portal)))
     :ask => client.send(Server.plan.ask_for_time(""))
     :stop_asking => client.send(Server.plan.withdraw_request())

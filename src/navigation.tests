@@ -4,7 +4,7 @@ import server/scenarios
 import ./common_methods { open_common_portal }
 import ./main { play }
 import ./methods
-import ./plan { headline }
+import ./helpers/participant { headline }
 import ./helpers/team { case_named }
 
 with scenarios, test_tabs

@@ -10,9 +10,12 @@ import ./answers
 import ./letters { kinds_in }
 import ./main { play }
 import ./methods
-import ./portal { Portal, answer, joined_who_can, open_portal }
-import ./reports { report_setback, report_success }
+import ./portal { Portal, open_portal }
+import ./reports
 import ./state { NewsKind, Title }
+import ./helpers/participant {
+  answer, joined_and_moved, joined_who_can, report_setback, report_success,
+}
 import ./helpers/team {
   add_step, case_named, extend, offer_method, set_cutoff, set_on_offer, set_step, set_steps,
 }
@@ -55,12 +58,6 @@ pub fn shown_notices(team: TestClient, name: Str) -> List<Text> {
   lines
 }
 
-fn moved_ann(portal: Portal) -> TestClient {
-  ann = joined_who_can("ann", ["See"])
-  report_success(portal, ann, portal.email_link)
-  ann
-}
-
 fn lengthen_email_link(portal: Portal, text: Title) {
   was = portal.team.send(Server.methods.details(portal.email_link)).step_ids
   set_steps(portal.team, portal.email_link, was + [add_step(portal.team, text, [])])
@@ -71,7 +68,8 @@ test "once notices are on, everyone who hasn't moved is told their news once" {
     portal = open_portal()
     team = portal.team
     set_cutoff(team, "2027-04-30")
-    (_, bo, _) = (moved_ann(portal), joined_who_can("bo", ["See"]), joined_who_can("cy", []))
+    _ = joined_and_moved(team, "ann", ["See"], portal.email_link)
+    (bo, _) = (joined_who_can("bo", ["See"]), joined_who_can("cy", []))
     while_off = checkpoint()
     wait(24h)
     expect team.send(Server.notices.send_now()) fails e and e.kind is :invalid
@@ -100,7 +98,8 @@ test "once notices are on, everyone who hasn't moved is told their news once" {
 test "an extension is news, and so is each report that stops counting" {
   play(() => {
     portal = mailing_portal()
-    (ann, _, _) = (moved_ann(portal), joined_who_can("bo", ["See"]), joined_who_can("cy", []))
+    ann = joined_and_moved(portal.team, "ann", ["See"], portal.email_link)
+    _ = (joined_who_can("bo", ["See"]), joined_who_can("cy", []))
     _ = run_round(portal.team)
     lengthen_email_link(portal, "Count to ten")
     extend(portal.team, "bo", "2027-05-31")
@@ -110,7 +109,7 @@ test "an extension is news, and so is each report that stops counting" {
     expect round.places_reached("May 31, 2027") == [:mail("bo@example.com")]
     for name in ["Email link", "Count to ten"] { expect round.places_reached(name) == [] }
 
-    report_success(portal, ann, portal.email_link)
+    report_success(portal.team, ann, portal.email_link)
     lengthen_email_link(portal, "Count to twenty")
     expect told("ann", run_round(portal.team)) == [[:lapsed_report]]
   })
@@ -119,11 +118,11 @@ test "an extension is news, and so is each report that stops counting" {
 test "a second report counts separately, even if it says the same on the same day" {
   play(() => {
     portal = mailing_portal()
-    ann = moved_ann(portal)
+    ann = joined_and_moved(portal.team, "ann", ["See"], portal.email_link)
     set_on_offer(portal.team, portal.email_link, false)
     _ = run_round(portal.team)
     set_on_offer(portal.team, portal.email_link, true)
-    report_success(portal, ann, portal.email_link)
+    report_success(portal.team, ann, portal.email_link)
     set_on_offer(portal.team, portal.email_link, false)
     expect told("ann", run_round(portal.team)) == [[:lapsed_report]]
   })
@@ -132,7 +131,7 @@ test "a second report counts separately, even if it says the same on the same da
 test "a method that's withdrawn and offered again between rounds is no news" {
   play(() => {
     portal = mailing_portal()
-    _ = moved_ann(portal)
+    _ = joined_and_moved(portal.team, "ann", ["See"], portal.email_link)
     since = checkpoint()
     set_on_offer(portal.team, portal.email_link, false)
     set_on_offer(portal.team, portal.email_link, true)
@@ -152,7 +151,7 @@ test "someone with no method hears of a question, then a method, then a changed 
     expect told("cy", run_round(team)) == [[:open_question]]
     answer(cy, ["Whistle"])
     expect told("cy", run_round(team)) == [[:suggested_method]]
-    report_setback(portal, cy, jukebox, tune_step)
+    report_setback(portal.team, cy, jukebox, tune_step)
     expect told("cy", run_round(team)) == []
     set_step(team, tune_step, "Make any sound", [whistle])
     expect told("cy", run_round(team)) == [[:changed_step]]
@@ -169,12 +168,12 @@ test "getting stuck on a step afresh makes its next change news again" {
     portal = mailing_portal()
     (team, di) = (portal.team, joined_who_can("di", ["See"]))
     _ = run_round(team)
-    report_setback(portal, di, portal.text_message, portal.code_step)
+    report_setback(portal.team, di, portal.text_message, portal.code_step)
     set_step(team, portal.code_step, "Paste the code", [])
     expect told("di", run_round(team)) == [[:changed_step]]
 
     di.send(Server.reports.try_again(portal.code_step))
-    report_setback(portal, di, portal.text_message, portal.code_step)
+    report_setback(portal.team, di, portal.text_message, portal.code_step)
     set_step(team, portal.code_step, "Copy the code", [])
     expect told("di", run_round(team)) == [[:changed_step]]
     expect mail_count(run_round(team)) == 0
@@ -199,7 +198,8 @@ test "the team turns notices on and off on the overview, and sees how a round we
   play(() => {
     portal = open_portal()
     set_cutoff(portal.team, "2027-04-30")
-    _ = (moved_ann(portal), joined_who_can("bo", ["See"]), joined_who_can("cy", []))
+    _ = joined_and_moved(portal.team, "ann", ["See"], portal.email_link)
+    _ = (joined_who_can("bo", ["See"]), joined_who_can("cy", []))
     tab = portal.team.open_tab("/")
     expect tab.is_visible("Notices are off") and not tab.is_visible("Send now")
     expect tab.texts(css(".last-round")) == ["No round has run yet."]
@@ -226,10 +226,11 @@ test "deleting answers deletes every record of personal news, even in a notice t
     with test_tabs {
   play(() => {
     portal = mailing_portal()
-    (team, ann) = (portal.team, moved_ann(portal))
+    team = portal.team
+    ann = joined_and_moved(team, "ann", ["See"], portal.email_link)
     set_cutoff(team, "2027-03-10")
     answer(ann, ["See", "Hear", "Speak"])
-    report_setback(portal, ann, portal.phone_call, portal.call_step)
+    report_setback(portal.team, ann, portal.phone_call, portal.call_step)
     set_step(team, portal.call_step, "Pick up the phone", [portal.hear])
     set_on_offer(team, portal.email_link, false)
     set_peer("smtp", each(:ok, :slow(30s)))

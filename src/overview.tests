@@ -3,8 +3,9 @@ import server/scenarios { becomes_true }
 import ./main { play }
 import ./participants { add_five_people }
 import ./plan
-import ./portal { joined_who_can, open_portal }
+import ./portal { open_portal }
 import ./helpers/accounts { joined, signed_in }
+import ./helpers/participant { joined_who_can }
 import ./helpers/team { set_cutoff }
 
 with scenarios, test_tabs

@@ -1,9 +1,9 @@
 import test_tabs { BrowserTab, css }
 import server/scenarios
 import ./main { play }
-import ./portal { Portal, joined_who_can, open_portal }
-import ./reports { report_setback, report_success }
+import ./portal { Portal, open_portal }
 import ./helpers/accounts { invite, joined }
+import ./helpers/participant { joined_and_moved, joined_who_can, report_setback }
 import ./helpers/team { case_named, set_cutoff }
 
 with scenarios
@@ -11,9 +11,9 @@ with scenarios
 // Ann has moved, Bo has a method, Cy has none, Di hasn't answered, and Ed is only invited.
 pub fn add_five_people(portal: Portal) {
   _ = joined_who_can("cy", ["Hear"])
-  report_success(portal, joined_who_can("ann", ["See"]), portal.email_link)
+  _ = joined_and_moved(portal.team, "ann", ["See"], portal.email_link)
   bo = joined_who_can("bo", ["See", "Hear", "Speak"])
-  report_setback(portal, bo, portal.email_link, portal.puzzle_step)
+  report_setback(portal.team, bo, portal.email_link, portal.puzzle_step)
   _ = joined("di")
   _ = invite(portal.team, "ed")
 }

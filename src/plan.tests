@@ -1,17 +1,15 @@
 import calls { Edit }
-import test_tabs { BrowserTab, css }
+import test_tabs { css }
 import server/scenarios { becomes_true }
 import ./abilities
 import ./main { play }
-import ./portal { answer, joined_who_can, open_portal }
+import ./portal { open_portal }
 import ./steps { StepDetails }
 import ./helpers/accounts { joined }
+import ./helpers/participant { answer, headline, joined_who_can, suggested }
 import ./helpers/team { add_method, set_on_offer }
 
 with scenarios, test_tabs
-
-pub fn suggested(tab: BrowserTab) -> List<Text> { tab.texts(css(".method h2")) }
-pub fn headline(tab: BrowserTab) -> Text { tab.texts(css("h1")).join("") }
 
 test "a newcomer is suggested nothing until they've answered, and then what they can do" {
   play(() => {

@@ -1,9 +1,7 @@
 // A small portal that the scenes share.
-import calls { Edit }
 import server/scenarios { TestClient }
 import ./abilities
-import ./answers
-import ./helpers/accounts { joined, signed_in }
+import ./helpers/accounts { signed_in }
 import ./helpers/team { add_step, offer_method }
 
 // Each Text is an id.
@@ -48,18 +46,4 @@ pub fn open_portal() -> Portal {
     text_message,
     email_link,
   }
-}
-
-// Answers every question, ticking those with these wordings.
-pub fn answer(person: TestClient, wordings: [Str]) {
-  asked = person.send(Server.answers.questions())
-  ticked = asked.abilities.filter(it => wordings.has(it.wording)).map(it => it.id)
-  shown = asked.abilities.map(it => it.id)
-  _ = person.send(Server.answers.save(shown, Edit.of(asked.ticked, ticked)))
-}
-
-pub fn joined_who_can(name: Str, wordings: [Str]) -> TestClient {
-  person = joined(name)
-  answer(person, wordings)
-  person
 }

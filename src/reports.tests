@@ -1,30 +1,20 @@
 import tasks
 import test_tabs { css }
-import server/scenarios { Call, TestClient, becomes_true, kill, served_routes, start, wait }
+import server/scenarios { Call, becomes_true, kill, served_routes, start, wait }
 import ./main { play }
 import ./matching { Standing }
 import ./methods
 import ./participants
-import ./plan { headline, suggested }
-import ./portal { Portal, answer, joined_who_can, open_portal }
+import ./portal { open_portal }
 import ./helpers/accounts { signed_in }
+import ./helpers/participant {
+  answer, headline, joined_who_can, report_setback, report_success, standing_of, suggested,
+}
 import ./helpers/team {
   add_method, case_named, seen_method, set_cutoff, set_on_offer, set_step, set_steps,
 }
 
 with scenarios
-
-pub fn standing_of(person: TestClient) -> Standing {
-  (person.send(Server.plan.mine()) else panic("they aren't a participant")).assessment.standing
-}
-
-pub fn report_success(portal: Portal, person: TestClient, method_id: Str) {
-  person.send(Server.reports.worked(seen_method(portal.team, method_id)))
-}
-
-pub fn report_setback(portal: Portal, person: TestClient, method_id: Str, step_id: Str) {
-  person.send(Server.reports.got_stuck(seen_method(portal.team, method_id), step_id, "It froze"))
-}
 
 test "a participant moves by saying that a method worked, and can take that back" with test_tabs {
   play(() => {
@@ -73,12 +63,13 @@ test "nobody reports on a draft, or a method that isn't theirs or has changed" {
     portal = open_portal()
     ann = joined_who_can("ann", ["See"])
     draft = add_method(portal.team, "Letter", [portal.code_step])
-    expect report_success(portal, ann, draft) fails e and e.kind is :not_found
-    expect report_success(portal, ann, portal.phone_call) fails e
+    expect report_success(portal.team, ann, draft) fails e and e.kind is :not_found
+    expect report_success(portal.team, ann, portal.phone_call) fails e
       and e.message.contains("isn't suggested for you")
-    expect report_setback(portal, ann, portal.email_link, portal.code_step) fails e
+    expect report_setback(portal.team, ann, portal.email_link, portal.code_step) fails e
       and e.message == "Choose one of this method's steps."
-    expect report_success(portal, portal.team, portal.email_link) fails e and e.kind is :forbidden
+    expect report_success(portal.team, portal.team, portal.email_link) fails e
+      and e.kind is :forbidden
 
     seen = seen_method(portal.team, portal.text_message)
     set_step(portal.team, portal.code_step, "Paste the code", [])
@@ -91,7 +82,7 @@ test "someone isn't counted as moved while their method is no way in for them" w
   play(() => {
     portal = open_portal()
     ann = joined_who_can("ann", ["See"])
-    report_success(portal, ann, portal.email_link)
+    report_success(portal.team, ann, portal.email_link)
     set_on_offer(portal.team, portal.email_link, false)
     expect standing_of(ann) == :ready
     expect ann.open_tab("/").screen().contains("so we don't count you as moved")
@@ -134,8 +125,8 @@ test "trying a step again doesn't bring back a success that it undid" {
   play(() => {
     portal = open_portal()
     ann = joined_who_can("ann", ["See"])
-    report_success(portal, ann, portal.email_link)
-    report_setback(portal, ann, portal.text_message, portal.puzzle_step)
+    report_success(portal.team, ann, portal.email_link)
+    report_setback(portal.team, ann, portal.text_message, portal.puzzle_step)
     expect standing_of(ann) == :stuck
     ann.send(Server.reports.try_again(portal.puzzle_step))
     expect standing_of(ann) == :ready
@@ -146,8 +137,8 @@ test "trying a step again doesn't move someone whose method has since gained it"
   play(() => {
     portal = open_portal()
     ann = joined_who_can("ann", ["See"])
-    report_setback(portal, ann, portal.text_message, portal.code_step)
-    report_success(portal, ann, portal.email_link)
+    report_setback(portal.team, ann, portal.text_message, portal.code_step)
+    report_success(portal.team, ann, portal.email_link)
     set_steps(portal.team, portal.email_link, [portal.puzzle_step, portal.code_step])
     expect standing_of(ann) == :stuck
 
@@ -207,7 +198,7 @@ test "someone who has moved is no longer shown a countdown" with test_tabs {
     ann = joined_who_can("ann", ["See"])
     tab = ann.open_tab("/")
     expect tab.count(css(".deadline")) == 1
-    report_success(portal, ann, portal.email_link)
+    report_success(portal.team, ann, portal.email_link)
     expect becomes_true(5s, () => tab.count(css(".deadline")) == 0)
   })
 }

@@ -6,10 +6,9 @@ import server/scenarios {
 }
 import ./main { play }
 import ./notices { mail_count, mailing_portal, run_round, shown_notices, told }
-import ./portal { answer, joined_who_can }
-import ./reports { report_success }
 import ./state { NewsKind }
 import ./helpers/accounts { joined, signed_in }
+import ./helpers/participant { answer, joined_who_can, report_success }
 import ./helpers/team { extend, set_cutoff }
 
 with scenarios
@@ -87,7 +86,7 @@ test "a notice that the relay doesn't take is tried again, with what's true then
     failure: List<Text> = ["The last try to mail them failed.", "They haven't had a notice."]
     for name in ["ann", "bo"] { expect shown_notices(team, name) == failure }
 
-    report_success(portal, ann, portal.email_link)
+    report_success(portal.team, ann, portal.email_link)
     set_peer("smtp", :ok)
     _ = run_round(team)
     expect told("bo", since) == [[:last_day, :suggested_method]] and told("ann", since) == []

@@ -5,10 +5,10 @@ import ./answers
 import ./main { play_on }
 import ./methods
 import ./notices { mail_count, run_round, told }
-import ./plan { headline, suggested }
-import ./reports { standing_of }
+import ./reports
 import ./helpers/accounts { signed_in }
-import ./helpers/team { case_named, day, seen_method, set_step }
+import ./helpers/participant { assessment_of, headline, report_setback, standing_of, suggested }
+import ./helpers/team { case_named, day, set_step }
 
 with scenarios, test_tabs
 
@@ -86,13 +86,13 @@ test "a changed step that an earlier release told isn't told again, until a fres
     since = checkpoint()
     wait(48h)
     (team, di) = (signed_in("admin"), signed_in("di"))
-    stuck = di.send(Server.plan.mine())?.assessment.stuck_steps.first() else panic("she got stuck")
+    stuck = assessment_of(di).stuck_steps.first() else panic("she got stuck")
     _ = run_round(team)
     expect stuck.has_changed and mail_count(since) == 0
 
     text_message = team.send(Server.methods.list())[1].method.id
     di.send(Server.reports.try_again(stuck.id))
-    di.send(Server.reports.got_stuck(seen_method(team, text_message), stuck.id, ""))
+    report_setback(team, di, text_message, stuck.id, note: "")
     set_step(team, stuck.id, "Copy the code", [])
     expect told("di", run_round(team)) == [[:changed_step]]
   })

@@ -4,16 +4,16 @@ import tasks
 import test_tabs { BrowserTab, css }
 import server/scenarios { TestClient, kill, start, wait }
 import ../abilities
-import ../assessment { Assessment }
 import ../barriers
 import ../main { play }
 import ../methods
 import ../notices { mail_count, mailing_portal, run_round, told }
-import ../plan
-import ../portal { joined_who_can }
-import ../reports { standing_of }
+import ../reports
 import ../steps { StepDetails }
 import ../helpers/accounts { signed_in }
+import ../helpers/participant {
+  assessment_of, joined_who_can, report_setback, report_success, standing_of,
+}
 import ../helpers/team {
   add_method, add_step, case_named, day, merge_steps, offer_method, saved_data, saved_step,
   seen_method, set_cutoff, set_step, set_steps,
@@ -51,7 +51,7 @@ fn written_twice(is_captcha_hurried: Bool = false) -> Setup {
 
   (ann, di) = (joined_who_can("ann", ["See", "Hurry"]), joined_who_can("di", ["See"]))
   _ = (joined_who_can("bo", []), joined_who_can("cy", []))
-  ann.send(Server.reports.worked(seen_method(team, text_message)))
+  report_success(team, ann, text_message)
   team.send(Server.notices.set_on(true))
   wait(24h + 5s)
   Setup { team, ann, di, see, puzzle, captcha, code, email_link, text_message }
@@ -65,14 +65,6 @@ fn Setup.steps_of(self, method_id: Str) -> List<Text> {
 fn Setup.barriers(self) -> List<(Text, Int, List<Text>)> {
   ranked = @team.send(Server.barriers.list()).ranked
   ranked.map(it => (copy it.tally.step.id, it.tally.blocked, copy it.method_names))
-}
-
-fn Setup.get_stuck(self, person: TestClient, method_id: Str, step_id: Str, note: Text = "") {
-  person.send(Server.reports.got_stuck(seen_method(@team, method_id), step_id, note))
-}
-
-fn assessment_of(person: TestClient) -> Assessment {
-  person.send(Server.plan.mine())?.assessment else panic("they aren't a participant")
 }
 
 fn suggested_to(person: TestClient) -> List<Text> {
@@ -188,7 +180,7 @@ test "a step isn't merged into itself, or by a participant" {
 test "nobody stays moved to a kept step that demands more than they tried" {
   play(() => {
     setup = written_twice(is_captcha_hurried: true)
-    setup.ann.send(Server.reports.worked(seen_method(setup.team, setup.email_link)))
+    report_success(setup.team, setup.ann, setup.email_link)
     merge_steps(setup.team, setup.puzzle, setup.captcha)
     expect standing_of(setup.ann) == :ready
     expect assessment_of(setup.ann).lapse == :changed("Email link", ["Complete the CAPTCHA"])
@@ -202,9 +194,12 @@ test "someone who got stuck on the duplicate isn't sent to the kept step, until 
   play(() => {
     setup = written_twice()
     Setup { team, di, puzzle, captcha, .. } = setup
-    setup.get_stuck(di, setup.text_message, captcha, "Too blurry")
+    report_setback(team, di, setup.text_message, captcha, note: "Too blurry")
     has_both = each(false, true)
-    if has_both { setup.get_stuck(di, setup.email_link, puzzle, "Too small") }
+    if has_both {
+      report_setback(team, di, setup.email_link, puzzle, note: "Too small")
+    }
+
     merge_steps(team, captcha, puzzle)
     expect suggested_to(di) == [] and setup.barriers().map(it => it.1) == [3]
     expect team.send(Server.barriers.list()).ranked[0].stories.map(it => it.note)
@@ -225,9 +220,8 @@ test "someone who got stuck on both steps, with one note, is shown and counted o
   play(() => {
     portal = mailing_portal()
     (team, ann) = (portal.team, joined_who_can("ann", ["See", "Hear", "Speak"]))
-    ann.send(Server.reports.got_stuck(seen_method(team, portal.phone_call), portal.call_step, ""))
-    by_email = seen_method(team, portal.email_link)
-    ann.send(Server.reports.got_stuck(by_email, portal.puzzle_step, "Too blurry"))
+    report_setback(team, ann, portal.phone_call, portal.call_step, note: "")
+    report_setback(team, ann, portal.email_link, portal.puzzle_step, note: "Too blurry")
     merge_steps(team, portal.call_step, portal.puzzle_step)
     expect ann.open_tab("/").texts(css(".stuck-steps li"))
       == ["Solve the puzzle Too blurry Try again"]
@@ -244,7 +238,7 @@ test "someone who got in with one step and stuck on the other has to report afre
   play(() => {
     setup = written_twice()
     Setup { team, ann, puzzle, captcha, .. } = setup
-    setup.get_stuck(ann, setup.email_link, puzzle)
+    report_setback(team, ann, setup.email_link, puzzle, note: "")
     expect setup.is_ann_still_moved()
     (duplicate, kept) = if each(true, false) { (captcha, puzzle) } else { (puzzle, captcha) }
     merge_steps(team, duplicate, kept)
