@@ -9,11 +9,11 @@ import ./methods { MethodDetails }
 import ./notices
 import ./people
 import ./plan
-import ./portal { open_portal }
 import ./reports
 import ./steps { StepDetails }
 import ./helpers/accounts { invited, joined, signed_in }
 import ./helpers/participant { answer }
+import ./helpers/portals { open_portal }
 import ./helpers/team { add_step, day, seen_method, set_cutoff }
 
 // This fails if a participant can see or change what's another's, or use what's only for the team.

@@ -4,9 +4,9 @@ import ./abilities
 import ./main { play }
 import ./participants
 import ./plan
-import ./portal { open_portal }
 import ./helpers/accounts { joined }
 import ./helpers/participant { answer, joined_who_can, report_setback, report_success }
+import ./helpers/portals { open_portal }
 import ./helpers/team { case_named, extend, offer_method, set_cutoff }
 
 with scenarios

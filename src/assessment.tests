@@ -4,10 +4,10 @@ import test_tabs { css }
 import server/scenarios { TestClient }
 import ./main { play }
 import ./methods { MethodDetails }
-import ./notices { mail_count, mailing_portal, run_round, told }
-import ./portal { Portal }
 import ./state { Title }
+import ./helpers/mailbox { mail_count, run_round, told }
 import ./helpers/participant { joined_who_can, report_setback, report_success, suggested }
+import ./helpers/portals { Portal, mailing_portal }
 import ./helpers/team { case_named, set_on_offer, set_step, set_steps }
 
 with scenarios, test_tabs

@@ -1,11 +1,10 @@
 import test_tabs { css }
 import server/scenarios { becomes_true }
-import ./common_methods { CommonPortal, offer_fingerprint, open_common_portal }
 import ./main { play }
 import ./people
-import ./portal { open_portal }
 import ./helpers/accounts { invited, joined }
 import ./helpers/participant { answer, joined_who_can, report_setback }
+import ./helpers/portals { CommonPortal, offer_fingerprint, open_common_portal, open_portal }
 import ./helpers/team { add_method, add_step, set_on_offer }
 
 with scenarios

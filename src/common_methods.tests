@@ -1,35 +1,8 @@
 import test_tabs { css }
-import server/scenarios { TestClient }
-import ./abilities
+import server/scenarios
 import ./main { play }
-import ./methods
-import ./notices { run_round }
-import ./helpers/accounts { invite, signed_in }
+import ./helpers/accounts { signed_in }
 import ./helpers/participant { joined_who_can, suggested }
-import ./helpers/team { add_step, offer_method, set_cutoff, set_on_offer }
-
-pub data CommonPortal { team: TestClient, cy: TestClient, di: TestClient }
-
-// The five common methods are on offer, and the cutoff is 60 days away. Di has ticked only her
-// email, Cy has ticked nothing, and Flo is only invited. Everyone has been told their news.
-pub fn open_common_portal() -> CommonPortal {
-  team = signed_in("admin")
-  team.send(Server.common_methods.add())
-  for listed in team.send(Server.methods.list()) { set_on_offer(team, listed.method.id, true) }
-  set_cutoff(team, "2027-04-30")
-  (cy, di) = (joined_who_can("cy", []), joined_who_can("di", ["Open my own email"]))
-  _ = invite(team, "flo")
-  team.send(Server.notices.set_on(true))
-  _ = run_round(team)
-  CommonPortal { team, cy, di }
-}
-
-// Offers a method whose one step demands something that nobody has been asked about.
-pub fn offer_fingerprint(team: TestClient) {
-  ability = team.send(Server.abilities.add(:moving, "Use a fingerprint reader", ""))
-  step = add_step(team, "Touch the reader", [ability])
-  _ = offer_method(team, "Fingerprint", [step])
-}
 
 test "a new team starts from the common methods, once, and as drafts" with scenarios, test_tabs {
   play(() => {

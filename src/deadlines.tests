@@ -3,12 +3,13 @@ import test_tabs { css }
 import server/scenarios { TestClient, wait }
 import ./abilities
 import ./answers
-import ./common_methods { CommonPortal, offer_fingerprint, open_common_portal }
 import ./main { play }
-import ./notices { mailing_portal, run_round, told }
 import ./plan
-import ./portal { Portal, open_portal }
+import ./helpers/mailbox { run_round, told }
 import ./helpers/participant { answer, headline, joined_who_can }
+import ./helpers/portals {
+  CommonPortal, Portal, mailing_portal, offer_fingerprint, open_common_portal, open_portal,
+}
 import ./helpers/team { case_named, extend, set_cutoff, set_on_offer, set_step }
 
 with scenarios, test_tabs

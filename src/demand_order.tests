@@ -2,11 +2,11 @@
 import test_tabs { css }
 import server/scenarios { TestClient, wait }
 import ./abilities
-import ./common_methods { open_common_portal }
 import ./main { play }
 import ./methods
-import ./notices { mail_count, run_round, told }
+import ./helpers/mailbox { mail_count, run_round, told }
 import ./helpers/participant { joined_who_can, report_setback }
+import ./helpers/portals { open_common_portal }
 import ./helpers/team { saved_data }
 
 with scenarios, test_tabs

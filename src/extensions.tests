@@ -2,12 +2,12 @@ import tasks
 import test_tabs { css }
 import server/scenarios { wait }
 import ./main { play }
-import ./participants { add_five_people }
+import ./participants
 import ./people
 import ./plan
-import ./portal { open_portal }
 import ./helpers/accounts { invite, invited, joined, signed_in }
 import ./helpers/participant { joined_who_can, report_success }
+import ./helpers/portals { add_five_people, open_portal }
 import ./helpers/team { case_named, day, extend, set_cutoff }
 
 with scenarios

@@ -2,9 +2,11 @@
 import server/scenarios { set_peer, stored_rows, wait }
 import ./account
 import ./main { play }
-import ./notices { mail_count, mailing_portal, notices_to, run_round, told }
+import ./notices
 import ./people
 import ./helpers/accounts { accept, code_for, invite, invited, mailed_code, signed_in }
+import ./helpers/mailbox { mail_count, notices_to, run_round, told }
+import ./helpers/portals { mailing_portal }
 
 with scenarios
 

@@ -38,7 +38,7 @@ test "a notice gives the last day whatever its news, if there's a cutoff" {
     .contains("was December 9, 2027.")
 }
 
-// Reads a notice's text back, for the scenes.
+// Reads a notice's text back for helpers/mailbox.tests. It's here because `wording` is private.
 pub fn kinds_in(text: Str) -> List<NewsKind> {
   NewsKind.all.filter(kind => text.contains(wording(kind)))
 }

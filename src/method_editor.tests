@@ -1,11 +1,11 @@
 // What the keyboard does in the method editor.
 import test_tabs { BrowserTab, css }
 import server/scenarios { TestClient }
-import ./common_methods { open_common_portal }
 import ./main { play }
 import ./methods
-import ./notices { mail_count, run_round }
+import ./helpers/mailbox { mail_count, run_round }
 import ./helpers/participant { standing_of }
+import ./helpers/portals { open_common_portal }
 
 with scenarios, test_tabs
 

@@ -17,12 +17,13 @@ import ./overview
 import ./participants
 import ./people
 import ./plan
-import ./portal { Portal, open_portal }
 import ./reach
 import ./reports
 import ./state { NewsKind }
 import ./helpers/accounts { invite, joined }
+import ./helpers/mailbox { run_round, told }
 import ./helpers/participant { answer, report_setback, report_success }
+import ./helpers/portals { Portal, open_portal }
 import ./helpers/team {
   add_step, case_named, day, merge_steps, saved_step, set_cutoff, set_on_offer, set_step, set_steps,
 }
@@ -537,7 +538,7 @@ fn send(edit portal: Portal, clients: [TestClient], edit ids: List<Text>, action
     :withdraw_zed => team.send(Server.people.withdraw(ids[2]))
     :disable_zed(is_disabled) => team.send(Server.people.set_disabled(ids[2], is_disabled))
     :turn_notices(is_on) => team.send(Server.notices.set_on(is_on))
-    :send_now => _ = notices.run_round(team)
+    :send_now => _ = run_round(team)
     :set_relay(is_up) => set_peer("smtp", if is_up { :ok } else { :down }, optional: true)
     :pass_day => wait(24h + 5s)
     :crash => {
@@ -628,7 +629,7 @@ fn run_both(actions: [Action]) {
       model.compare_team(portal.team)
       for i, client in clients { model.compare_plan(portal, model.people[i], client) }
       for i, person in model.people {
-        expect notices.told(person.who.name, since) == person.mailed.notices
+        expect told(person.who.name, since) == person.mailed.notices
         shown = portal.team.send(Server.notices.last_mailed(ids[i]))
         expect shown.kinds == person.mailed.kinds_on_record
         expect shown.has_failed == person.mailed.has_failed

@@ -1,10 +1,10 @@
 // The links that lead from one screen to another.
 import test_tabs { BrowserTab, css }
 import server/scenarios
-import ./common_methods { open_common_portal }
 import ./main { play }
 import ./methods
 import ./helpers/participant { headline }
+import ./helpers/portals { open_common_portal }
 import ./helpers/team { case_named }
 
 with scenarios, test_tabs

@@ -1,62 +1,23 @@
 // Who is mailed which news. Each scene starts on March 1, just after that day's round would have
 // run.
 import test_tabs { css }
-import server/scenarios {
-  becomes_true, set_peer, Checkpoint, OutgoingCall, TestClient, checkpoint, kill, start,
-  stored_rows, wait,
-}
+import server/scenarios { becomes_true, set_peer, checkpoint, kill, start, stored_rows, wait }
 import ./abilities
 import ./answers
-import ./letters { kinds_in }
 import ./main { play }
 import ./methods
-import ./portal { Portal, open_portal }
 import ./reports
 import ./state { NewsKind, Title }
+import ./helpers/mailbox { mail_count, notices_to, run_round, shown_notices, told }
 import ./helpers/participant {
   answer, joined_and_moved, joined_who_can, report_setback, report_success,
 }
+import ./helpers/portals { Portal, mailing_portal, open_portal }
 import ./helpers/team {
-  add_step, case_named, extend, offer_method, set_cutoff, set_on_offer, set_step, set_steps,
+  add_step, extend, offer_method, set_cutoff, set_on_offer, set_step, set_steps,
 }
 
 with scenarios
-
-// Notices are on, and the cutoff is 60 days away.
-pub fn mailing_portal() -> Portal {
-  portal = open_portal()
-  set_cutoff(portal.team, "2027-04-30")
-  portal.team.send(Server.notices.set_on(true))
-  portal
-}
-
-// Presses “Send now” and lets the round finish. The result is from just before.
-pub fn run_round(team: TestClient) -> Checkpoint {
-  since = checkpoint()
-  team.send(Server.notices.send_now())
-  wait(5s)
-  since
-}
-
-pub fn notices_to(name: Str, since: Checkpoint) -> List<OutgoingCall> {
-  mails = since.outgoing_calls("MAIL {name}@example.com")
-  mails.filter(it => it.header("subject") == letters.subject)
-}
-
-// The kinds of news in each notice that they've had.
-pub fn told(name: Str, since: Checkpoint) -> List<List<NewsKind>> {
-  notices_to(name, since).map(it => kinds_in(it.body))
-}
-
-pub fn mail_count(since: Checkpoint) -> Int { since.outgoing_calls("MAIL").size }
-
-// What the team's page for them says of their notices.
-pub fn shown_notices(team: TestClient, name: Str) -> List<Text> {
-  tab = team.open_tab("/participants/{case_named(team, name).id}")
-  lines = tab.texts(css(".mailed p, .mailed li"))
-  tab.close()
-  lines
-}
 
 fn lengthen_email_link(portal: Portal, text: Title) {
   was = portal.team.send(Server.methods.details(portal.email_link)).step_ids

@@ -1,11 +1,10 @@
 import test_tabs { css }
 import server/scenarios { becomes_true }
 import ./main { play }
-import ./participants { add_five_people }
 import ./plan
-import ./portal { open_portal }
 import ./helpers/accounts { joined, signed_in }
 import ./helpers/participant { joined_who_can }
+import ./helpers/portals { add_five_people, open_portal }
 import ./helpers/team { set_cutoff }
 
 with scenarios, test_tabs

@@ -1,22 +1,12 @@
 import test_tabs { BrowserTab, css }
 import server/scenarios
 import ./main { play }
-import ./portal { Portal, open_portal }
-import ./helpers/accounts { invite, joined }
-import ./helpers/participant { joined_and_moved, joined_who_can, report_setback }
+import ./helpers/accounts { joined }
+import ./helpers/participant { joined_who_can }
+import ./helpers/portals { add_five_people, open_portal }
 import ./helpers/team { case_named, set_cutoff }
 
 with scenarios
-
-// Ann has moved, Bo has a method, Cy has none, Di hasn't answered, and Ed is only invited.
-pub fn add_five_people(portal: Portal) {
-  _ = joined_who_can("cy", ["Hear"])
-  _ = joined_and_moved(portal.team, "ann", ["See"], portal.email_link)
-  bo = joined_who_can("bo", ["See", "Hear", "Speak"])
-  report_setback(portal.team, bo, portal.email_link, portal.puzzle_step)
-  _ = joined("di")
-  _ = invite(portal.team, "ed")
-}
 
 fn listed_names(tab: BrowserTab) -> List<Text> { tab.texts(css("tbody a")) }
 

@@ -3,10 +3,10 @@ import test_tabs { css }
 import server/scenarios { becomes_true }
 import ./abilities
 import ./main { play }
-import ./portal { open_portal }
 import ./steps { StepDetails }
 import ./helpers/accounts { joined }
 import ./helpers/participant { answer, headline, joined_who_can, suggested }
+import ./helpers/portals { open_portal }
 import ./helpers/team { add_method, set_on_offer }
 
 with scenarios, test_tabs

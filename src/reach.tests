@@ -1,8 +1,7 @@
 import test_tabs { css }
 import server/scenarios
 import ./main { play }
-import ./participants { add_five_people }
-import ./portal { open_portal }
+import ./helpers/portals { add_five_people, open_portal }
 import ./helpers/team { add_method, add_step }
 
 test "the team sees whom each method serves, and whom a draft would" with scenarios, test_tabs {

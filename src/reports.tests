@@ -5,11 +5,11 @@ import ./main { play }
 import ./matching { Standing }
 import ./methods
 import ./participants
-import ./portal { open_portal }
 import ./helpers/accounts { signed_in }
 import ./helpers/participant {
   answer, headline, joined_who_can, report_setback, report_success, standing_of, suggested,
 }
+import ./helpers/portals { open_portal }
 import ./helpers/team {
   add_method, case_named, seen_method, set_cutoff, set_on_offer, set_step, set_steps,
 }

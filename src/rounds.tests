@@ -5,10 +5,12 @@ import server/scenarios {
   Behavior, TestClient, checkpoint, kill, set_peer, set_peer_behavior, start, wait,
 }
 import ./main { play }
-import ./notices { mail_count, mailing_portal, run_round, shown_notices, told }
+import ./notices
 import ./state { NewsKind }
 import ./helpers/accounts { joined, signed_in }
+import ./helpers/mailbox { mail_count, run_round, shown_notices, told }
 import ./helpers/participant { answer, joined_who_can, report_success }
+import ./helpers/portals { mailing_portal }
 import ./helpers/team { extend, set_cutoff }
 
 with scenarios

@@ -4,9 +4,10 @@ import server/scenarios { checkpoint, kill, start, wait }
 import ./answers
 import ./main { play_on }
 import ./methods
-import ./notices { mail_count, run_round, told }
+import ./notices
 import ./reports
 import ./helpers/accounts { signed_in }
+import ./helpers/mailbox { mail_count, run_round, told }
 import ./helpers/participant { assessment_of, headline, report_setback, standing_of, suggested }
 import ./helpers/team { case_named, day, set_step }
 

@@ -7,13 +7,15 @@ import ../abilities
 import ../barriers
 import ../main { play }
 import ../methods
-import ../notices { mail_count, mailing_portal, run_round, told }
+import ../notices
 import ../reports
 import ../steps { StepDetails }
 import ../helpers/accounts { signed_in }
+import ../helpers/mailbox { mail_count, run_round, told }
 import ../helpers/participant {
   assessment_of, joined_who_can, report_setback, report_success, standing_of,
 }
+import ../helpers/portals { mailing_portal }
 import ../helpers/team {
   add_method, add_step, case_named, day, merge_steps, offer_method, saved_data, saved_step,
   seen_method, set_cutoff, set_step, set_steps,
