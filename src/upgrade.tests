@@ -13,24 +13,18 @@ import ./helpers/team { case_named, day, set_step }
 
 with scenarios, test_tabs
 
+fn play_on_old_data(folder: [(Str, [u8])], scene: fn()) {
+  paths = folder.map(file => "data/{file.0}")
+  play_on(List.filled_by(folder.size, i => (paths[i][..], folder[i].1)), scene)
+}
+
 // A scene wrote these with the layout in saved/0001, whose reports don't say what was tried. It
 // opened the portal with a cutoff of March 3. Ann ticked everything, got stuck on the call, was
 // granted until March 10, and reported that “Email link” worked.
-const state_0: [u8] = embed "../test/old_data/state.0"
-const state_1: [u8] = embed "../test/old_data/state.1"
-const state_end: [u8] = embed "../test/old_data/state.end"
-
-fn play_on_old_data(scene: fn()) {
-  files: [(Str, [u8])] = [
-    ("data/state.0", state_0),
-    ("data/state.1", state_1),
-    ("data/state.end", state_end),
-  ]
-  play_on(files, scene)
-}
+const old_data = embed "../test/old_data/"
 
 test "a report that doesn't say what was tried has to be made again, and all else is kept" {
-  play_on_old_data(() => {
+  play_on_old_data(old_data, () => {
     (team, ann) = (signed_in("admin"), signed_in("ann"))
     asked = ann.send(Server.answers.questions())
     expect asked.ticked.size == 3 and asked.ticked == asked.abilities.map(it => it.id)
@@ -57,7 +51,7 @@ test "a report that doesn't say what was tried has to be made again, and all els
 }
 
 test "notices start off, and then tell of an old report once" {
-  play_on_old_data(() => {
+  play_on_old_data(old_data, () => {
     // This also outlasts the idempotency keys in those files, which a scene would use again.
     since = checkpoint()
     wait(48h)
@@ -73,17 +67,10 @@ test "notices start off, and then tell of an old report once" {
 
 // A scene wrote these with the layout in saved/0003, whose setbacks have no ids. It opened the
 // portal with notices on. Di got stuck on the code, which was reworded, and a round told her so.
-const told_0: [u8] = embed "../test/old_notices/state.0"
-const told_1: [u8] = embed "../test/old_notices/state.1"
-const told_end: [u8] = embed "../test/old_notices/state.end"
+const old_notices = embed "../test/old_notices/"
 
 test "a changed step that an earlier release told isn't told again, until a fresh setback" {
-  files: [(Str, [u8])] = [
-    ("data/state.0", told_0),
-    ("data/state.1", told_1),
-    ("data/state.end", told_end),
-  ]
-  play_on(files, () => {
+  play_on_old_data(old_notices, () => {
     since = checkpoint()
     wait(48h)
     (team, di) = (signed_in("admin"), signed_in("di"))
@@ -103,17 +90,10 @@ test "a changed step that an earlier release told isn't told again, until a fres
 // It opened the portal with notices on. Bo got stuck on the call, and Cy on a duplicate of it. Both
 // steps were saved with their demands reversed, and then merged. Ann moved to “Phone call”, and a
 // round told Bo and Cy that the step had changed.
-const order_0: [u8] = embed "../test/old_order/state.0"
-const order_1: [u8] = embed "../test/old_order/state.1"
-const order_end: [u8] = embed "../test/old_order/state.end"
+const old_order = embed "../test/old_order/"
 
 test "a step whose demands an earlier release saved in another order hasn't changed" {
-  files: [(Str, [u8])] = [
-    ("data/state.0", order_0),
-    ("data/state.1", order_1),
-    ("data/state.end", order_end),
-  ]
-  play_on(files, () => {
+  play_on_old_data(old_order, () => {
     since = checkpoint()
     wait(48h)
     team = signed_in("admin")
