@@ -39,7 +39,7 @@ The proofs stop at these places:
 - **New features.** The proofs that participants learn nothing cover only the calls that src/secrecy.stet lists.
 - **Timing.** They say nothing of how long a reply takes. An open page is only sent something when what it shows has changed.
 
-The rules in src/state.stet are also checked on every change. src/model.tests compares the server with a plain model on generated actions, and other tests cover stale screens, races, lost replies and crashes.
+The rules in src/state.stet are also checked on every change. src/model/ compares the server with a plain model on generated actions, and other tests cover stale screens, races, lost replies and crashes.
 
 ## Limits
 - The planner doesn't control the portal. Download the extensions, and give them to whoever does. In that file, an address that starts with a sign such as + or - has a ' in front.
