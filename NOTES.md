@@ -19,7 +19,7 @@ The team
 - After a merge, each method that had either step, draft or on offer, has the kept one exactly once, in the earlier place, and its other steps in the same order. The duplicate leaves the list, and no other step or method changes. A merge that's refused changes nothing.
 - A step with the same words and the same demands hasn't changed, for any plan, notice or refusal, whatever order they were ticked in and whichever release saved it.
 - An ability is never reworded, since that would change what people have answered.
-- A step that a method has can't be deleted, and nor can an ability that a step demands.
+- A step that a method has can't be deleted, and nor can an ability that a step demands, or a method that's on offer.
 
 Notices
 - While mail works, no round leaves a participant who hasn't moved with news untold. A crash may repeat a notice, but never loses one.
@@ -30,6 +30,8 @@ The page
 - Every link in the navigation opens its screen, by mouse or keyboard, for participants and for the team.
 
 ## Other rules
+These are the ones that neither SPEC.md nor README.md gives.
+
 Participants and their answers
 - A participant is anyone whose account is enabled and isn't the team's, even if they're only invited. Someone who joins the team leaves the counts, and comes back with their answers if they leave it.
 - The team may see one person's answers, and the questions say so before anyone answers.
@@ -38,8 +40,7 @@ Participants and their answers
 - A participant can delete all that they've told the team. Their extension stays, and so does the record of when they were last mailed, and of news about their last day. Every record of other news goes, even for a notice that's on its way. Someone who has joined the team or been disabled can't, until they're a participant again.
 
 Methods and steps
-- Steps are shared between methods, so editing one changes every method that has it. A method has each step at most once.
-- A method is a draft until the team offers it. One that's on offer has at least one step, and can't be deleted.
+- A method has each step at most once, and one that's on offer has at least one.
 - Both editors warn that a new step, even one that demands nothing, or a new demand makes people report again.
 - In the method editor, Enter in “Add an existing step” adds the highlighted step, or else does nothing. It never saves or leaves the editor, and text that matches nothing stays in the field.
 
@@ -50,35 +51,33 @@ Reports
 - A step that someone got stuck on is one that they can't do, in every method, until they choose to try it again. They have to report success afresh if that step is in their report, even while it's out of the method, or if the method has gained it since. If an earlier release left such a report standing, it's cleared when they choose to try the step again.
 
 Barriers
-- Barriers are the steps of the methods on offer. Steps that block equally many people share a rank. A step blocks whoever can't do it, even if they've moved to another method.
+- Steps that block equally many people share a rank. A step blocks whoever can't do it, even if they've moved to another method.
 - A barrier's legend parts those with no method from those who have or may have another, and leaves out a zero.
 - The overview and the Barriers screen both say how many people a mend would free, if any. That's each person who has no suggested method, is blocked by the step, and can do every other step of some method on offer that has it.
 
 Last days and extensions
-- Someone's last day is the cutoff or the end of their extension, whichever is later. Days are UTC's, and the old method works through the whole of the last one.
+- Days are UTC's, and the old method works through the whole of someone's last day.
 - The reasons for needing an extension, most urgent first, are “Past their last day”, “Asked for more time”, “No method suits them”, “No method yet, and a question to answer” and “Time is nearly up”. The fourth is for someone who has answered, and whom an unanswered question might give a method.
 - A request for more time is open while the person hasn't moved, and their last day is no later than when they asked. So it comes back, with its old reason, if they stop being moved or the cutoff moves back. They can withdraw it, and the team can't decline it.
 - The cutoff can't be set to a day that has passed. An extension ends after the cutoff, not in the past, and within a year of the cutoff or of today, whichever is later.
 - The invitation of someone who has an extension can't be withdrawn, even for a mistyped address. Disabling the account ends its link.
-- The download and the Extensions screen have every extension that ends after the cutoff, even if its holder has since joined the team or been disabled.
-- The download is for a person with a spreadsheet, so a name or an address that starts with =, +, - or @ gets a ' in front.
+- An extension stays on the Extensions screen and in the download even if its holder joins the team or is disabled.
 
 Merging steps
-- A merge can't be undone, and the kept step can be merged in its turn.
-- A step can't be merged into itself. A merge is refused, with the reason, if either step has been deleted or merged away, or is no longer as the dialog showed it. The methods that the dialog names follow other people's edits, which don't stop it.
-- Having done either step counts as having done the kept one, with the demands that were tried. So a report keeps its day, and one that lapsed because the two were swapped by hand counts again. The dialog warns if the kept step demands more.
-- Having got stuck on either counts as having got stuck on the kept one. So someone who got stuck on one and got in with the other, in either order, has to choose “Try again” and report afresh, and the dialog says so. Someone who got stuck on both sees one step with their notes on both, and one “Try again” clears both.
+- A refused merge gives its reason: the two steps are the same one, or either has been deleted, merged away or edited since it was chosen. The methods that the dialog names follow other people's edits, which don't stop it.
+- Having done either step counts as having done the kept one, with the demands that were tried. So a report keeps its day, and one that lapsed because the two were swapped by hand counts again. The kept step can be merged in its turn.
+- Having got stuck on either counts as having got stuck on the kept one. So someone who got stuck on one and got in with the other, in either order, has to choose “Try again” and report afresh. Someone who got stuck on both sees one step with their notes on both, and one “Try again” clears both.
+- The dialog always warns about those who are stuck, and also warns if the kept step demands more.
 - A merge isn't itself a change to a step that someone got stuck on, even if the demands differ, and what has been told isn't told again. An edit to that step before the merge is a change, and so is one to the kept step afterward.
 
 Rounds
-- Notices start off, and can't be turned on until mail is set up. Turning them on starts no round. Turning them off stops the notices that are still waiting, and forgets nothing.
+- Notices can't be turned on until mail is set up. Turning them on starts no round. Turning them off stops the notices that are still waiting, and forgets nothing.
 - While they're on, a round runs daily at 09:00 UTC, on starting if the server was down then, and when the team presses “Send now”.
-- A round sends one notice to each participant who hasn't moved and has news, with all that's news when their turn comes.
-- A notice is told once the relay confirms it. Otherwise it has failed, and the next round tries again with what's true then. One failing address doesn't hold up the others.
+- A notice has what's news when that person's turn in the round comes, even if an earlier one failed. One failing address doesn't hold up the others.
 - If a round starts while another is going, anyone who is still waiting gets one turn for both. Anyone whose notice is on its way gets another turn after it.
 - The overview counts the notices that were begun since the last round started, and the people who are still waiting for their turn.
 - A notice links to the plan. If there's a cutoff, it gives the old method's name and the person's last day, even one that has passed.
-- Once the relay has taken a notice for someone who hasn't accepted their invitation, a new invitation follows in a mail of its own, and ends the old one.
+- An invitee's old invitation only ends once the relay has taken their notice.
 
 News
 1. Their last day hasn't passed, and isn't the one that their last notice gave.
